@@ -1,0 +1,19 @@
+# Notes
+
+## Open questions
+- **Is there one circle, or many?** The spec speaks of one. The service keeps any number, each
+  entered by invitation, so that a stranger who signs up can't shed pollen on a circle's plots.
+- **What is a living plant once a season has ended?** Cabbages are biennial, so a plant that isn't
+  let flower stands for one more season, and still counts as a carrier of its traits.
+- **Is a trait lost from a variety, or from the circle?** From the circle. A trait that survives
+  only in another variety isn't declared lost, but its own variety scores less.
+- **Is borrowed seed paid back?** No. Every harvest is on offer to the circle unless its keeper
+  holds it back, which is the only return.
+
+## Rules that must always hold
+1. Every gene in a seed comes from one of its two parents.
+2. Plants cross only when their flowering overlaps and no net separates them.
+3. A trait is declared lost only when no living plant or viable stored seed carries it.
+4. My seed doesn't vanish: it leaves its packet only by being sown, or by growing too old.
+5. Nobody else tends my plot or sows seed that I hold back, and strangers can't see my circle.
+6. A season is played once, and never before its time, even if the server crashes.
