@@ -1,0 +1,3 @@
+# Keeping a Seed Variety
+
+An HTTP service for a seed saving game, which SPEC.md describes.

@@ -1,0 +1,18 @@
+// These tests break each rule in `State.rules` on purpose. The routes never do, so nothing else
+// would notice if a rule were weakened or removed.
+
+// Returns the rule that `user_id` breaks by this edit of Ann's circle, if any.
+fn broken_rule(user_id: Str, make_edit: fn(edit Circle)) -> Text? {
+  var before = State {}
+  members = [Member { id: "ann", name: "Ann", plot: 1 }]
+  before.circles.insert("c", Circle { name: "Horta", invitation: "code", members })
+  var after = copy before, tx = saved_state.fake_tx(user_id, Moment.epoch())
+  _ = after.circles.update("c", make_edit)
+  saved_state.run_rules(before, after, edit tx)
+  tx.broken_rule.map(rule => "{rule.text()}")
+}
+
+test "only its members change a circle" {
+  expect broken_rule("ann", circle => circle.name = "Quinta") is none
+  expect broken_rule("eve", circle => circle.name = "Quinta") == "only its members change a circle"
+}
