@@ -17,3 +17,8 @@
 4. My seed doesn't vanish: it leaves its packet only by being sown, or by growing too old.
 5. Nobody else tends my plot or sows seed that I hold back, and strangers can't see my circle.
 6. A season is played once, and never before its time, even if the server crashes.
+
+## Other rules
+- A member can be in 10 circles at most.
+- A circle's invitation is replaced whenever a member leaves. Deleting an account leaves every circle.
+- When its last member leaves, a circle is deleted with all that it had.

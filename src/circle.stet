@@ -20,3 +20,16 @@ pub data Circle {
 pub fn Circle.plot_of(self, member_id: Str) -> PlotNumber? {
   @members.first_where(member => member.id == member_id)?.plot
 }
+
+// Newcomers fill the row from its start, so that everyone has neighbors.
+pub fn Circle.first_free_plot(self) -> PlotNumber? {
+  claim if result is some(plot) {
+    every member in @members { member.plot != plot }
+  }
+
+  for plot in 1..=plot_count {
+    if @members.all(member => member.plot != plot) { return plot }
+  }
+
+  none
+}

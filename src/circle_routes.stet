@@ -1,11 +1,17 @@
-// The routes for founding a circle.
+// The routes for founding, joining and leaving a circle.
 import json { Json }
 import server/http { Created, Reply, Request, Response, SignedIn }
 import server/verbs { Verbs }
 import ./circle { Circle, CircleName }
 import ./state { database }
 
-pub fn add_routes(edit router: http.Router<Text>) { router.write("POST /circles", found) }
+pub fn add_routes(edit router: http.Router<Text>) {
+  router.write("POST /circles", found)
+  router.read("GET /circles", list)
+  router.read("GET /circles/:id", show)
+  router.write("POST /circles/:id/members", join)
+  router.write("DELETE /circles/:id/members/me", leave)
+}
 
 data MemberView is Json { name: Text, plot: Int }
 data CircleView is Json { id: Text, name: Text, invitation: Text, members: List<MemberView> }
@@ -22,5 +28,36 @@ fn found(caller: SignedIn<Text>, request: Request, new: NewCircle) -> Response {
     (id, circle) = state.found_circle(edit tx, new.name)
     tx.mark_response_secret()  // It has the invitation.
     Created(circle_view(id, circle)).respond()
+  })
+}
+
+data CircleSummary is Json { id: Text, name: Text }
+data CircleList is Json { circles: List<CircleSummary> }
+
+fn list(caller: SignedIn<Text>, request: Request) -> CircleList {
+  database.read(request, state => CircleList {
+    circles: state.circles_of(caller)
+      .map(((id, circle)) => CircleSummary { id, name: circle.name }),
+  })
+}
+
+fn show(caller: SignedIn<Text>, request: Request, id: Str) -> CircleView {
+  database.read(request, state => circle_view(id, state.seat(caller, id).circle))
+}
+
+data Joining is Json { invitation: Text }
+
+fn join(caller: SignedIn<Text>, request: Request, id: Str, joining: Joining) -> Response {
+  database.write(request, caller, (state, tx) => {
+    circle = state.join_circle(tx, id, joining.invitation)
+    tx.mark_response_secret()  // It has the invitation.
+    Created(circle_view(id, circle)).respond()
+  })
+}
+
+fn leave(caller: SignedIn<Text>, request: Request, id: Str) -> Response {
+  database.write(request, caller, (state, tx) => {
+    state.leave_circle(tx, id)
+    http.empty(204)
   })
 }

@@ -1,5 +1,6 @@
-import server/scenarios { anonymous }
-import ./players { found_circle, sign_up, with_server }
+import tasks
+import server/scenarios { anonymous, becomes_true, stored_rows }
+import ./players { found_circle, invitation_to, invite, sign_up, with_server }
 
 with scenarios
 
@@ -19,5 +20,66 @@ test "a member is in ten circles at most" {
     ann = sign_up("ann")
     for _ in 0..10 { _ = found_circle(ann) }
     expect ann.post("/circles", `{"name":"Horta"}`).text_at("error") == "too_many_circles"
+    expect ann.get("/circles").int_at("circles.size") == 10
+
+    bo = sign_up("bo")
+    circle = found_circle(bo)
+    joined = ann.post("{circle}/members", invitation_to(circle, bo))
+    expect joined.text_at("error") == "too_many_circles"
+  })
+}
+
+test "a circle is seen and joined only with its invitation" {
+  with_server(() => {
+    (ann, bo) = (sign_up("ann"), sign_up("bo"))
+    circle = found_circle(ann)
+    expect bo.get(circle).status() == 404
+    expect bo.post("{circle}/members", `{"invitation":""}`).status() == 404
+
+    invite(ann, circle, bo)
+    expect bo.get(circle).json_at("members") == `[{"name":"ann","plot":1},{"name":"bo","plot":2}]`
+    again = bo.post("{circle}/members", invitation_to(circle, ann))
+    expect again.text_at("error") == "already_member"
+  })
+}
+
+test "leaving frees the plot and ends the invitation" {
+  with_server(() => {
+    (ann, bo, cy) = (sign_up("ann"), sign_up("bo"), sign_up("cy"))
+    circle = found_circle(ann)
+    invite(ann, circle, bo)
+    old_invitation = invitation_to(circle, ann)
+    expect ann.delete("{circle}/members/me").status() == 204
+    expect ann.get(circle).status() == 404
+    expect ann.post("{circle}/members", old_invitation).status() == 404
+
+    invite(bo, circle, cy)
+    expect cy.get(circle).json_at("members") == `[{"name":"bo","plot":2},{"name":"cy","plot":1}]`
+  })
+}
+
+test "a deleted account leaves its circles, and the last to leave takes the circle away" {
+  with_server(() => {
+    (ann, bo) = (sign_up("ann"), sign_up("bo"))
+    circle = found_circle(ann)
+    invite(ann, circle, bo)
+    expect ann.delete("/me").status() == 204
+    expect becomes_true(1m, () => bo.get(circle).int_at("members.size") == 1)
+    expect bo.delete("{circle}/members/me").status() == 204
+    expect stored_rows("circles").is_empty()
+  })
+}
+
+test "of two who ask for the last plot at once, one gets it" {
+  with_server(() => {
+    ann = sign_up("ann")
+    circle = found_circle(ann)
+    for plot in 2..12 { invite(ann, circle, sign_up("member{plot}")) }
+    (rivals, body) = ([sign_up("bo"), sign_up("cy")], invitation_to(circle, ann))
+    statuses = simulate(only: [], () => {
+      tasks.map_index(2, i => rivals[i].post("{circle}/members", body).status())
+    })
+
+    expect statuses.sorted() == [201, 409]
   })
 }

@@ -1,22 +1,25 @@
 // Tests of the whole server, which find each route by themselves.
 import server/access_test { Customer }
 import server/request_search
-import server/scenarios { anonymous, as_user, day, wait }
-import ./players { sign_up, with_server }
+import server/scenarios { day, wait }
+import ./players { found_circle, invite, sign_up, with_server }
 
 with scenarios
 
 // A customer is one circle.
 fn set_up_customer(name: Str) -> Customer {
-  founder = sign_up(name)
-  login = anonymous().post("/login", "name={name}&password={name}+password", :form)
-  spare = as_user(name).with_login(login)
-  Customer { people: [founder], leavers: [(spare, spare.new_request("POST", "/logout", ""))] }
+  (founder, neighbor, spare) = (sign_up(name), sign_up("{name}2"), sign_up("{name}3"))
+  circle = found_circle(founder)
+  for member in [spare, neighbor] { invite(founder, circle, member) }
+  leave = spare.new_request("DELETE", "{circle}/members/me", "")
+  Customer { people: [founder, neighbor, spare], leavers: [(spare, leave)] }
 }
 
 test "each route keeps circles apart" {
   set_time_limit(5m)
-  access_test.run(with_server, set_up_customer)
+  access_test.run(with_server, set_up_customer, [
+    :shared_input("POST /circles/:id/members", "invitation"),  // It works for whoever has it.
+  ])
 }
 
 test "no sequence of requests breaks a rule" (seed: request_search.Seed) {

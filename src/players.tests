@@ -1,4 +1,5 @@
 // Steps that the scenes share.
+import json
 import server/scenarios { TestClient, anonymous, as_user }
 import ./main
 
@@ -11,4 +12,13 @@ pub fn sign_up(name: Str) -> TestClient {
 // Returns the new circle's path.
 pub fn found_circle(founder: TestClient) -> Text {
   "/circles/{founder.post("/circles", `{"name":"Horta"}`).text_at("id")}"
+}
+
+// Returns the body of a request to join.
+pub fn invitation_to(circle: Str, member: TestClient) -> Text {
+  json.object().put("invitation", member.get(circle).text_at("invitation")).finish()
+}
+
+pub fn invite(member: TestClient, circle: Str, newcomer: TestClient) {
+  expect newcomer.post("{circle}/members", invitation_to(circle, member)).status() == 201
 }

@@ -1,9 +1,11 @@
 // The stored data, who may reach it, and the rules that every change follows.
 import error
+import sha256
 import uuid
+import server/http { SignedIn }
 import server/saved_state { Tx }
 import server/store
-import ./circle { Circle, CircleName, Member }
+import ./circle { Circle, CircleName, Member, PlotNumber }
 
 const max_circles_per_member = 10
 
@@ -20,6 +22,27 @@ pub type State { circles: store.Table<Text, Circle, store.InMemory, CircleIndexe
 pub State is store.Tables
 
 pub const database = saved_state.Database<State>.new()
+
+// A circle as one of its members has it, with that member's plot.
+pub data Seat { circle: Circle, plot: PlotNumber }
+
+// Someone else's circle gets 404, as if it didn't exist.
+fn State.seat_of(self, member_id: Str, id: Str) -> Seat {
+  claim if succeeds {
+    any member in result.circle.members { member.id == member_id and member.plot == result.plot }
+  }
+
+  circle = error.found(@circles.get(id))
+  plot = error.found(circle.plot_of(member_id))
+  Seat { circle, plot }
+}
+
+pub fn State.seat(self, caller: SignedIn<Text>, id: Str) -> Seat { @seat_of(caller.id, id) }
+
+// The caller's circles, each with its id.
+pub fn State.circles_of(self, caller: SignedIn<Text>) -> List<(Text, Circle)> {
+  @circles.all_with_key(it => it.member, caller.id).to_list()
+}
 
 fn new_invitation() -> Text { "{uuid.v4(Random.bytes(16))}" }
 
@@ -44,10 +67,31 @@ pub fn State.found_circle(edit self, edit tx: Tx, name: CircleName) -> (Text, Ci
   (id, circle)
 }
 
+pub fn State.join_circle(edit self, tx: Tx, id: Str, invitation: Str) -> Circle {
+  var circle = error.found(@circles.get(id))
+  if not sha256.constant_time_eq(circle.invitation, invitation) { fail error.not_found() }
+  if circle.plot_of(tx.user_id) is not none {
+    fail error.conflict("You're in this circle already.", code: "already_member")
+  }
+
+  @check_quota(tx.user_id)
+  plot = circle.first_free_plot() else fail error.conflict("Every plot is taken.", code: "full")
+  circle.members.push(Member { id: tx.user_id, name: name_of_caller(tx), plot })
+  @circles.put(id, circle)
+  circle
+}
+
+pub fn State.leave_circle(edit self, tx: Tx, id: Str) {
+  var circle = @seat_of(tx.user_id, id).circle
+  circle.members.retain(member => member.id != tx.user_id)
+  circle.invitation = new_invitation()  // The one who left knows the old one.
+  if circle.members.is_empty() { @circles.remove(id) } else { @circles.put(id, circle) }
+}
+
 // The library calls this, as the member, once they've deleted their account.
 pub fn State.remove_member(edit self, edit tx: Tx, _member_id: Str) {
   State { circles: _ } = self  // A new table won't compile until it's listed here.
-  for id in @circles.all_with_key(it => it.member, tx.user_id).keys() { @circles.remove(id) }
+  for id in @circles.all_with_key(it => it.member, tx.user_id).keys() { @leave_circle(tx, id) }
 }
 
 pub State is saved_state.Stored {
@@ -57,7 +101,21 @@ pub State is saved_state.Stored {
   fn rules(before: State, after: State, edit tx: Tx) {
     State { circles } = after  // A new table won't compile until it's listed here.
 
-    by_member = circles.all_old_rows(before.circles, was => was.plot_of(tx.user_id) is not none)
+    by_member = circles.all_changes(before.circles, (_, was, now) => {
+      was?.plot_of(tx.user_id) is not none or now?.plot_of(tx.user_id) is not none
+    })
+
     tx.guard_rule("only its members change a circle", by_member)
+
+    own_seat_only = circles.all_changes(before.circles, (_, was, now) => {
+      other_members(was, tx.user_id) == other_members(now, tx.user_id)
+    })
+
+    tx.guard_rule("a member joins or leaves only by their own request", own_seat_only)
   }
+}
+
+fn other_members(circle: Circle?, user_id: Str) -> List<Member> {
+  present = circle else return []
+  present.members.filter(member => member.id != user_id)
 }

@@ -16,3 +16,10 @@ test "only its members change a circle" {
   expect broken_rule("ann", circle => circle.name = "Quinta") is none
   expect broken_rule("eve", circle => circle.name = "Quinta") == "only its members change a circle"
 }
+
+test "a member joins or leaves only by their own request" {
+  bo = Member { id: "bo", name: "Bo", plot: 2 }
+  expect broken_rule("bo", circle => circle.members.push(bo)) is none
+  expect broken_rule("ann", circle => circle.members.push(bo))
+    == "a member joins or leaves only by their own request"
+}
