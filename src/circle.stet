@@ -1,9 +1,6 @@
 // A seed circle and its members.
-
-pub const plot_count = 12
-
-// The plots lie in one row, in the order of their numbers.
-pub type PlotNumber = Int where 1 <= it <= plot_count
+import ./garden { Garden }
+import ./plants { PlotNumber, plot_count }
 
 pub type CircleName = Text
   where 1 <= it.char_count() <= 80 and not it.is_blank(),
@@ -15,6 +12,7 @@ pub data Circle {
   name: CircleName,
   invitation: Text,  // Whoever has this code may join.
   members: List<Member>,
+  garden: Garden,
 }
 
 pub fn Circle.plot_of(self, member_id: Str) -> PlotNumber? {

@@ -1,11 +1,14 @@
 // The stored data, who may reach it, and the rules that every change follows.
 import error
+import random { Rng }
 import sha256
 import uuid
 import server/http { SignedIn }
 import server/saved_state { Tx }
 import server/store
-import ./circle { Circle, CircleName, Member, PlotNumber }
+import ./circle { Circle, CircleName, Member }
+import ./garden { Garden }
+import ./plants { PlotNumber }
 
 const max_circles_per_member = 10
 
@@ -44,6 +47,8 @@ pub fn State.circles_of(self, caller: SignedIn<Text>) -> List<(Text, Circle)> {
   @circles.all_with_key(it => it.member, caller.id).to_list()
 }
 
+fn new_rng() -> Rng { random.new(Random.below(Int.max_value())) }
+
 fn new_invitation() -> Text { "{uuid.v4(Random.bytes(16))}" }
 
 fn State.check_quota(self, member_id: Str) {
@@ -62,7 +67,14 @@ pub fn State.found_circle(edit self, edit tx: Tx, name: CircleName) -> (Text, Ci
   @check_quota(tx.user_id)
   founder = Member { id: tx.user_id, name: name_of_caller(tx), plot: 1 }
   id = tx.new_id()
-  circle = Circle { name, invitation: new_invitation(), members: [founder] }
+  var rng = new_rng()
+  circle = Circle {
+    name,
+    invitation: new_invitation(),
+    members: [founder],
+    garden: Garden(edit rng),
+  }
+
   @circles.insert(id, circle)
   (id, circle)
 }

@@ -3,9 +3,15 @@
 
 // Returns the rule that `user_id` breaks by this edit of Ann's circle, if any.
 fn broken_rule(user_id: Str, make_edit: fn(edit Circle)) -> Text? {
-  var before = State {}
+  var before = State {}, rng = random.new(1)
   members = [Member { id: "ann", name: "Ann", plot: 1 }]
-  before.circles.insert("c", Circle { name: "Horta", invitation: "code", members })
+  before.circles.insert("c", Circle {
+    name: "Horta",
+    invitation: "code",
+    members,
+    garden: Garden(edit rng),
+  })
+
   var after = copy before, tx = saved_state.fake_tx(user_id, Moment.epoch())
   _ = after.circles.update("c", make_edit)
   saved_state.run_rules(before, after, edit tx)

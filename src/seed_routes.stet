@@ -1,0 +1,71 @@
+// The routes for the varieties, and for a circle's shelf of seed packets.
+import json { Json }
+import server/http { Anyone, Request, SignedIn }
+import server/verbs { Verbs }
+import ./circle { Circle }
+import ./genes { Trait }
+import ./seeds { Packet }
+import ./state { database }
+import ./varieties { Variety }
+
+pub fn add_routes(edit router: http.Router<Text>) {
+  router.read("GET /varieties", list_varieties)
+  router.read("GET /circles/:id/packets", list_packets)
+}
+
+data HeirloomView is Json { name: Trait, percent: Int }
+
+data VarietyView is Json {
+  variety: Variety,
+  title: Text,
+  hallmarks: [Trait; 3],
+  heirlooms: List<HeirloomView>,
+}
+
+data VarietyList is Json { varieties: List<VarietyView> }
+
+fn list_varieties(_: Anyone) -> VarietyList {
+  VarietyList {
+    varieties: Variety.all.map(variety => VarietyView {
+      variety,
+      title: variety.title,
+      hallmarks: variety.hallmarks(),
+      heirlooms: variety.heirlooms()
+        .map(each => HeirloomView { name: each.kind, percent: each.percent }),
+    }),
+  }
+}
+
+// Nobody can see a seed's genes, or how long it will keep.
+data PacketView {
+  packet: Int,
+  variety: Variety,
+  harvested_in: Int,
+  plot: Int?,
+  keeper: Text?,
+  held_back: Bool,
+  seeds: Int,
+}
+
+PacketView is Json { writes_null = true }
+
+fn packet_view(circle: Circle, packet: Packet) -> PacketView {
+  PacketView {
+    packet: packet.number,
+    variety: packet.variety,
+    harvested_in: packet.harvested_in,
+    plot: packet.keeper,
+    keeper: circle.members.first_where(member => packet.keeper == member.plot)?.name,
+    held_back: packet.is_held_back,
+    seeds: packet.seeds.size,
+  }
+}
+
+data PacketList is Json { packets: List<PacketView> }
+
+fn list_packets(caller: SignedIn<Text>, request: Request, id: Str) -> PacketList {
+  database.read(request, state => {
+    circle = state.seat(caller, id).circle
+    PacketList { packets: circle.garden.packets.map(packet => packet_view(circle, packet)) }
+  })
+}

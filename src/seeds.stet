@@ -1,0 +1,27 @@
+// Stored seed, and how long it keeps.
+import random { Rng }
+import ./plants { PlotNumber }
+import ./genes { Genome }
+import ./varieties { Variety }
+
+// Each seed can be sown for a number of seasons in this range, which no gardener can tell.
+const shortest_life = 2
+const longest_life = 5
+
+pub data Seed { genome: Genome, last_season: Int }
+
+pub fn Seed.new(genome: Genome, harvested_in: Int, edit rng: Rng) -> Seed {
+  claim result.genome == genome
+  claim harvested_in + 2 <= result.last_season <= harvested_in + 5
+
+  Seed { genome, last_season: harvested_in + rng.between(shortest_life, longest_life) }
+}
+
+pub data Packet {
+  number: Int,
+  variety: Variety,  // The label, which is its mothers' whatever the pollen was.
+  harvested_in: Int,
+  keeper: PlotNumber?,  // The founding packets have none, and belong to the whole circle.
+  is_held_back: Bool = false,
+  seeds: List<Seed>,
+}
