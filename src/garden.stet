@@ -1,17 +1,22 @@
 // One circle's game: all that it grows and stores.
 import random { Rng }
 import server/store
+import ./plants { Plant, PlantCount, PlotNumber, plot_room }
 import ./seeds { Packet, Seed }
 import ./varieties { Variety }
 
 pub type Garden {
   pub readonly season: Int = 1,
+  pub readonly plants: List<Plant> = [],
   pub readonly packets: List<Packet> = [],
+  plants_made: Int = 0,
   packets_made: Int = 0,
 }
 
 pub Garden is store.Row
 pub Garden is Equal
+
+pub type Refusal = no_such_packet | held_back | too_few_seeds | no_room | no_such_plant
 
 // A garden starts with one packet of each variety.
 pub fn Garden.new(edit rng: Rng) -> Garden {
@@ -22,4 +27,71 @@ pub fn Garden.new(edit rng: Rng) -> Garden {
   }
 
   Garden { packets, packets_made: packets.size }
+}
+
+pub fn Garden.plants_in(self, plot: PlotNumber) -> List<Plant> {
+  @plants.filter(plant => plant.plot == plot)
+}
+
+fn Garden.place_of_packet(self, number: Int) -> Int {
+  @packets.find_where(packet => packet.number == number) else fail Refusal.no_such_packet
+}
+
+// A packet's seed is in a random order already, so this takes the first.
+pub fn Garden.sow(edit self, plot: PlotNumber, packet_number: Int, count: PlantCount) {
+  claim if fails { identical(self, old self) }
+
+  // One packet gives up `count` seeds, each of which becomes a plant with the same genes.
+  claim if succeeds {
+    any at, packet in old @packets {
+      packet.number == packet_number
+        and @packets.size == (old @packets).size
+        and (every other, kept in old @packets { other == at or @packets[other] == kept })
+        and count <= packet.seeds.size
+        and @packets[at].seeds == packet.seeds[count..]
+        and @plants.size == (old @plants).size + count
+        and every i in 0..count {
+          @plants[(old @plants).size + i].genome == packet.seeds[i].genome
+        }
+    }
+  }
+
+  // Seed that's held back is only sown in its keeper's plot.
+  claim every at, packet in old @packets {
+    if packet.is_held_back and packet.keeper != plot { @packets[at] == packet }
+  }
+
+  at = @place_of_packet(packet_number)
+  packet = copy @packets[at]
+  if not packet.is_open_to(plot) { fail Refusal.held_back }
+  if count > packet.seeds.size { fail Refusal.too_few_seeds }
+  if @plants_in(plot).size + count > plot_room { fail Refusal.no_room }
+
+  seedlings = List.filled_by(count, i => Plant {
+    number: @plants_made + i + 1,
+    plot,
+    variety: packet.variety,
+    packet: packet.number,
+    sown_in: @season,
+    genome: packet.seeds[i].genome,
+  })
+
+  @plants.extend(seedlings)
+  @plants_made += count
+  @packets[at].seeds = copy packet.seeds[count..]
+}
+
+fn Garden.check_plants(self, plot: PlotNumber, numbers: [Int]) {
+  for number in numbers {
+    if not @plants.any(plant => plant.plot == plot and plant.number == number) {
+      fail Refusal.no_such_plant
+    }
+  }
+}
+
+pub fn Garden.pull(edit self, plot: PlotNumber, numbers: [Int]) {
+  claim @packets == old @packets
+
+  @check_plants(plot, numbers)
+  @plants.retain(plant => not (plant.plot == plot and numbers.has(plant.number)))
 }

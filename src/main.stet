@@ -9,12 +9,14 @@ import server/members
 import server/saved_state
 import ./accounts
 import ./circle_routes
+import ./plot_routes
 import ./seed_routes
 import ./state { database }
 
 fn add_routes(edit router: http.Router<Text>) {
   accounts.add_routes(edit router)
   circle_routes.add_routes(edit router)
+  plot_routes.add_routes(edit router)
   seed_routes.add_routes(edit router)
   router.health("/healthz", () => true)
 }

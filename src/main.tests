@@ -2,7 +2,7 @@
 import server/access_test { Customer }
 import server/request_search
 import server/scenarios { day, wait }
-import ./players { found_circle, invite, sign_up, with_server }
+import ./players { found_circle, invite, sign_up, sow, with_server }
 
 with scenarios
 
@@ -11,6 +11,8 @@ fn set_up_customer(name: Str) -> Customer {
   (founder, neighbor, spare) = (sign_up(name), sign_up("{name}2"), sign_up("{name}3"))
   circle = found_circle(founder)
   for member in [spare, neighbor] { invite(founder, circle, member) }
+  expect sow(founder, circle, 1, 6).status() == 200
+  expect founder.post("{circle}/plot/pull", `{"plants":[6]}`).status() == 200
   leave = spare.new_request("DELETE", "{circle}/members/me", "")
   Customer { people: [founder, neighbor, spare], leavers: [(spare, leave)] }
 }

@@ -1,6 +1,6 @@
 // Steps that the scenes share.
 import json
-import server/scenarios { TestClient, anonymous, as_user }
+import server/scenarios { Reply, TestClient, anonymous, as_user }
 import ./main
 
 pub fn with_server(scene: fn()) { scenarios.run(main.main, scene) }
@@ -21,4 +21,8 @@ pub fn invitation_to(circle: Str, member: TestClient) -> Text {
 
 pub fn invite(member: TestClient, circle: Str, newcomer: TestClient) {
   expect newcomer.post("{circle}/members", invitation_to(circle, member)).status() == 201
+}
+
+pub fn sow(member: TestClient, circle: Str, packet: Int, count: Int) -> Reply {
+  member.post("{circle}/plot/sow", json.object().put("packet", packet).put("count", count).finish())
 }

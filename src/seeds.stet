@@ -25,3 +25,5 @@ pub data Packet {
   is_held_back: Bool = false,
   seeds: List<Seed>,
 }
+
+pub fn Packet.is_open_to(self, plot: PlotNumber) -> Bool { not @is_held_back or @keeper == plot }

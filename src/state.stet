@@ -7,8 +7,9 @@ import server/http { SignedIn }
 import server/saved_state { Tx }
 import server/store
 import ./circle { Circle, CircleName, Member }
-import ./garden { Garden }
+import ./garden { Garden, Refusal }
 import ./plants { PlotNumber }
+import ./refusals
 
 const max_circles_per_member = 10
 
@@ -100,6 +101,19 @@ pub fn State.leave_circle(edit self, tx: Tx, id: Str) {
   if circle.members.is_empty() { @circles.remove(id) } else { @circles.put(id, circle) }
 }
 
+// Makes a move for the caller's own plot, and returns the circle as it is afterward.
+pub fn State.tend(
+  edit self,
+  tx: Tx,
+  id: Str,
+  move: fn(edit Garden, PlotNumber) fails Refusal,
+) -> Seat {
+  var seat = @seat_of(tx.user_id, id)
+  move(edit seat.circle.garden, seat.plot) catch refusal { fail refusals.to_error(refusal) }
+  @circles.put(id, seat.circle)
+  seat
+}
+
 // The library calls this, as the member, once they've deleted their account.
 pub fn State.remove_member(edit self, edit tx: Tx, _member_id: Str) {
   State { circles: _ } = self  // A new table won't compile until it's listed here.
@@ -124,10 +138,23 @@ pub State is saved_state.Stored {
     })
 
     tx.guard_rule("a member joins or leaves only by their own request", own_seat_only)
+
+    own_plot_only = circles.all_changes(before.circles, (_, was, now) => match (was, now) {
+      (some(earlier), some(later)) => spares_neighbors(earlier, later, tx.user_id)
+      else => true
+    })
+
+    tx.guard_rule("a member tends only their own plot", own_plot_only)
   }
 }
 
 fn other_members(circle: Circle?, user_id: Str) -> List<Member> {
   present = circle else return []
   present.members.filter(member => member.id != user_id)
+}
+
+fn spares_neighbors(was: Circle, now: Circle, user_id: Str) -> Bool {
+  own = was.plot_of(user_id)
+  was.garden.plants.filter(plant => own != plant.plot)
+    == now.garden.plants.filter(plant => own != plant.plot)
 }

@@ -2,7 +2,7 @@
 // would notice if a rule were weakened or removed.
 
 // Returns the rule that `user_id` breaks by this edit of Ann's circle, if any.
-fn broken_rule(user_id: Str, make_edit: fn(edit Circle)) -> Text? {
+fn broken_rule(user_id: Str, make_edit: fn(edit Circle) fails Refusal) -> Text? {
   var before = State {}, rng = random.new(1)
   members = [Member { id: "ann", name: "Ann", plot: 1 }]
   before.circles.insert("c", Circle {
@@ -28,4 +28,10 @@ test "a member joins or leaves only by their own request" {
   expect broken_rule("bo", circle => circle.members.push(bo)) is none
   expect broken_rule("ann", circle => circle.members.push(bo))
     == "a member joins or leaves only by their own request"
+}
+
+test "a member tends only their own plot" {
+  expect broken_rule("ann", circle => circle.garden.sow(1, 1, 5)) is none
+  expect broken_rule("ann", circle => circle.garden.sow(2, 1, 5))
+    == "a member tends only their own plot"
 }

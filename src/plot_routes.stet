@@ -1,0 +1,65 @@
+// The routes by which a member tends their own plot. Each replies with the plot as it then is.
+import json { Json }
+import server/http { Request, Response, SignedIn }
+import server/verbs { Verbs }
+import ./genes { Gene, Trait }
+import ./plants { Plant, PlantCount, plot_room }
+import ./state { Seat, database }
+import ./varieties { Variety }
+
+pub fn add_routes(edit router: http.Router<Text>) {
+  router.read("GET /circles/:id/plot", show)
+  router.write("POST /circles/:id/plot/sow", sow_seed)
+  router.write("POST /circles/:id/plot/pull", pull_plants)
+}
+
+// This has the traits that the plant shows, and never those that it hides.
+data PlantView is Json {
+  plant: Int,
+  variety: Variety,
+  packet: Int,
+  sown_in: Int,
+  traits: List<Trait>,
+}
+
+fn plant_view(plant: Plant) -> PlantView {
+  PlantView {
+    plant: plant.number,
+    variety: plant.variety,
+    packet: plant.packet,
+    sown_in: plant.sown_in,
+    traits: Gene.all.map(gene => plant.genome.shows(gene)),
+  }
+}
+
+data PlotView is Json { season: Int, plot: Int, plants: List<PlantView> }
+
+fn plot_view(seat: Seat) -> PlotView {
+  garden = seat.circle.garden
+  plants = garden.plants_in(seat.plot).map(plant => plant_view(plant))
+  PlotView { season: garden.season, plot: seat.plot, plants }
+}
+
+fn show(caller: SignedIn<Text>, request: Request, id: Str) -> PlotView {
+  database.read(request, state => plot_view(state.seat(caller, id)))
+}
+
+data Sowing is Json { packet: Int, count: PlantCount }
+
+fn sow_seed(caller: SignedIn<Text>, request: Request, id: Str, sowing: Sowing) -> Response {
+  database.write(request, caller, (state, tx) => {
+    seat = state.tend(tx, id, (garden, plot) => garden.sow(plot, sowing.packet, sowing.count))
+    http.json_of(200, plot_view(seat))
+  })
+}
+
+type PlantNumbers = List<Int> where it.size <= plot_room
+
+data Pulling is Json { plants: PlantNumbers }
+
+fn pull_plants(caller: SignedIn<Text>, request: Request, id: Str, pulling: Pulling) -> Response {
+  database.write(request, caller, (state, tx) => {
+    seat = state.tend(tx, id, (garden, plot) => garden.pull(plot, pulling.plants))
+    http.json_of(200, plot_view(seat))
+  })
+}

@@ -1,0 +1,64 @@
+import tasks
+import server/scenarios
+import ./players { found_circle, invite, sign_up, sow, with_server }
+
+with scenarios
+
+test "sown seed leaves its packet, and comes up with traits to see" {
+  with_server(() => {
+    ann = sign_up("ann")
+    circle = found_circle(ann)
+    plot = sow(ann, circle, 2, 20)
+    expect plot.int_at("plants.size") == 20 and plot.int_at("plants.0.traits.size") == 8
+    expect plot.text_at("plants.19.traits.0") == "sea_blue"
+    expect ann.get("{circle}/plot").body == plot.body
+    expect ann.get("{circle}/packets").int_at("packets.1.seeds") == 80
+
+    expect sow(ann, circle, 1, 5).text_at("error") == "no_room"
+    expect sow(ann, circle, 5, 1).text_at("error") == "no_such_packet"
+    expect sow(ann, circle, 1, 0).status() == 400
+    expect sow(ann, circle, 1, 4).int_at("plants.23.plant") == 24
+  })
+}
+
+test "a member pulls up only their own plants" {
+  with_server(() => {
+    (ann, bo) = (sign_up("ann"), sign_up("bo"))
+    circle = found_circle(ann)
+    invite(ann, circle, bo)
+    for member in [ann, bo] { _ = sow(member, circle, 1, 3) }
+    expect bo.post("{circle}/plot/pull", `{"plants":[4,1]}`).text_at("error") == "no_such_plant"
+
+    left = bo.post("{circle}/plot/pull", `{"plants":[4,6,6]}`)
+    expect left.int_at("plants.size") == 1 and left.int_at("plants.0.plant") == 5
+    expect ann.get("{circle}/plot").int_at("plants.size") == 3
+  })
+}
+
+test "five members who sow at once don't get more seed than the packet has" {
+  with_server(() => {
+    members = List.filled_by(5, i => sign_up("member{i}"))
+    circle = found_circle(members[0])
+    for member in members[1..] { invite(members[0], circle, member) }
+    statuses = simulate(only: [], () => {
+      tasks.map_index(5, i => sow(members[i], circle, 1, 24).status())
+    })
+
+    expect statuses.sorted() == [200, 200, 200, 200, 409]
+    expect members[0].get("{circle}/packets").int_at("packets.0.seeds") == 4
+  })
+}
+
+test "whatever fails, a sowing that's retried takes its seed once" {
+  with_server(() => {
+    ann = sign_up("ann")
+    circle = found_circle(ann)
+    keyed = ann.with_header("idempotency-key", "k")
+    first = simulate(() => sow(keyed, circle, 1, 10))
+    if first.end is :status(200) { expect ann.get("{circle}/plot").body == first.body }
+
+    expect sow(keyed, circle, 1, 10).status() == 200
+    expect ann.get("{circle}/plot").int_at("plants.size") == 10
+    expect ann.get("{circle}/packets").int_at("packets.0.seeds") == 90
+  })
+}
