@@ -3,7 +3,10 @@ import json { Json }
 import server/http { Created, Reply, Request, Response, SignedIn }
 import server/verbs { Verbs }
 import ./circle { Circle, CircleName }
+import ./plants { Bloom, PlotNumber }
 import ./state { database }
+import ./varieties { Variety }
+import ./garden { Garden }
 
 pub fn add_routes(edit router: http.Router<Text>) {
   router.write("POST /circles", found)
@@ -14,11 +17,42 @@ pub fn add_routes(edit router: http.Router<Text>) {
 }
 
 data MemberView is Json { name: Text, plot: Int }
-data CircleView is Json { id: Text, name: Text, invitation: Text, members: List<MemberView> }
+
+// What can be seen of a plot over the fence, which is enough to plan around its pollen.
+data StandView is Json { plot: Int, net: Bool, variety: Variety, bloom: Bloom, plants: Int }
+
+data CircleView is Json {
+  id: Text,
+  name: Text,
+  invitation: Text,
+  season: Int,
+  members: List<MemberView>,
+  flowering: List<StandView>,
+}
+
+fn stand_views(garden: Garden) -> List<StandView> {
+  var counts = Map<(PlotNumber, Variety, Bloom), Int>()
+  for plant in garden.plants {
+    if plant.is_flowering { counts.increment((plant.plot, plant.variety, plant.bloom())) }
+  }
+
+  stands = counts.map(((plot, variety, bloom), plants) => {
+    StandView { plot, net: garden.nets.has(plot), variety, bloom, plants }
+  })
+
+  stands.sorted_by(stand => (stand.plot, stand.bloom.first_day))
+}
 
 fn circle_view(id: Str, circle: Circle) -> CircleView {
   members = circle.members.map(member => MemberView { name: member.name, plot: member.plot })
-  CircleView { id, name: circle.name, invitation: circle.invitation, members }
+  CircleView {
+    id,
+    name: circle.name,
+    invitation: circle.invitation,
+    season: circle.garden.season,
+    members,
+    flowering: stand_views(circle.garden),
+  }
 }
 
 data NewCircle is Json { name: CircleName }

@@ -1,13 +1,14 @@
 // One circle's game: all that it grows and stores.
 import random { Rng }
 import server/store
-import ./plants { Plant, PlantCount, PlotNumber, plot_room }
+import ./plants { Plant, PlantCount, PlotNumber, net_room, plot_room }
 import ./seeds { Packet, Seed }
 import ./varieties { Variety }
 
 pub type Garden {
   pub readonly season: Int = 1,
   pub readonly plants: List<Plant> = [],
+  pub readonly nets: List<PlotNumber> = [],  // The plots that are netted this season.
   pub readonly packets: List<Packet> = [],
   plants_made: Int = 0,
   packets_made: Int = 0,
@@ -16,7 +17,13 @@ pub type Garden {
 pub Garden is store.Row
 pub Garden is Equal
 
-pub type Refusal = no_such_packet | held_back | too_few_seeds | no_room | no_such_plant
+pub type Refusal =
+  | no_such_packet
+  | held_back
+  | too_few_seeds
+  | no_room
+  | no_such_plant
+  | net_too_small
 
 // A garden starts with one packet of each variety.
 pub fn Garden.new(edit rng: Rng) -> Garden {
@@ -94,4 +101,25 @@ pub fn Garden.pull(edit self, plot: PlotNumber, numbers: [Int]) {
 
   @check_plants(plot, numbers)
   @plants.retain(plant => not (plant.plot == plot and numbers.has(plant.number)))
+}
+
+// Replaces the plot's earlier choice, so the plants that aren't listed won't flower.
+pub fn Garden.choose_flowering(edit self, plot: PlotNumber, numbers: [Int], is_netted: Bool) {
+  claim @packets == old @packets
+  claim if succeeds { @nets.has(plot) == is_netted }
+  claim every other: PlotNumber { other == plot or @nets.has(other) == (old @nets).has(other) }
+
+  @check_plants(plot, numbers)
+  if is_netted and Set.of(numbers).size > net_room { fail Refusal.net_too_small }
+
+  @plants = @plants.map(plant => {
+    if plant.plot == plot {
+      Plant { ..plant, is_flowering: numbers.has(plant.number) }
+    } else {
+      plant
+    }
+  })
+
+  @nets.retain(netted => netted != plot)
+  if is_netted { @nets.push(plot) }
 }

@@ -2,7 +2,7 @@
 import server/access_test { Customer }
 import server/request_search
 import server/scenarios { day, wait }
-import ./players { found_circle, invite, sign_up, sow, with_server }
+import ./players { found_circle, invite, let_flower, sign_up, sow, with_server }
 
 with scenarios
 
@@ -13,6 +13,7 @@ fn set_up_customer(name: Str) -> Customer {
   for member in [spare, neighbor] { invite(founder, circle, member) }
   expect sow(founder, circle, 1, 6).status() == 200
   expect founder.post("{circle}/plot/pull", `{"plants":[6]}`).status() == 200
+  expect let_flower(founder, circle, [1, 2, 3, 4], net: true).status() == 200
   leave = spare.new_request("DELETE", "{circle}/members/me", "")
   Customer { people: [founder, neighbor, spare], leavers: [(spare, leave)] }
 }

@@ -26,3 +26,10 @@ pub fn invite(member: TestClient, circle: Str, newcomer: TestClient) {
 pub fn sow(member: TestClient, circle: Str, packet: Int, count: Int) -> Reply {
   member.post("{circle}/plot/sow", json.object().put("packet", packet).put("count", count).finish())
 }
+
+pub fn let_flower(member: TestClient, circle: Str, plants: List<Int>, net: Bool) -> Reply {
+  member.put(
+    "{circle}/plot/flowering",
+    json.object().put("plants", plants).put("net", net).finish(),
+  )
+}

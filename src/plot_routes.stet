@@ -3,7 +3,7 @@ import json { Json }
 import server/http { Request, Response, SignedIn }
 import server/verbs { Verbs }
 import ./genes { Gene, Trait }
-import ./plants { Plant, PlantCount, plot_room }
+import ./plants { Bloom, Plant, PlantCount, plot_room }
 import ./state { Seat, database }
 import ./varieties { Variety }
 
@@ -11,6 +11,7 @@ pub fn add_routes(edit router: http.Router<Text>) {
   router.read("GET /circles/:id/plot", show)
   router.write("POST /circles/:id/plot/sow", sow_seed)
   router.write("POST /circles/:id/plot/pull", pull_plants)
+  router.write("PUT /circles/:id/plot/flowering", choose_flowering)
 }
 
 // This has the traits that the plant shows, and never those that it hides.
@@ -20,6 +21,8 @@ data PlantView is Json {
   packet: Int,
   sown_in: Int,
   traits: List<Trait>,
+  bloom: Bloom,
+  flowering: Bool,
 }
 
 fn plant_view(plant: Plant) -> PlantView {
@@ -29,15 +32,17 @@ fn plant_view(plant: Plant) -> PlantView {
     packet: plant.packet,
     sown_in: plant.sown_in,
     traits: Gene.all.map(gene => plant.genome.shows(gene)),
+    bloom: plant.bloom(),
+    flowering: plant.is_flowering,
   }
 }
 
-data PlotView is Json { season: Int, plot: Int, plants: List<PlantView> }
+data PlotView is Json { season: Int, plot: Int, net: Bool, plants: List<PlantView> }
 
 fn plot_view(seat: Seat) -> PlotView {
   garden = seat.circle.garden
   plants = garden.plants_in(seat.plot).map(plant => plant_view(plant))
-  PlotView { season: garden.season, plot: seat.plot, plants }
+  PlotView { season: garden.season, plot: seat.plot, net: garden.nets.has(seat.plot), plants }
 }
 
 fn show(caller: SignedIn<Text>, request: Request, id: Str) -> PlotView {
@@ -60,6 +65,21 @@ data Pulling is Json { plants: PlantNumbers }
 fn pull_plants(caller: SignedIn<Text>, request: Request, id: Str, pulling: Pulling) -> Response {
   database.write(request, caller, (state, tx) => {
     seat = state.tend(tx, id, (garden, plot) => garden.pull(plot, pulling.plants))
+    http.json_of(200, plot_view(seat))
+  })
+}
+
+data Flowering is Json { plants: PlantNumbers, net: Bool }
+
+fn choose_flowering(
+  caller: SignedIn<Text>,
+  request: Request,
+  id: Str,
+  choice: Flowering,
+) -> Response {
+  database.write(request, caller, (state, tx) => {
+    seat =
+      state.tend(tx, id, (garden, plot) => garden.choose_flowering(plot, choice.plants, choice.net))
     http.json_of(200, plot_view(seat))
   })
 }

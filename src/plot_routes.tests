@@ -1,6 +1,6 @@
 import tasks
 import server/scenarios
-import ./players { found_circle, invite, sign_up, sow, with_server }
+import ./players { found_circle, invite, let_flower, sign_up, sow, with_server }
 
 with scenarios
 
@@ -60,5 +60,36 @@ test "whatever fails, a sowing that's retried takes its seed once" {
     expect sow(keyed, circle, 1, 10).status() == 200
     expect ann.get("{circle}/plot").int_at("plants.size") == 10
     expect ann.get("{circle}/packets").int_at("packets.0.seeds") == 90
+  })
+}
+
+test "a net fits over eight plants in flower, and each choice replaces the last" {
+  with_server(() => {
+    ann = sign_up("ann")
+    circle = found_circle(ann)
+    expect sow(ann, circle, 1, 10).json_at("plants.0.flowering") == "false"
+
+    nine = List.filled_by(9, i => i + 1)
+    expect let_flower(ann, circle, nine, net: true).text_at("error") == "net_too_small"
+    expect let_flower(ann, circle, [11], net: false).text_at("error") == "no_such_plant"
+    expect let_flower(ann, circle, nine, net: false).json_at("plants.0.flowering") == "true"
+
+    netted = let_flower(ann, circle, copy nine[1..], net: true)
+    expect netted.json_at("net") == "true"
+    expect netted.json_at("plants.0.flowering") == "false"
+    expect netted.json_at("plants.1.flowering") == "true"
+    expect let_flower(ann, circle, [], net: false).json_at("net") == "false"
+  })
+}
+
+test "neighbors see what will flower, and when" {
+  with_server(() => {
+    (ann, bo) = (sign_up("ann"), sign_up("bo"))
+    circle = found_circle(ann)
+    invite(ann, circle, bo)
+    _ = sow(ann, circle, 3, 5)
+    bloom = let_flower(ann, circle, [2], net: true).json_at("plants.1.bloom")
+    expect bo.get(circle).json_at("flowering")
+      == `[{"plot":1,"net":true,"variety":"nevoa","bloom":` + bloom + `,"plants":1}]`
   })
 }

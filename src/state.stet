@@ -156,5 +156,6 @@ fn other_members(circle: Circle?, user_id: Str) -> List<Member> {
 fn spares_neighbors(was: Circle, now: Circle, user_id: Str) -> Bool {
   own = was.plot_of(user_id)
   was.garden.plants.filter(plant => own != plant.plot)
-    == now.garden.plants.filter(plant => own != plant.plot)
+      == now.garden.plants.filter(plant => own != plant.plot)
+    and was.garden.nets.filter(plot => own != plot) == now.garden.nets.filter(plot => own != plot)
 }

@@ -34,4 +34,6 @@ test "a member tends only their own plot" {
   expect broken_rule("ann", circle => circle.garden.sow(1, 1, 5)) is none
   expect broken_rule("ann", circle => circle.garden.sow(2, 1, 5))
     == "a member tends only their own plot"
+  expect broken_rule("ann", circle => circle.garden.choose_flowering(2, [], is_netted: true))
+    == "a member tends only their own plot"
 }
