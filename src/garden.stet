@@ -1,9 +1,11 @@
 // One circle's game: all that it grows and stores.
 import random { Rng }
 import server/store
+import ./harvest { Harvest }
 import ./plants { Plant, PlantCount, PlotNumber, net_room, plot_room }
 import ./seeds { Packet, Seed }
 import ./varieties { Variety }
+import ./pollen
 
 pub type Garden {
   pub readonly season: Int = 1,
@@ -123,3 +125,48 @@ pub fn Garden.choose_flowering(edit self, plot: PlotNumber, numbers: [Int], is_n
   @nets.retain(netted => netted != plot)
   if is_netted { @nets.push(plot) }
 }
+
+// What happened when a season ended.
+pub data Outcome { harvests: List<Harvest>, seeds_expired: Int }
+
+// Ends the season. The flowers set seed, and the stored seed grows a season older.
+pub fn Garden.close_season(edit self, edit rng: Rng) -> Outcome {
+  claim @season == old @season + 1
+
+  // Every seed on the shelf was there before, or has two parents here that were able to cross.
+  claim every packet in @packets {
+    every seed in packet.seeds {
+      @season <= seed.last_season
+        and (seeds.is_stored(seed, old @packets)
+          or pollen.has_fair_parents(seed.genome, old @plants, old @nets))
+    }
+  }
+
+  // No viable seed is thrown away.
+  claim every packet in old @packets {
+    every seed in packet.seeds {
+      if @season <= seed.last_season {
+        any kept in @packets { kept.number == packet.number and kept.seeds.has(seed) }
+      }
+    }
+  }
+
+  var crosses = pollen.pollinate(@plants, @nets, edit rng)
+  rng.shuffle(edit crosses)  // Sowing takes a packet's first seeds, which mustn't all be sisters.
+  new_packets = harvest.fill_packets(crosses, @season, @packets_made + 1, edit rng)
+  old_packets = seeds.aged(@packets, @season + 1)
+  outcome = Outcome {
+    harvests: new_packets.map(packet => harvest.describe(packet, crosses)),
+    seeds_expired: seed_count(@packets) - seed_count(old_packets),
+  }
+
+  // A cabbage dies once it has flowered, or else at the end of its second season.
+  @plants = @plants.filter(plant => not plant.is_flowering and plant.sown_in == @season)
+  @nets = []
+  @packets_made += new_packets.size
+  @packets = old_packets + new_packets
+  @season += 1
+  outcome
+}
+
+fn seed_count(packets: [Packet]) -> Int { packets.sum(packet => packet.seeds.size) }

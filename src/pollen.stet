@@ -75,6 +75,10 @@ pub spec fn is_fair(cross: Cross, plants: [Plant], nets: [PlotNumber]) -> Bool {
     and cross.genome.is_child_of(cross.mother.genome, cross.father.genome)
 }
 
+pub spec fn has_fair_parents(genome: Genome, plants: [Plant], nets: [PlotNumber]) -> Bool {
+  any cross: Cross { cross.genome == genome and is_fair(cross, plants, nets) }
+}
+
 // Returns the season's seed. Each seed has a father of its own, and a plant that no pollen reaches
 // sets none.
 pub fn pollinate(plants: [Plant], nets: [PlotNumber], edit rng: Rng) -> List<Cross> {

@@ -27,3 +27,31 @@ pub data Packet {
 }
 
 pub fn Packet.is_open_to(self, plot: PlotNumber) -> Bool { not @is_held_back or @keeper == plot }
+
+// Returns the packets with just their seeds that can still be sown in `season`. A packet that's
+// left empty is thrown away.
+pub fn aged(packets: [Packet], season: Int) -> List<Packet> {
+  claim every packet in result {
+    every seed in packet.seeds { season <= seed.last_season and is_stored(seed, packets) }
+  }
+
+  // No viable seed is thrown away.
+  claim every packet in packets {
+    every seed in packet.seeds {
+      if season <= seed.last_season {
+        any kept in result { kept.number == packet.number and kept.seeds.has(seed) }
+      }
+    }
+  }
+
+  packets
+    .map(packet => Packet {
+      ..packet,
+      seeds: packet.seeds.filter(seed => season <= seed.last_season),
+    })
+    .filter(packet => not packet.seeds.is_empty())
+}
+
+pub spec fn is_stored(seed: Seed, packets: [Packet]) -> Bool {
+  any packet in packets { packet.seeds.has(seed) }
+}
