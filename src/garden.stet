@@ -1,6 +1,7 @@
 // One circle's game: all that it grows and stores.
 import random { Rng }
 import server/store
+import ./genes { Genome, Trait }
 import ./harvest { Harvest }
 import ./plants { Plant, PlantCount, PlotNumber, net_room, plot_room }
 import ./seeds { Packet, Seed }
@@ -12,9 +13,17 @@ pub type Garden {
   pub readonly plants: List<Plant> = [],
   pub readonly nets: List<PlotNumber> = [],  // The plots that are netted this season.
   pub readonly packets: List<Packet> = [],
+  pub readonly lost: List<Trait> = [],  // In the order that they were declared.
   plants_made: Int = 0,
   packets_made: Int = 0,
 }
+  // Nothing carries a trait that has been declared lost, so it can never turn up again.
+  // allow(slow-guard): there are only 32 traits.
+  claim every gone in @lost {
+    (every plant in @plants { not plant.genome.carries(gone) }) and every packet in @packets {
+      every seed in packet.seeds { not seed.genome.carries(gone) }
+    }
+  }
 
 pub Garden is store.Row
 pub Garden is Equal
@@ -127,7 +136,7 @@ pub fn Garden.choose_flowering(edit self, plot: PlotNumber, numbers: [Int], is_n
 }
 
 // What happened when a season ended.
-pub data Outcome { harvests: List<Harvest>, seeds_expired: Int }
+pub data Outcome { harvests: List<Harvest>, seeds_expired: Int, lost: List<Trait> }
 
 // Ends the season. The flowers set seed, and the stored seed grows a season older.
 pub fn Garden.close_season(edit self, edit rng: Rng) -> Outcome {
@@ -151,22 +160,56 @@ pub fn Garden.close_season(edit self, edit rng: Rng) -> Outcome {
     }
   }
 
+  // A trait is declared lost once, in the season that leaves it with no carrier.
+  claim @lost == old @lost + result.lost
+  claim every wanted: Trait {
+    result.lost.has(wanted)
+      == (not (old @lost).has(wanted) and not is_carried(wanted, @plants, @packets))
+  }
+
   var crosses = pollen.pollinate(@plants, @nets, edit rng)
   rng.shuffle(edit crosses)  // Sowing takes a packet's first seeds, which mustn't all be sisters.
   new_packets = harvest.fill_packets(crosses, @season, @packets_made + 1, edit rng)
   old_packets = seeds.aged(@packets, @season + 1)
+  packets = old_packets + new_packets
+
+  // A cabbage dies once it has flowered, or else at the end of its second season.
+  plants = @plants.filter(plant => not plant.is_flowering and plant.sown_in == @season)
+
   outcome = Outcome {
     harvests: new_packets.map(packet => harvest.describe(packet, crosses)),
     seeds_expired: seed_count(@packets) - seed_count(old_packets),
+    lost: missing_traits(plants, packets).filter(missing => not @lost.has(missing)),
   }
 
-  // A cabbage dies once it has flowered, or else at the end of its second season.
-  @plants = @plants.filter(plant => not plant.is_flowering and plant.sown_in == @season)
-  @nets = []
-  @packets_made += new_packets.size
-  @packets = old_packets + new_packets
-  @season += 1
+  self = Garden {
+    season: @season + 1,
+    plants,
+    nets: [],
+    packets,
+    lost: @lost + outcome.lost,
+    plants_made: @plants_made,
+    packets_made: @packets_made + new_packets.size,
+  }
+
   outcome
 }
 
 fn seed_count(packets: [Packet]) -> Int { packets.sum(packet => packet.seeds.size) }
+
+fn missing_traits(plants: [Plant], packets: [Packet]) -> List<Trait> {
+  claim every wanted: Trait {
+    result.has(wanted) == not is_carried(wanted, plants, packets)
+  }
+
+  Trait.all.filter(wanted => {
+    not plants.any(plant => plant.genome.carries(wanted))
+      and not packets.any(packet => packet.seeds.any(seed => seed.genome.carries(wanted)))
+  })
+}
+
+spec fn is_carried(wanted: Trait, plants: [Plant], packets: [Packet]) -> Bool {
+  (any plant in plants { plant.genome.carries(wanted) }) or any packet in packets {
+    any seed in packet.seeds { seed.genome.carries(wanted) }
+  }
+}

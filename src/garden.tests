@@ -49,3 +49,37 @@ test "stored seed keeps for two to five seasons" {
   expect expired[0] == 0 and expired[1..].all(count => 70 < count < 130)
   expect expired.sum() == 400 and garden.packets.is_empty()
 }
+
+test "a trait isn't lost while one standing plant carries it" {
+  var rng = random.new(1), garden = Garden(edit rng)
+  for _ in 1..5 { _ = garden.close_season(edit rng) }
+  garden.sow(1, 1, 1)
+  last_plant = garden.plants[0].genome
+
+  // The last of the founding seed expires in the fifth season.
+  _ = garden.close_season(edit rng)
+  expect garden.packets.is_empty()
+  expect Trait.all.all(wanted => garden.lost.has(wanted) != last_plant.carries(wanted))
+
+  expect garden.close_season(edit rng).lost
+    == Trait.all.filter(wanted => last_plant.carries(wanted))
+  expect garden.close_season(edit rng).lost.is_empty() and garden.lost.size == 32
+}
+
+// Plays one plot of Roxa from its latest seed, and says whether its rare hidden trait survives.
+fn keeps_honeyed(seed: Int, plant_count: PlantCount) -> Bool {
+  var rng = random.new(seed), garden = Garden(edit rng)
+  for _ in 0..6 {
+    packet = garden.packets.last_where(packet => packet.variety == :roxa) else panic("no Roxa")
+    garden.grow(1, packet.number, plant_count)
+    _ = garden.close_season(edit rng)
+  }
+
+  not garden.lost.has(:honeyed)
+}
+
+test "small harvests lose a rare trait more often than large ones" {
+  small = List.filled_by(40, seed => keeps_honeyed(seed, 4)).count(kept => kept)
+  large = List.filled_by(40, seed => keeps_honeyed(seed, 24)).count(kept => kept)
+  expect small < 16 and large > 24
+}
