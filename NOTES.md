@@ -22,3 +22,7 @@
 - A member can be in 10 circles at most.
 - A circle's invitation is replaced whenever a member leaves. Deleting an account leaves every circle.
 - When its last member leaves, a circle is deleted with all that it had.
+- A circle's first season starts when it's founded, and each ends at that time of the week.
+- After an outage, the season that was open ends and the missed ones aren't played. The next ends at
+  the first usual time that's at least half a week away.
+- A move that arrives after a season has ended belongs to the next.

@@ -1,5 +1,5 @@
 // A seed circle and its members.
-import ./garden { Garden }
+import ./garden { Garden, Outcome }
 import ./plants { PlotNumber, plot_count }
 
 pub type CircleName = Text
@@ -13,7 +13,11 @@ pub data Circle {
   invitation: Text,  // Whoever has this code may join.
   members: List<Member>,
   garden: Garden,
+  season_ends_at: Moment?,  // It's none once the game is over.
 }
+
+// The record of a past season.
+pub data Report { ended_at: Moment, outcome: Outcome }
 
 pub fn Circle.plot_of(self, member_id: Str) -> PlotNumber? {
   @members.first_where(member => member.id == member_id)?.plot

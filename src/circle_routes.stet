@@ -1,8 +1,11 @@
 // The routes for founding, joining and leaving a circle.
 import json { Json }
+import settings
 import server/http { Created, Reply, Request, Response, SignedIn }
 import server/verbs { Verbs }
+import ./calendar { Calendar }
 import ./circle { Circle, CircleName }
+import ./genes { Trait }
 import ./plants { Bloom, PlotNumber }
 import ./state { database }
 import ./varieties { Variety }
@@ -21,14 +24,18 @@ data MemberView is Json { name: Text, plot: Int }
 // What can be seen of a plot over the fence, which is enough to plan around its pollen.
 data StandView is Json { plot: Int, net: Bool, variety: Variety, bloom: Bloom, plants: Int }
 
-data CircleView is Json {
+data CircleView {
   id: Text,
   name: Text,
   invitation: Text,
   season: Int,
+  season_ends_at: Moment?,
+  lost: List<Trait>,
   members: List<MemberView>,
   flowering: List<StandView>,
 }
+
+CircleView is Json { writes_null = true }
 
 fn stand_views(garden: Garden) -> List<StandView> {
   var counts = Map<(PlotNumber, Variety, Bloom), Int>()
@@ -50,6 +57,8 @@ fn circle_view(id: Str, circle: Circle) -> CircleView {
     name: circle.name,
     invitation: circle.invitation,
     season: circle.garden.season,
+    season_ends_at: circle.season_ends_at,
+    lost: circle.garden.lost,
     members,
     flowering: stand_views(circle.garden),
   }
@@ -59,7 +68,7 @@ data NewCircle is Json { name: CircleName }
 
 fn found(caller: SignedIn<Text>, request: Request, new: NewCircle) -> Response {
   database.write(request, caller, (state, tx) => {
-    (id, circle) = state.found_circle(edit tx, new.name)
+    (id, circle) = state.found_circle(edit tx, new.name, settings.Given<Calendar>.get())
     tx.mark_response_secret()  // It has the invitation.
     Created(circle_view(id, circle)).respond()
   })

@@ -195,6 +195,9 @@ pub fn Garden.close_season(edit self, edit rng: Rng) -> Outcome {
   outcome
 }
 
+// The game is over once there's nothing left to grow.
+pub fn Garden.is_barren(self) -> Bool { @plants.is_empty() and seed_count(@packets) == 0 }
+
 fn seed_count(packets: [Packet]) -> Int { packets.sum(packet => packet.seeds.size) }
 
 fn missing_traits(plants: [Plant], packets: [Packet]) -> List<Trait> {

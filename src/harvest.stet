@@ -1,4 +1,5 @@
 // Putting a season's seed into packets.
+import json { Json }
 import random { Rng }
 import ./plants { PlotNumber, plot_count }
 import ./pollen { Cross }
@@ -49,6 +50,8 @@ pub data Harvest {
   fathered_by_other_plots: Int,
   fathered_by_other_varieties: Int,
 }
+
+pub Harvest is Json
 
 pub fn describe(packet: Packet, crosses: [Cross]) -> Harvest {
   picked = crosses.filter(cross => is_picked_from(cross, packet.keeper, packet.variety))

@@ -8,8 +8,10 @@ import server/http
 import server/members
 import server/saved_state
 import ./accounts
+import ./calendar { Calendar }
 import ./circle_routes
 import ./plot_routes
+import ./season_routes
 import ./seed_routes
 import ./state { database }
 
@@ -17,6 +19,7 @@ fn add_routes(edit router: http.Router<Text>) {
   accounts.add_routes(edit router)
   circle_routes.add_routes(edit router)
   plot_routes.add_routes(edit router)
+  season_routes.add_routes(edit router)
   seed_routes.add_routes(edit router)
   router.health("/healthz", () => true)
 }
@@ -25,15 +28,22 @@ fn sign_in(request: http.SignInRequest) -> auth.SignIn<Text> {
   members.identify_caller(request, database.members())
 }
 
+fn read_calendar() -> Calendar {
+  season_length = settings.duration("SEASON") else return Calendar {}
+  if not (1s <= season_length <= 168h) { fail settings.invalid("SEASON", "it must be 1s to 168h") }
+  Calendar { season_length }
+}
+
 fn main() {
   system.private_file_modes()  // so that this machine's other users can't read what it saves
   host = settings.host("HOST") else "127.0.0.1"
   port = settings.port("PORT") else 8080
+  calendar = read_calendar()
   http_config = http.Config { max_body: 65_536, logged_params: ["id"] }
 
   // Check the settings first, since opening the data may upgrade it, and that can't be undone.
   http_config.validate(host)
-  with saved_state.Store = database.open() {
+  with saved_state.Store = database.open(), settings.Given = settings.give(calendar) {
     cores.each(config.core_count(port), _ => {
       http.serve(
         host,

@@ -1,10 +1,14 @@
 // Tests of the whole server, which find each route by themselves.
 import server/access_test { Customer }
 import server/request_search
-import server/scenarios { day, wait }
-import ./players { found_circle, invite, let_flower, sign_up, sow, with_server }
+import server/scenarios { day, move_clock, wait }
+import ./players { found_circle, invite, let_flower, pass_week, sign_up, sow, with_server }
 
 with scenarios
+
+// With these, a set-up can pass a season while its sessions are still fresh enough to delete their
+// accounts, and a search meets the ends of many seasons.
+fn with_short_seasons(scene: fn()) { scenarios.run(main, settings: ["SEASON=2m"], scene) }
 
 // A customer is one circle.
 fn set_up_customer(name: Str) -> Customer {
@@ -14,19 +18,22 @@ fn set_up_customer(name: Str) -> Customer {
   expect sow(founder, circle, 1, 6).status() == 200
   expect founder.post("{circle}/plot/pull", `{"plants":[6]}`).status() == 200
   expect let_flower(founder, circle, [1, 2, 3, 4], net: true).status() == 200
+  move_clock(2m)
+  wait(5s)
+  expect sow(founder, circle, 2, 4).status() == 200
   leave = spare.new_request("DELETE", "{circle}/members/me", "")
   Customer { people: [founder, neighbor, spare], leavers: [(spare, leave)] }
 }
 
 test "each route keeps circles apart" {
   set_time_limit(5m)
-  access_test.run(with_server, set_up_customer, [
+  access_test.run(with_short_seasons, set_up_customer, [
     :shared_input("POST /circles/:id/members", "invitation"),  // It works for whoever has it.
   ])
 }
 
 test "no sequence of requests breaks a rule" (seed: request_search.Seed) {
-  request_search.run(with_server, seed, set_up_customer)
+  request_search.run(with_short_seasons, seed, set_up_customer)
 }
 
 test "an old session needs the password to delete the account" {

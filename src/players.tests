@@ -1,6 +1,6 @@
 // Steps that the scenes share.
 import json
-import server/scenarios { Reply, TestClient, anonymous, as_user }
+import server/scenarios { Reply, TestClient, anonymous, as_user, day, move_clock, wait }
 import ./main
 
 pub fn with_server(scene: fn()) { scenarios.run(main.main, scene) }
@@ -32,4 +32,10 @@ pub fn let_flower(member: TestClient, circle: Str, plants: List<Int>, net: Bool)
     "{circle}/plot/flowering",
     json.object().put("plants", plants).put("net", net).finish(),
   )
+}
+
+// Moves the clock on by a week, and gives the server time to end the season.
+pub fn pass_week() {
+  move_clock(day * 7)
+  wait(5s)
 }

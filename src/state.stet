@@ -6,23 +6,29 @@ import uuid
 import server/http { SignedIn }
 import server/saved_state { Tx }
 import server/store
-import ./circle { Circle, CircleName, Member }
+import ./calendar { Calendar }
+import ./circle { Circle, CircleName, Member, Report }
 import ./garden { Garden, Refusal }
 import ./plants { PlotNumber }
 import ./refusals
 
 const max_circles_per_member = 10
 
-data CircleIndexes { member: store.Index<Text> }
+data CircleIndexes { member: store.Index<Text>, season_ends: store.Due }
 
 CircleIndexes is store.Indexes<Text, Circle> {
   fn add_keys(edit self, _id: Text, circle: Circle) {
     for member in circle.members { @member.add(member.id) }
+    @season_ends.add(circle.season_ends_at)
   }
 }
 
 // The tables are private, so a route can only reach a circle through the methods below.
-pub type State { circles: store.Table<Text, Circle, store.InMemory, CircleIndexes> = store.Table() }
+pub type State {
+  circles: store.Table<Text, Circle, store.InMemory, CircleIndexes> = store.Table(),
+  reports: store.Table<(Text, Int), Report> = store.Table(),  // by circle and season
+}
+
 pub State is store.Tables
 
 pub const database = saved_state.Database<State>.new()
@@ -48,6 +54,18 @@ pub fn State.circles_of(self, caller: SignedIn<Text>) -> List<(Text, Circle)> {
   @circles.all_with_key(it => it.member, caller.id).to_list()
 }
 
+// One page of a circle's past seasons, with their numbers, from the latest.
+pub fn State.reports_of(
+  self,
+  caller: SignedIn<Text>,
+  id: Str,
+  cursor: Str,
+  limit: Int,
+) -> store.Page<(Int, Report)> {
+  _ = @seat(caller, id)
+  @reports.all().under(id).reversed().page(cursor, limit, ((_, season), report) => (season, report))
+}
+
 fn new_rng() -> Rng { random.new(Random.below(Int.max_value())) }
 
 fn new_invitation() -> Text { "{uuid.v4(Random.bytes(16))}" }
@@ -64,7 +82,12 @@ fn State.check_quota(self, member_id: Str) {
 fn name_of_caller(tx: Tx) -> Text { error.found(tx.members.get(tx.user_id)).name }
 
 // Returns the new circle and its id. The caller gets the first plot.
-pub fn State.found_circle(edit self, edit tx: Tx, name: CircleName) -> (Text, Circle) {
+pub fn State.found_circle(
+  edit self,
+  edit tx: Tx,
+  name: CircleName,
+  calendar: Calendar,
+) -> (Text, Circle) {
   @check_quota(tx.user_id)
   founder = Member { id: tx.user_id, name: name_of_caller(tx), plot: 1 }
   id = tx.new_id()
@@ -74,6 +97,7 @@ pub fn State.found_circle(edit self, edit tx: Tx, name: CircleName) -> (Text, Ci
     invitation: new_invitation(),
     members: [founder],
     garden: Garden(edit rng),
+    season_ends_at: tx.now + calendar.season_length,
   }
 
   @circles.insert(id, circle)
@@ -98,7 +122,12 @@ pub fn State.leave_circle(edit self, tx: Tx, id: Str) {
   var circle = @seat_of(tx.user_id, id).circle
   circle.members.retain(member => member.id != tx.user_id)
   circle.invitation = new_invitation()  // The one who left knows the old one.
-  if circle.members.is_empty() { @circles.remove(id) } else { @circles.put(id, circle) }
+  if circle.members.is_empty() {
+    @circles.remove(id)
+    _ = @reports.remove_range(:under(id))
+  } else {
+    @circles.put(id, circle)
+  }
 }
 
 // Makes a move for the caller's own plot, and returns the circle as it is afterward.
@@ -114,9 +143,26 @@ pub fn State.tend(
   seat
 }
 
+pub fn State.season_ends(self) -> store.Times<Text> { @circles.times(it => it.season_ends) }
+
+pub fn State.end_season(edit self, tx: Tx, id: Str, calendar: Calendar) {
+  var circle = @circles.get(id) else panic("a circle that's due is there"), rng = new_rng()
+  due = circle.season_ends_at else panic("a circle that's due has a time")
+  season = circle.garden.season
+  outcome = circle.garden.close_season(edit rng)
+  circle.season_ends_at = if circle.garden.is_barren() {
+    none
+  } else {
+    calendar.next_end(due, tx.now)
+  }
+
+  @reports.insert((id, season), Report { ended_at: tx.now, outcome })
+  @circles.put(id, circle)
+}
+
 // The library calls this, as the member, once they've deleted their account.
 pub fn State.remove_member(edit self, edit tx: Tx, _member_id: Str) {
-  State { circles: _ } = self  // A new table won't compile until it's listed here.
+  State { circles: _, reports: _ } = self  // A new table won't compile until it's listed here.
   for id in @circles.all_with_key(it => it.member, tx.user_id).keys() { @leave_circle(tx, id) }
 }
 
@@ -125,13 +171,15 @@ pub State is saved_state.Stored {
 
   // This runs after every change. If a rule is broken, nothing is saved.
   fn rules(before: State, after: State, edit tx: Tx) {
-    State { circles } = after  // A new table won't compile until it's listed here.
+    State { circles, reports } = after  // A new table won't compile until it's listed here.
 
     by_member = circles.all_changes(before.circles, (_, was, now) => {
-      was?.plot_of(tx.user_id) is not none or now?.plot_of(tx.user_id) is not none
+      was?.plot_of(tx.user_id) is not none
+        or now?.plot_of(tx.user_id) is not none
+        or is_new_season(was, now)
     })
 
-    tx.guard_rule("only its members change a circle", by_member)
+    tx.guard_rule("within a season, only its members change a circle", by_member)
 
     own_seat_only = circles.all_changes(before.circles, (_, was, now) => {
       other_members(was, tx.user_id) == other_members(now, tx.user_id)
@@ -140,12 +188,33 @@ pub State is saved_state.Stored {
     tx.guard_rule("a member joins or leaves only by their own request", own_seat_only)
 
     own_plot_only = circles.all_changes(before.circles, (_, was, now) => match (was, now) {
-      (some(earlier), some(later)) => spares_neighbors(earlier, later, tx.user_id)
+      (some(earlier), some(later)) =>
+        is_new_season(was, now) or spares_neighbors(earlier, later, tx.user_id)
       else => true
     })
 
     tx.guard_rule("a member tends only their own plot", own_plot_only)
+
+    on_time = circles.all_changes(before.circles, (id, was, now) => match (was, now) {
+      (some(earlier), some(later)) if is_new_season(was, now) => {
+        earlier.season_ends_at is some(due)
+          and due <= tx.now
+          and later.garden.season == earlier.garden.season + 1
+          and reports.has((id, earlier.garden.season))
+      }
+      else => true
+    })
+
+    tx.guard_rule("a season ends once it's due, with a report", on_time)
+
+    reports_stand =
+      reports.all_changes(before.reports, ((id, _), was, _) => was is none or not circles.has(id))
+    tx.guard_rule("a report never changes", reports_stand)
   }
+}
+
+fn is_new_season(was: Circle?, now: Circle?) -> Bool {
+  was is some(earlier) and now is some(later) and earlier.garden.season != later.garden.season
 }
 
 fn other_members(circle: Circle?, user_id: Str) -> List<Member> {

@@ -1,26 +1,35 @@
 // These tests break each rule in `State.rules` on purpose. The routes never do, so nothing else
 // would notice if a rule were weakened or removed.
 
-// Returns the rule that `user_id` breaks by this edit of Ann's circle, if any.
-fn broken_rule(user_id: Str, make_edit: fn(edit Circle) fails Refusal) -> Text? {
-  var before = State {}, rng = random.new(1)
-  members = [Member { id: "ann", name: "Ann", plot: 1 }]
+const due = Moment.from_ms(1_800_000_000_000)
+
+// Returns the rule that `user_id` breaks by this edit, if any. The State has Ann's circle, "c",
+// which is in its second season.
+fn rule_broken_at(now: Moment, user_id: Str, make_edit: fn(edit State, Tx) fails Refusal) -> Text? {
+  var before = State {}, rng = random.new(1), tx = saved_state.fake_tx(user_id, now)
   before.circles.insert("c", Circle {
     name: "Horta",
     invitation: "code",
-    members,
+    members: [Member { id: "ann", name: "Ann", plot: 1 }],
     garden: Garden(edit rng),
+    season_ends_at: due - 168h,
   })
 
-  var after = copy before, tx = saved_state.fake_tx(user_id, Moment.epoch())
-  _ = after.circles.update("c", make_edit)
+  before.end_season(saved_state.fake_tx("", due - 168h), "c", Calendar {})
+  var after = copy before
+  make_edit(edit after, tx)
   saved_state.run_rules(before, after, edit tx)
   tx.broken_rule.map(rule => "{rule.text()}")
 }
 
-test "only its members change a circle" {
+fn broken_rule(user_id: Str, make_edit: fn(edit Circle) fails Refusal) -> Text? {
+  rule_broken_at(due, user_id, (state, _) => { _ = state.circles.update("c", make_edit) })
+}
+
+test "within a season, only its members change a circle" {
   expect broken_rule("ann", circle => circle.name = "Quinta") is none
-  expect broken_rule("eve", circle => circle.name = "Quinta") == "only its members change a circle"
+  expect broken_rule("eve", circle => circle.name = "Quinta")
+    == "within a season, only its members change a circle"
 }
 
 test "a member joins or leaves only by their own request" {
@@ -36,4 +45,19 @@ test "a member tends only their own plot" {
     == "a member tends only their own plot"
   expect broken_rule("ann", circle => circle.garden.choose_flowering(2, [], is_netted: true))
     == "a member tends only their own plot"
+}
+
+test "a season ends once it's due, with a report" {
+  rule = "a season ends once it's due, with a report"
+  expect rule_broken_at(due, "", (state, tx) => state.end_season(tx, "c", Calendar {})) is none
+  expect rule_broken_at(due - 1ms, "", (state, tx) => state.end_season(tx, "c", Calendar {}))
+    == rule
+
+  var rng = random.new(1)
+  expect broken_rule("ann", circle => { _ = circle.garden.close_season(edit rng) }) == rule
+}
+
+test "a report never changes" {
+  expect rule_broken_at(due, "ann", (state, _) => state.reports.remove(("c", 1)))
+    == "a report never changes"
 }

@@ -1,0 +1,75 @@
+import server/scenarios { becomes_true, day, kill, move_clock, start, stored_rows, wait }
+import ./main
+import ./players { found_circle, let_flower, pass_week, sign_up, sow, with_server }
+
+with scenarios
+
+test "a season ends after a week, and its seed can be sown in the next" {
+  with_server(() => {
+    ann = sign_up("ann")
+    circle = found_circle(ann)
+    _ = sow(ann, circle, 1, 10)
+    _ = let_flower(ann, circle, [1, 2, 3, 4, 5, 6], net: true)
+    expect ann.get(circle).text_at("season_ends_at").starts_with("2027-03-08T09:00")
+
+    move_clock(day * 7 - 1m)
+    wait(30s)
+    expect ann.get(circle).int_at("season") == 1
+    wait(1m)
+    expect ann.get(circle).int_at("season") == 2
+    expect ann.get(circle).text_at("season_ends_at").starts_with("2027-03-15T09:00")
+
+    expect ann.get("{circle}/seasons").json_at("seasons.0.harvests")
+      == `[{"packet":5,"plot":1,"variety":"roxa","seeds":18,"mothers":6,"fathered_by_other_plots":0,"fathered_by_other_varieties":0}]`
+    expect ann.get("{circle}/packets").text_at("packets.4.keeper") == "ann"
+    expect sow(ann, circle, 5, 18).int_at("plants.size") == 4 + 18
+  })
+}
+
+test "a server that was down for three weeks plays only the season that was open" {
+  with_server(() => {
+    ann = sign_up("ann")
+    circle = found_circle(ann)
+    kill()
+    move_clock(day * 22)
+    start([])
+    wait(1m)
+    expect ann.get(circle).int_at("season") == 2
+    expect ann.get(circle).text_at("season_ends_at").starts_with("2027-03-29T09:00")
+  })
+}
+
+test "whatever fails as a season ends, it's played once" {
+  with_server(() => {
+    ann = sign_up("ann")
+    circle = found_circle(ann)
+    _ = sow(ann, circle, 1, 4)
+    _ = let_flower(ann, circle, [1, 2, 3, 4], net: false)
+    simulate(() => pass_week())
+
+    expect becomes_true(5m, () => ann.get(circle).int_at("season") == 2)
+    expect ann.get("{circle}/seasons").int_at("seasons.size") == 1
+    expect ann.get("{circle}/packets").int_at("packets.size") == 5
+    expect ann.get("{circle}/packets").int_at("packets.4.seeds") == 16
+  })
+}
+
+test "a circle that sows nothing loses every trait, and its game ends" {
+  scenarios.run(main.main, settings: ["SEASON=1m"], () => {
+    ann = sign_up("ann")
+    circle = found_circle(ann)
+    wait(8m)
+    expect ann.get(circle).int_at("season") == 6
+    expect ann.get(circle).json_at("season_ends_at") == "null"
+    expect ann.get(circle).int_at("lost.size") == 32
+
+    latest = ann.get("{circle}/seasons?limit=3")
+    expect latest.int_at("seasons.size") == 3 and latest.int_at("seasons.0.season") == 5
+    earliest = ann.get("{circle}/seasons?from={latest.text_at("next")}")
+    expect earliest.int_at("seasons.size") == 2 and earliest.json_at("next") == "null"
+    expect earliest.json_at("seasons.1.lost") == "[]"
+
+    expect ann.delete("{circle}/members/me").status() == 204
+    expect stored_rows("reports").is_empty()
+  })
+}
