@@ -21,6 +21,8 @@
 ## Other rules
 - A member can be in 10 circles at most.
 - A circle's invitation is replaced whenever a member leaves. Deleting an account leaves every circle.
+- A plot that's given up keeps its plants, its choices and its packets, which are no longer held
+  back. The next member to take the plot gets them.
 - When its last member leaves, a circle is deleted with all that it had.
 - A circle's first season starts when it's founded, and each ends at that time of the week.
 - After an outage, the season that was open ends and the missed ones aren't played. The next ends at

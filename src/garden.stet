@@ -30,6 +30,7 @@ pub Garden is Equal
 
 pub type Refusal =
   | no_such_packet
+  | not_keeper
   | held_back
   | too_few_seeds
   | no_room
@@ -97,6 +98,29 @@ pub fn Garden.sow(edit self, plot: PlotNumber, packet_number: Int, count: PlantC
   @plants.extend(seedlings)
   @plants_made += count
   @packets[at].seeds = copy packet.seeds[count..]
+}
+
+// Only its keeper can sow from a packet that's held back.
+pub fn Garden.hold_back(edit self, plot: PlotNumber, packet_number: Int, is_held_back: Bool) {
+  claim @packets.size == (old @packets).size
+  claim every at, packet in old @packets {
+    @packets[at].seeds == packet.seeds and (packet.keeper == plot or @packets[at] == packet)
+  }
+
+  at = @place_of_packet(packet_number)
+  if @packets[at].keeper != plot { fail Refusal.not_keeper }
+  @packets[at].is_held_back = is_held_back
+}
+
+// A plot that's given up keeps its plants and packets for whoever takes it next. Until then, anyone
+// may borrow its seed, which would otherwise die on the shelf.
+pub fn Garden.give_up(edit self, plot: PlotNumber) {
+  claim @packets.size == (old @packets).size
+  claim every at, packet in old @packets { @packets[at].seeds == packet.seeds }
+
+  @packets = @packets.map(packet => {
+    if packet.keeper == plot { Packet { ..packet, is_held_back: false } } else { packet }
+  })
 }
 
 fn Garden.check_plants(self, plot: PlotNumber, numbers: [Int]) {

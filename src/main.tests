@@ -21,6 +21,7 @@ fn set_up_customer(name: Str) -> Customer {
   move_clock(2m)
   wait(5s)
   expect sow(founder, circle, 2, 4).status() == 200
+  expect founder.put("{circle}/packets/5", `{"held_back":true}`).status() == 204
   leave = spare.new_request("DELETE", "{circle}/members/me", "")
   Customer { people: [founder, neighbor, spare], leavers: [(spare, leave)] }
 }

@@ -8,6 +8,7 @@ pub fn to_error(refusal: Refusal) -> error.Error {
   match refusal {
     :no_such_packet => error.new(404, "The circle has no such packet.", code)
     :no_such_plant => error.new(404, "One of those plants isn't in your plot.", code)
+    :not_keeper => error.new(403, "Only a packet's keeper can hold it back or offer it.", code)
     :held_back => error.new(403, "That packet's keeper is holding it back.", code)
     :too_few_seeds => error.conflict("That packet doesn't have so many seeds.", code)
     :no_room => error.conflict("A plot has room for {plot_room} plants.", code)

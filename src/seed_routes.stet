@@ -1,6 +1,6 @@
 // The routes for the varieties, and for a circle's shelf of seed packets.
 import json { Json }
-import server/http { Anyone, Request, SignedIn }
+import server/http { Anyone, Request, Response, SignedIn }
 import server/verbs { Verbs }
 import ./circle { Circle }
 import ./genes { Trait }
@@ -11,6 +11,7 @@ import ./varieties { Variety }
 pub fn add_routes(edit router: http.Router<Text>) {
   router.read("GET /varieties", list_varieties)
   router.read("GET /circles/:id/packets", list_packets)
+  router.write("PUT /circles/:id/packets/:packet", hold_back)
 }
 
 data HeirloomView is Json { name: Trait, percent: Int }
@@ -67,5 +68,20 @@ fn list_packets(caller: SignedIn<Text>, request: Request, id: Str) -> PacketList
   database.read(request, state => {
     circle = state.seat(caller, id).circle
     PacketList { packets: circle.garden.packets.map(packet => packet_view(circle, packet)) }
+  })
+}
+
+data Holding is Json { held_back: Bool }
+
+fn hold_back(
+  caller: SignedIn<Text>,
+  request: Request,
+  id: Str,
+  packet: Int,
+  holding: Holding,
+) -> Response {
+  database.write(request, caller, (state, tx) => {
+    _ = state.tend(tx, id, (garden, plot) => garden.hold_back(plot, packet, holding.held_back))
+    http.empty(204)
   })
 }

@@ -1,5 +1,5 @@
-import server/scenarios { anonymous }
-import ./players { found_circle, sign_up, with_server }
+import server/scenarios { TestClient, anonymous }
+import ./players { found_circle, invite, let_flower, pass_week, sign_up, sow, with_server }
 
 with scenarios
 
@@ -18,5 +18,45 @@ test "a new circle has a packet of each variety" {
     expect shelf.int_at("packets.size") == 4
     expect shelf.json_at("packets.3")
       == `{"packet":4,"variety":"dourada","harvested_in":0,"plot":null,"keeper":null,"held_back":false,"seeds":100}`
+  })
+}
+
+// Returns a circle in which Ann has harvested packet 5, and Bo has the next plot.
+fn after_a_harvest(ann: TestClient, bo: TestClient) -> Text {
+  circle = found_circle(ann)
+  invite(ann, circle, bo)
+  _ = sow(ann, circle, 1, 4)
+  _ = let_flower(ann, circle, [1, 2, 3, 4], net: false)
+  pass_week()
+  circle
+}
+
+test "a harvest can be borrowed, except while its keeper holds it back" {
+  with_server(() => {
+    (ann, bo) = (sign_up("ann"), sign_up("bo"))
+    circle = after_a_harvest(ann, bo)
+    expect sow(bo, circle, 5, 2).int_at("plants.0.packet") == 5
+
+    expect ann.put("{circle}/packets/5", `{"held_back":true}`).status() == 204
+    expect bo.get("{circle}/packets").json_at("packets.4.held_back") == "true"
+    expect sow(bo, circle, 5, 2).text_at("error") == "held_back"
+    expect sow(ann, circle, 5, 2).status() == 200
+    expect bo.put("{circle}/packets/5", `{"held_back":false}`).text_at("error") == "not_keeper"
+    expect ann.put("{circle}/packets/1", `{"held_back":true}`).text_at("error") == "not_keeper"
+
+    expect ann.put("{circle}/packets/5", `{"held_back":false}`).status() == 204
+    expect sow(bo, circle, 5, 13).text_at("error") == "too_few_seeds"
+    expect sow(bo, circle, 5, 12).status() == 200
+  })
+}
+
+test "a member who leaves doesn't lock their seed away" {
+  with_server(() => {
+    (ann, bo) = (sign_up("ann"), sign_up("bo"))
+    circle = after_a_harvest(ann, bo)
+    expect ann.put("{circle}/packets/5", `{"held_back":true}`).status() == 204
+    expect ann.delete("{circle}/members/me").status() == 204
+    expect bo.get("{circle}/packets").json_at("packets.4.keeper") == "null"
+    expect sow(bo, circle, 5, 16).status() == 200
   })
 }

@@ -119,7 +119,9 @@ pub fn State.join_circle(edit self, tx: Tx, id: Str, invitation: Str) -> Circle 
 }
 
 pub fn State.leave_circle(edit self, tx: Tx, id: Str) {
-  var circle = @seat_of(tx.user_id, id).circle
+  seat = @seat_of(tx.user_id, id)
+  var circle = seat.circle
+  circle.garden.give_up(seat.plot)
   circle.members.retain(member => member.id != tx.user_id)
   circle.invitation = new_invitation()  // The one who left knows the old one.
   if circle.members.is_empty() {
@@ -193,7 +195,7 @@ pub State is saved_state.Stored {
       else => true
     })
 
-    tx.guard_rule("a member tends only their own plot", own_plot_only)
+    tx.guard_rule("a member tends only their own plot and seed", own_plot_only)
 
     on_time = circles.all_changes(before.circles, (id, was, now) => match (was, now) {
       (some(earlier), some(later)) if is_new_season(was, now) => {
@@ -227,4 +229,6 @@ fn spares_neighbors(was: Circle, now: Circle, user_id: Str) -> Bool {
   was.garden.plants.filter(plant => own != plant.plot)
       == now.garden.plants.filter(plant => own != plant.plot)
     and was.garden.nets.filter(plot => own != plot) == now.garden.nets.filter(plot => own != plot)
+    and was.garden.packets.filter(packet => packet.is_held_back and packet.keeper != own)
+      == now.garden.packets.filter(packet => packet.is_held_back and packet.keeper != own)
 }

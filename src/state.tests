@@ -4,7 +4,7 @@
 const due = Moment.from_ms(1_800_000_000_000)
 
 // Returns the rule that `user_id` breaks by this edit, if any. The State has Ann's circle, "c",
-// which is in its second season.
+// which is in its second season, and whose packet 5 was harvested in a plot that isn't hers.
 fn rule_broken_at(now: Moment, user_id: Str, make_edit: fn(edit State, Tx) fails Refusal) -> Text? {
   var before = State {}, rng = random.new(1), tx = saved_state.fake_tx(user_id, now)
   before.circles.insert("c", Circle {
@@ -13,6 +13,11 @@ fn rule_broken_at(now: Moment, user_id: Str, make_edit: fn(edit State, Tx) fails
     members: [Member { id: "ann", name: "Ann", plot: 1 }],
     garden: Garden(edit rng),
     season_ends_at: due - 168h,
+  })
+
+  _ = before.circles.update("c", circle => {
+    circle.garden.sow(2, 1, 8)
+    circle.garden.choose_flowering(2, [1, 2, 3, 4, 5, 6, 7, 8], is_netted: false)
   })
 
   before.end_season(saved_state.fake_tx("", due - 168h), "c", Calendar {})
@@ -39,12 +44,15 @@ test "a member joins or leaves only by their own request" {
     == "a member joins or leaves only by their own request"
 }
 
-test "a member tends only their own plot" {
+test "a member tends only their own plot and seed" {
   expect broken_rule("ann", circle => circle.garden.sow(1, 1, 5)) is none
+  expect broken_rule("ann", circle => circle.garden.sow(1, 5, 5)) is none
+  expect broken_rule("ann", circle => circle.garden.hold_back(2, 5, true))
+    == "a member tends only their own plot and seed"
   expect broken_rule("ann", circle => circle.garden.sow(2, 1, 5))
-    == "a member tends only their own plot"
+    == "a member tends only their own plot and seed"
   expect broken_rule("ann", circle => circle.garden.choose_flowering(2, [], is_netted: true))
-    == "a member tends only their own plot"
+    == "a member tends only their own plot and seed"
 }
 
 test "a season ends once it's due, with a report" {
