@@ -1,6 +1,7 @@
 // A seed circle and its members.
 import ./garden { Garden, Outcome }
 import ./plants { PlotNumber, plot_count }
+import ./score { VarietyScore }
 
 pub type CircleName = Text
   where 1 <= it.char_count() <= 80 and not it.is_blank(),
@@ -14,10 +15,11 @@ pub data Circle {
   members: List<Member>,
   garden: Garden,
   season_ends_at: Moment?,  // It's none once the game is over.
+  points: Int = 0,          // The total of all its seasons.
 }
 
 // The record of a past season.
-pub data Report { ended_at: Moment, outcome: Outcome }
+pub data Report { ended_at: Moment, outcome: Outcome, scores: List<VarietyScore> }
 
 pub fn Circle.plot_of(self, member_id: Str) -> PlotNumber? {
   @members.first_where(member => member.id == member_id)?.plot

@@ -30,6 +30,7 @@ data CircleView {
   invitation: Text,
   season: Int,
   season_ends_at: Moment?,
+  points: Int,
   lost: List<Trait>,
   members: List<MemberView>,
   flowering: List<StandView>,
@@ -58,6 +59,7 @@ fn circle_view(id: Str, circle: Circle) -> CircleView {
     invitation: circle.invitation,
     season: circle.garden.season,
     season_ends_at: circle.season_ends_at,
+    points: circle.points,
     lost: circle.garden.lost,
     members,
     flowering: stand_views(circle.garden),

@@ -9,6 +9,7 @@ import ./calendar { Calendar }
 import ./circle { Report }
 import ./genes { Trait }
 import ./harvest { Harvest }
+import ./score { VarietyScore }
 import ./state { State, database }
 
 pub fn add_routes(edit router: http.Router<Text>) {
@@ -26,6 +27,8 @@ data ReportView is Json {
   harvests: List<Harvest>,
   seeds_expired: Int,
   lost: List<Trait>,
+  points: Int,
+  varieties: List<VarietyScore>,
 }
 
 fn report_view(season: Int, report: Report) -> ReportView {
@@ -35,6 +38,8 @@ fn report_view(season: Int, report: Report) -> ReportView {
     harvests: report.outcome.harvests,
     seeds_expired: report.outcome.seeds_expired,
     lost: report.outcome.lost,
+    points: score.total(report.scores),
+    varieties: report.scores,
   }
 }
 

@@ -26,6 +26,19 @@ test "a season ends after a week, and its seed can be sown in the next" {
   })
 }
 
+test "each season's points are added to the circle's" {
+  with_server(() => {
+    ann = sign_up("ann")
+    circle = found_circle(ann)
+    for _ in 0..2 { pass_week() }
+
+    reports = ann.get("{circle}/seasons")
+    first = [0, 1, 2, 3].sum(i => reports.int_at("seasons.1.varieties.{i}.points"))
+    expect reports.int_at("seasons.1.points") == first and first > 300
+    expect ann.get(circle).int_at("points") == first + reports.int_at("seasons.0.points")
+  })
+}
+
 test "a server that was down for three weeks plays only the season that was open" {
   with_server(() => {
     ann = sign_up("ann")

@@ -11,6 +11,7 @@ import ./circle { Circle, CircleName, Member, Report }
 import ./garden { Garden, Refusal }
 import ./plants { PlotNumber }
 import ./refusals
+import ./score
 
 const max_circles_per_member = 10
 
@@ -152,13 +153,15 @@ pub fn State.end_season(edit self, tx: Tx, id: Str, calendar: Calendar) {
   due = circle.season_ends_at else panic("a circle that's due has a time")
   season = circle.garden.season
   outcome = circle.garden.close_season(edit rng)
+  scores = score.score_garden(circle.garden)
+  circle.points += score.total(scores)
   circle.season_ends_at = if circle.garden.is_barren() {
     none
   } else {
     calendar.next_end(due, tx.now)
   }
 
-  @reports.insert((id, season), Report { ended_at: tx.now, outcome })
+  @reports.insert((id, season), Report { ended_at: tx.now, outcome, scores })
   @circles.put(id, circle)
 }
 
