@@ -83,3 +83,79 @@ test "small harvests lose a rare trait more often than large ones" {
   large = List.filled_by(40, seed => keeps_honeyed(seed, 24)).count(kept => kept)
   expect small < 16 and large > 24
 }
+
+type Plot = Int where 1 <= it <= 3
+
+// A packet or a plant is named by its place, counted around, so that most moves find one.
+type Move =
+  | sow(Plot, u8, PlantCount)
+  | flower(Plot, u8, Bool)
+  | pull(Plot, u8)
+  | hold_back(Plot, u8, Bool)
+  | give_up(Plot)
+  | close
+
+fn Garden.packet_at(self, place: u8) -> Int {
+  if @packets.is_empty() { fail Refusal.no_such_packet }
+  @packets[place % @packets.size].number
+}
+
+fn Garden.last_plants(self, plot: Plot, count: u8) -> List<Int> {
+  @plants_in(plot).last_items(count).map(plant => plant.number)
+}
+
+fn Garden.make(edit self, move: Move, edit rng: Rng) {
+  match move {
+    :sow(plot, place, count) => @sow(plot, @packet_at(place), count)
+    :flower(plot, count, is_netted) => @choose_flowering(plot, @last_plants(plot, count), is_netted)
+    :pull(plot, count) => @pull(plot, @last_plants(plot, count))
+    :hold_back(plot, place, is_held_back) => @hold_back(plot, @packet_at(place), is_held_back)
+    :give_up(plot) => @give_up(plot)
+    :close => {
+      before = seed_count(@packets)
+      outcome = @close_season(edit rng)
+      harvested = outcome.harvests.sum(made => made.seeds)
+      expect seed_count(@packets) == before + harvested - outcome.seeds_expired
+    }
+  }
+}
+
+// This reads the genes by itself, to check `carries` too.
+fn traits_present(garden: Garden) -> List<Trait> {
+  genomes = garden.plants.map(plant => plant.genome)
+    + garden.packets.flat_map(packet => packet.seeds.map(seed => seed.genome))
+
+  var is_present = [false; 32]
+  for genome in genomes {
+    for gene in 0..8 {
+      is_present[4 * gene + genome.from_mother[gene]] = true
+      is_present[4 * gene + genome.from_father[gene]] = true
+    }
+  }
+
+  Trait.all.filter(listed => is_present[Int(listed)])
+}
+
+test "no run of moves overfills a plot or a net, reuses a number or misreports a loss" (
+  seed: u8,
+  moves: List<Move>,
+) {
+  var rng = random.new(seed), garden = Garden(edit rng)
+  for move in moves {
+    before = copy garden
+    garden.make(move, edit rng) catch _ { expect garden == before }
+
+    for plot in 1..=3 {
+      plants = garden.plants_in(plot)
+      expect plants.size <= 24
+      if garden.nets.has(plot) { expect plants.count(plant => plant.is_flowering) <= 8 }
+    }
+
+    expect Set.of(garden.plants.map(plant => plant.number)).size == garden.plants.size
+    expect Set.of(garden.packets.map(packet => packet.number)).size == garden.packets.size
+    if move is :close {
+      present = traits_present(garden)
+      expect Trait.all.all(listed => garden.lost.has(listed) != present.has(listed))
+    }
+  }
+}
