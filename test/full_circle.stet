@@ -1,0 +1,88 @@
+// Plays the largest circle on the built server: twelve plots, all full and in flower, for as many
+// seasons as seed can keep. Then it kills the server, and looks for the game on the disk.
+import exec
+import json { Json }
+import settings
+import tasks
+import web
+
+const plots = 12
+const plants = 24
+const seasons = 5
+
+fn start() -> exec.Child {
+  program = settings.program("PROGRAM") else panic("PROGRAM isn't set")
+  options = exec.Start {
+    output: :pipe,
+    settings: [exec.EnvVar { name: "SEASON", value: "5s" }],
+    overrides: exec.any_environment(),
+  }
+
+  :started(server) = exec.start(program, options) else panic("the server didn't start")
+  if Exec.stream(server, :output)?.next() is none { panic("the server didn't start") }
+  server
+}
+
+data Session is Json { token: Text }
+data Circle is Json { id: Text, invitation: Text, season: Int, points: Int }
+data Plant is Json { plant: Int }
+data Plot is Json { plants: List<Plant> }
+data Harvest is Json { packet: Int, seeds: Int }
+data Report is Json { season: Int, points: Int, harvests: List<Harvest> }
+data Reports is Json { seasons: List<Report> }
+
+fn sign_up(url: Url, name: Str) -> web.Client {
+  var client = web.Client { site: web.site(url) }
+  login = json.object().put("name", name).put("password", "a long password").finish()
+  client.auth = web.bearer_from_secret(client.post_json<Session>("/join", login).token, url)
+  client
+}
+
+fn fill_plot(member: web.Client, id: Str, packet: Int) {
+  sowing = json.object().put("packet", packet).put("count", plants).finish()
+  numbers = member.post_json<Plot>("/circles/{id}/plot/sow", sowing).plants.map(sown => sown.plant)
+  choice = json.object().put("plants", numbers).put("net", false).finish()
+  request = web.Request { method: "PUT", body: :json(choice) }
+  _ = member.request("/circles/{id}/plot/flowering", request)
+}
+
+fn report_of(member: web.Client, id: Str, season: Int) -> Report {
+  for _ in 0..600 {
+    reports = member.get_json<Reports>("/circles/{id}/seasons").seasons
+    if reports.first_where(report => report.season == season) is some(report) { return report }
+    _ = tasks.sleep(100ms)
+  }
+
+  panic("the season didn't end")
+}
+
+fn main() {
+  url = settings.url("URL") else panic("URL isn't set")
+  var server = start()
+  members = List.filled_by(plots, i => sign_up(url, "member{i}"))
+  circle = members[0].post_json<Circle>("/circles", `{"name":"Horta"}`)
+  invitation = json.object().put("invitation", circle.invitation).finish()
+  for member in members[1..] {
+    _ = member.post_json<Circle>("/circles/{circle.id}/members", invitation)
+  }
+
+  var packets = List.filled_by(plots, i => i % 4 + 1), reports = List<Report>()
+  for season in 1..=seasons {
+    for i, member in members { fill_plot(member, circle.id, packets[i]) }
+    report = report_of(members[0], circle.id, season)
+    if report.harvests.map(harvest => harvest.seeds) != List.filled(plots, 4 * plants) {
+      panic("a plot didn't get a full harvest")
+    }
+
+    packets = report.harvests.map(harvest => harvest.packet)
+    reports.push(report)
+  }
+
+  _ = exec.stop(server, :kill, 0s)
+  server = start()
+  for report in reports {
+    if report_of(members[0], circle.id, report.season) != report { panic("a report has changed") }
+  }
+
+  if exec.stop(server, :term, 10s) is not :exited(0) { panic("the server didn't stop cleanly") }
+}
