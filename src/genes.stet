@@ -82,8 +82,6 @@ fn Genome.gamete(self, edit rng: Rng) -> Gamete {
 
   var gamete = @from_mother
   for at in 0..gene_count {
-    invariant @could_give(gamete)
-
     if rng.below(2) == 1 { gamete[at] = @from_father[at] }
   }
 

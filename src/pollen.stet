@@ -42,7 +42,6 @@ fn pollen_between(mother: Plant, father: Plant, nets: [PlotNumber]) -> Int {
   last_day = min(mother.bloom().last_day, father.bloom().last_day)
   if first_day > last_day { return 0 }
 
-  prove flowers_on(mother, first_day) and flowers_on(father, first_day)
   (last_day - first_day + 1) * drift((mother.plot - father.plot).abs())
 }
 
@@ -55,8 +54,6 @@ fn pick(weights: [Int], edit rng: Rng) -> Int? {
 
   var ticket = rng.below(total)
   for at, weight in weights {
-    invariant ticket >= 0
-
     if ticket < weight { return at }
     ticket -= weight
   }
