@@ -33,9 +33,10 @@ api $circle/seasons
 3. **Choose which flower,** and whether to net the plot. None flowers unless you say so. A net keeps
    pollen both in and out, but fits over only 8 plants in flower, which set 3 seeds each, not 4.
 4. **The week ends.** Each seed's father is another plant that's in flower on some of the same days.
-   For each shared day, it has 20 chances in the same plot, 3 from next door and 1 from two plots
-   away. A plant with no partner sets no seed. Each plot gets a packet for each variety that set
-   seed, labeled as its mothers were.
+   A plant flowers for ten days, from day 1, 8, 15 or 22, as the earlier of its bloom genes says.
+   For each shared day, a father has 20 chances in the same plot, 3 from next door and 1 from two
+   plots away. A plant with no partner sets no seed. Each plot gets a packet for each variety that
+   set seed, labeled as its mothers were.
 5. **Time passes.** Nets come off, and plants that flowered die. The others stand for one more
    season. Each seed can be sown for the 2 to 5 seasons after its harvest. A trait that nothing
    carries any more is declared lost, and the game ends when no plant or seed is left.

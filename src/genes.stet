@@ -54,6 +54,12 @@ pub data Genome { from_mother: Gamete, from_father: Gamete }
 
 // Whether the cabbage has the trait in its genes, shown or hidden.
 pub fn Genome.carries(self, wanted: Trait) -> Bool {
+  // The claims about losses call this too, so this one goes by the table's order and not its
+  // columns.
+  claim result == any at in 0..gene_count {
+    Int(wanted) == 4 * at + @from_mother[at] or Int(wanted) == 4 * at + @from_father[at]
+  }
+
   at = Int(wanted.gene)
   @from_mother[at] == wanted.form or @from_father[at] == wanted.form
 }
@@ -61,6 +67,9 @@ pub fn Genome.carries(self, wanted: Trait) -> Bool {
 // The trait that a gardener sees.
 pub fn Genome.shows(self, gene: Gene) -> Trait {
   claim result.gene == gene and @carries(result)
+  claim every other: Trait {
+    if other.gene == gene and @carries(other) { result.form <= other.form }
+  }
 
   Trait.all[4 * Int(gene) + min(@from_mother[Int(gene)], @from_father[Int(gene)])]
 }

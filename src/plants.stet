@@ -1,6 +1,6 @@
 // The plots, and the plants that stand in them.
 import json { Json }
-import ./genes { Genome }
+import ./genes { Gene, Genome }
 import ./varieties { Variety }
 
 pub const plot_count = 12
@@ -35,5 +35,19 @@ const blooms = [
   Bloom { first_day: 22, last_day: 31 },
 ]
 
+// The earlier of a plant's two bloom genes decides. The four forms open a week apart, from day 1,
+// and each lasts ten days. This reads the genes itself, so a slip in `bloom` can't change it too.
+pub spec fn Plant.could_flower_on(self, day: Int) -> Bool {
+  at = Int(Gene.bloom)
+  weeks_late = min(Int(@genome.from_mother[at]), Int(@genome.from_father[at]))
+  7 * weeks_late < day <= 7 * weeks_late + 10
+}
+
 // When the plant would flower, if it's let.
-pub fn Plant.bloom(self) -> Bloom { blooms[@genome.shows(:bloom).form] }
+pub fn Plant.bloom(self) -> Bloom {
+  claim every day: Int {
+    (result.first_day <= day <= result.last_day) == @could_flower_on(day)
+  }
+
+  blooms[@genome.shows(:bloom).form]
+}

@@ -16,7 +16,7 @@ table drift(distance: Int) -> Int {
 }
 
 pub spec fn flowers_on(plant: Plant, day: Int) -> Bool {
-  plant.is_flowering and plant.bloom().first_day <= day <= plant.bloom().last_day
+  plant.is_flowering and plant.could_flower_on(day)
 }
 
 // The rule in the spec's words: their flowering overlaps, and no net separates them. A net covers

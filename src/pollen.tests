@@ -54,3 +54,14 @@ test "a pick never lands on a weight of zero, and can land on any other" {
   picks = List.filled_by(100, _ => pick([0, 1, 0, 1, 0], edit rng))
   expect picks.has(1) and picks.has(3) and picks.all(at => at == 1 or at == 3)
 }
+
+test "a hidden late bloom gene doesn't let an early plant cross with a late one" {
+  var pair = plants_at([(1, 0), (1, 3)])
+  if each(true, false) {
+    pair[0].genome.from_mother = [3; gene_count]
+  } else {
+    pair[0].genome.from_father = [3; gene_count]
+  }
+
+  expect seeds_set(pair) == 0
+}
