@@ -75,6 +75,13 @@ pub fn Garden.sow(edit self, plot: PlotNumber, packet_number: Int, count: PlantC
     }
   }
 
+  // The plants that were there stay as they are, and the new ones come up in the sower's plot.
+  claim (old @plants).is_prefix_of(@plants)
+  claim every at in (old @plants).size..@plants.size {
+    plant = @plants[at]
+    plant.plot == plot and plant.sown_in == @season and not plant.is_flowering
+  }
+
   // Seed that's held back is only sown in its keeper's plot.
   claim every at, packet in old @packets {
     if packet.is_held_back and packet.keeper != plot { @packets[at] == packet }
@@ -102,6 +109,7 @@ pub fn Garden.sow(edit self, plot: PlotNumber, packet_number: Int, count: PlantC
 
 // Only its keeper can sow from a packet that's held back.
 pub fn Garden.hold_back(edit self, plot: PlotNumber, packet_number: Int, is_held_back: Bool) {
+  claim @plants == old @plants
   claim @packets.size == (old @packets).size
   claim every at, packet in old @packets {
     @packets[at].seeds == packet.seeds and (packet.keeper == plot or @packets[at] == packet)
@@ -115,6 +123,7 @@ pub fn Garden.hold_back(edit self, plot: PlotNumber, packet_number: Int, is_held
 // A plot that's given up keeps its plants and packets for whoever takes it next. Until then, anyone
 // may borrow its seed, which would otherwise die on the shelf.
 pub fn Garden.give_up(edit self, plot: PlotNumber) {
+  claim @plants == old @plants
   claim @packets.size == (old @packets).size
   claim every at, packet in old @packets { @packets[at].seeds == packet.seeds }
 
@@ -133,6 +142,15 @@ fn Garden.check_plants(self, plot: PlotNumber, numbers: [Int]) {
 
 pub fn Garden.pull(edit self, plot: PlotNumber, numbers: [Int]) {
   claim @packets == old @packets
+  claim if fails { identical(self, old self) }
+
+  // It takes the plants that were named, and leaves every other as it was.
+  claim if succeeds {
+    every plant: Plant {
+      is_named = plant.plot == plot and numbers.has(plant.number)
+      @plants.count_of(plant) == if is_named { 0 } else { (old @plants).count_of(plant) }
+    }
+  }
 
   @check_plants(plot, numbers)
   @plants.retain(plant => not (plant.plot == plot and numbers.has(plant.number)))
@@ -141,6 +159,17 @@ pub fn Garden.pull(edit self, plot: PlotNumber, numbers: [Int]) {
 // Replaces the plot's earlier choice, so the plants that aren't listed won't flower.
 pub fn Garden.choose_flowering(edit self, plot: PlotNumber, numbers: [Int], is_netted: Bool) {
   claim @packets == old @packets
+  claim if fails { identical(self, old self) }
+
+  // Every plant stays, with its genes. All that changes is whether this plot's plants flower.
+  claim @plants.size == (old @plants).size
+  claim if succeeds {
+    every at, plant in old @plants {
+      is_flowering = if plant.plot == plot { numbers.has(plant.number) } else { plant.is_flowering }
+      @plants[at] == Plant { ..plant, is_flowering }
+    }
+  }
+
   claim if succeeds { @nets.has(plot) == is_netted }
   claim every other: PlotNumber { other == plot or @nets.has(other) == (old @nets).has(other) }
 
@@ -181,6 +210,19 @@ pub fn Garden.close_season(edit self, edit rng: Rng) -> Outcome {
       if @season <= seed.last_season {
         any kept in @packets { kept.number == packet.number and kept.seeds.has(seed) }
       }
+    }
+  }
+
+  // A plant that didn't flower in its first season stands for a second, just as it was.
+  claim every plant: Plant {
+    stands = not plant.is_flowering and plant.sown_in == old @season
+    @plants.count_of(plant) == if stands { (old @plants).count_of(plant) } else { 0 }
+  }
+
+  // So a gardener can count on such a plant to save its traits.
+  claim every plant in old @plants {
+    if not plant.is_flowering and plant.sown_in == old @season {
+      every gone in @lost { not plant.genome.carries(gone) }
     }
   }
 
