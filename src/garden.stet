@@ -24,6 +24,14 @@ pub type Garden {
       every seed in packet.seeds { not seed.genome.carries(gone) }
     }
   }
+  // Numbers only go up, so each names one packet or one plant.
+  // allow(slow-guard): a shelf has 48 packets at most from each of five seasons.
+  claim seeds.is_in_order(@packets) and every packet in @packets { packet.number <= @packets_made }
+  // allow(slow-guard): the plots have room for 288 plants.
+  claim every at, plant in @plants {
+    plant.number <= @plants_made
+      and every earlier in 0..at { @plants[earlier].number < plant.number }
+  }
 
 pub Garden is store.Row
 pub Garden is Equal
@@ -213,6 +221,10 @@ pub fn Garden.close_season(edit self, edit rng: Rng) -> Outcome {
     }
   }
 
+  // The shelf has the old packets and then the new. No old seed is copied, moved or merged.
+  claim result.harvests.size <= @packets.size
+    and seeds.is_aged(old @packets, @packets[..@packets.size - result.harvests.size], @season)
+
   // A plant that didn't flower in its first season stands for a second, just as it was.
   claim every plant: Plant {
     stands = not plant.is_flowering and plant.sown_in == old @season
@@ -238,6 +250,21 @@ pub fn Garden.close_season(edit self, edit rng: Rng) -> Outcome {
   new_packets = harvest.fill_packets(crosses, @season, @packets_made + 1, edit rng)
   old_packets = seeds.aged(@packets, @season + 1)
   packets = old_packets + new_packets
+  prove every gone in @lost {
+    every cross in crosses { not cross.genome.carries(gone) }
+  }
+
+  prove every gone in @lost {
+    every packet in new_packets {
+      every seed in packet.seeds { not seed.genome.carries(gone) }
+    }
+  }
+
+  prove every gone in @lost {
+    every packet in old_packets {
+      every seed in packet.seeds { not seed.genome.carries(gone) }
+    }
+  }
 
   // A cabbage dies once it has flowered, or else at the end of its second season.
   plants = @plants.filter(plant => not plant.is_flowering and plant.sown_in == @season)

@@ -17,6 +17,7 @@ pub fn fill_packets(
   first_number: Int,
   edit rng: Rng,
 ) -> List<Packet> {
+  claim every at, packet in result { packet.number == first_number + at }
   claim every packet in result {
     every seed in packet.seeds {
       season < seed.last_season and any cross in crosses { cross.genome == seed.genome }

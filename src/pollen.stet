@@ -1,6 +1,6 @@
 // Which plants can cross, and the pollen that the bees carry between them.
 import random { Rng }
-import ./genes { Genome }
+import ./genes { Genome, Trait }
 import ./plants { Plant, PlotNumber }
 
 // A net keeps the bees out, and what flowers under it has to be pollinated by hand.
@@ -80,6 +80,15 @@ pub spec fn has_fair_parents(genome: Genome, plants: [Plant], nets: [PlotNumber]
 // sets none.
 pub fn pollinate(plants: [Plant], nets: [PlotNumber], edit rng: Rng) -> List<Cross> {
   claim every cross in result { is_fair(cross, plants, nets) }
+
+  // No trait comes from nowhere.
+  claim every cross in result {
+    every passed: Trait {
+      if cross.genome.carries(passed) {
+        any plant in plants { plant.genome.carries(passed) }
+      }
+    }
+  }
 
   var crosses = List<Cross>()
   for mother in plants {

@@ -31,6 +31,8 @@ pub fn Packet.is_open_to(self, plot: PlotNumber) -> Bool { not @is_held_back or 
 // Returns the packets with just their seeds that can still be sown in `season`. A packet that's
 // left empty is thrown away.
 pub fn aged(packets: [Packet], season: Int) -> List<Packet> {
+  claim is_aged(packets, result, season)
+  claim if is_in_order(packets) { is_in_order(result) }
   claim every packet in result {
     every seed in packet.seeds { season <= seed.last_season and is_stored(seed, packets) }
   }
@@ -54,4 +56,40 @@ pub fn aged(packets: [Packet], season: Int) -> List<Packet> {
 
 pub spec fn is_stored(seed: Seed, packets: [Packet]) -> Bool {
   any packet in packets { packet.seeds.has(seed) }
+}
+
+// All that's written on a packet, which leaves out its seeds and whether it's held back.
+pub spec fn Packet.has_label_of(self, other: Packet) -> Bool {
+  @number == other.number
+    and @variety == other.variety
+    and @harvested_in == other.harvested_in
+    and @keeper == other.keeper
+}
+
+// How many seeds just like this one are in the packet with this number. Sisters can be identical,
+// so it takes a count to tell that none was lost or copied.
+pub spec fn copies_of(seed: Seed, number: Int, packets: [Packet]) -> Int {
+  packets.sum(packet => if packet.number == number { packet.seeds.count_of(seed) } else { 0 })
+}
+
+// Each packet has exactly the seeds that it had, but for those that are too old for `season`. It
+// keeps its label, and stays held back if it was.
+pub spec fn is_aged(was: [Packet], now: [Packet], season: Int) -> Bool {
+  (every number: Int {
+    every seed: Seed {
+      copies_of(seed, number, now)
+        == if season <= seed.last_season { copies_of(seed, number, was) } else { 0 }
+    }
+  })
+    and every kept in now {
+      any packet in was {
+        kept.has_label_of(packet) and kept.is_held_back == packet.is_held_back
+      }
+    }
+}
+
+pub spec fn is_in_order(packets: [Packet]) -> Bool {
+  every later in 0..packets.size {
+    every earlier in 0..later { packets[earlier].number < packets[later].number }
+  }
 }
