@@ -224,6 +224,12 @@ pub fn Garden.close_season(edit self, edit rng: Rng) -> Outcome {
   // The shelf has the old packets and then the new. No old seed is copied, moved or merged.
   claim result.harvests.size <= @packets.size
     and seeds.is_aged(old @packets, @packets[..@packets.size - result.harvests.size], @season)
+  claim harvest.is_harvest_of(
+    @packets[@packets.size - result.harvests.size..],
+    old @plants,
+    old @nets,
+    old @season,
+  )
 
   // A plant that didn't flower in its first season stands for a second, just as it was.
   claim every plant: Plant {
@@ -248,8 +254,11 @@ pub fn Garden.close_season(edit self, edit rng: Rng) -> Outcome {
   var crosses = pollen.pollinate(@plants, @nets, edit rng)
   rng.shuffle(edit crosses)  // Sowing takes a packet's first seeds, which mustn't all be sisters.
   new_packets = harvest.fill_packets(crosses, @season, @packets_made + 1, edit rng)
+  proof harvest.fair_crosses_fill_fair_packets(new_packets, crosses, @plants, @nets, @season)
+  prove harvest.is_harvest_of(new_packets, @plants, @nets, @season)
   old_packets = seeds.aged(@packets, @season + 1)
   packets = old_packets + new_packets
+  prove packets[old_packets.size..] == new_packets and packets[..old_packets.size] == old_packets
   prove every gone in @lost {
     every cross in crosses { not cross.genome.carries(gone) }
   }

@@ -1,13 +1,85 @@
 // Putting a season's seed into packets.
 import json { Json }
 import random { Rng }
-import ./plants { PlotNumber, plot_count }
-import ./pollen { Cross }
+import ./plants { Plant, PlotNumber, plot_count }
+import ./pollen { Cross, seeds_picked }
 import ./seeds { Packet, Seed }
 import ./varieties { Variety }
 
 fn is_picked_from(cross: Cross, plot: PlotNumber?, variety: Variety) -> Bool {
   plot == cross.mother.plot and cross.mother.variety == variety
+}
+
+pub spec fn is_filled_from(packet: Packet, crosses: [Cross], season: Int) -> Bool {
+  picked = crosses.filter(cross => cross.mother.is_of(packet.keeper, packet.variety))
+  packet.harvested_in == season
+    and not packet.is_held_back
+    and picked.size > 0
+    and packet.seeds.map(seed => seed.genome) == picked.map(cross => cross.genome)
+    and every seed in packet.seeds { season + 2 <= seed.last_season <= season + 5 }
+}
+
+pub spec fn seeds_filed(packets: [Packet], plot: PlotNumber, variety: Variety) -> Int {
+  packets.sum(packet => if packet.keeper == plot and packet.variety == variety {
+    packet.seeds.size
+  } else {
+    0
+  })
+}
+
+// These packets are the season's seed from these plants. Each seed has fair parents, and is filed
+// under its mother's plot and variety. Each of those has as many seeds as its plants were to set.
+pub spec fn is_harvest_of(
+  packets: [Packet],
+  plants: [Plant],
+  nets: [PlotNumber],
+  season: Int,
+) -> Bool {
+  (every packet in packets {
+    packet.harvested_in == season and not packet.is_held_back and every seed in packet.seeds {
+      season + 2 <= seed.last_season <= season + 5 and is_set_in(packet, seed, plants, nets)
+    }
+  })
+    and every plot: PlotNumber {
+      every variety: Variety {
+        seeds_filed(packets, plot, variety) == pollen.harvest_due(plot, variety, plants, nets)
+      }
+    }
+}
+
+spec fn is_set_in(packet: Packet, seed: Seed, plants: [Plant], nets: [PlotNumber]) -> Bool {
+  any cross: Cross {
+    cross.genome == seed.genome
+      and cross.mother.is_of(packet.keeper, packet.variety)
+      and pollen.is_fair(cross, plants, nets)
+  }
+}
+
+pub proof fn fair_crosses_fill_fair_packets(
+  packets: [Packet],
+  crosses: [Cross],
+  plants: [Plant],
+  nets: [PlotNumber],
+  season: Int,
+) {
+  require every cross in crosses { pollen.is_fair(cross, plants, nets) }
+  require every packet in packets { is_filled_from(packet, crosses, season) }
+  claim every packet in packets {
+    every seed in packet.seeds {
+      is_set_in(packet, seed, plants, nets) and pollen.has_fair_parents(seed.genome, plants, nets)
+    }
+  }
+
+  prove every packet in packets {
+    every at, seed in packet.seeds {
+      is_set_in(packet, seed, plants, nets) and pollen.has_fair_parents(seed.genome, plants, nets)
+    }
+  } by {
+    picked = crosses.filter(cross => cross.mother.is_of(packet.keeper, packet.variety))
+    prove picked.size == packet.seeds.size
+    prove picked[at].genome == seed.genome and pollen.is_fair(picked[at], plants, nets)
+    prove picked[at].mother.is_of(packet.keeper, packet.variety)
+  }
 }
 
 // Each plot gets one packet for each variety that set seed in it.
@@ -24,14 +96,44 @@ pub fn fill_packets(
     }
   }
 
+  // A packet has the seed of its own plot and variety, each once, and every seed has a packet.
+  claim every packet in result { is_filled_from(packet, crosses, season) }
+  claim every plot: PlotNumber {
+    every variety: Variety {
+      seeds_filed(result, plot, variety) == seeds_picked(crosses, plot, variety)
+    }
+  }
+
   var packets = List<Packet>()
-  for plot in 1..=plot_count {
-    for variety in Variety.all {
+  for plot in 1..plot_count + 1 {
+    invariant every packet in packets { is_filled_from(packet, crosses, season) }
+    invariant every other: PlotNumber {
+      every label: Variety {
+        seeds_filed(packets, other, label)
+          == if other < plot { seeds_picked(crosses, other, label) } else { 0 }
+      }
+    }
+
+    for done, variety in Variety.all {
+      invariant every packet in packets { is_filled_from(packet, crosses, season) }
+      invariant every other: PlotNumber {
+        every label: Variety {
+          is_filed = other < plot or (other == plot and Int(label) < done)
+          seeds_filed(packets, other, label)
+            == if is_filed { seeds_picked(crosses, other, label) } else { 0 }
+        }
+      }
+
       var seeds = List<Seed>()
-      for cross in crosses {
+      for at, cross in crosses {
+        invariant seeds.map(seed => seed.genome)
+          == crosses[..at].filter(seen => seen.mother.is_of(plot, variety)).map(seen => seen.genome)
+        invariant every seed in seeds { season + 2 <= seed.last_season <= season + 5 }
+
         if is_picked_from(cross, plot, variety) { seeds.push(Seed(cross.genome, season, edit rng)) }
       }
 
+      prove seeds.size == seeds_picked(crosses, plot, variety)
       if seeds.is_empty() { continue }
       number = first_number + packets.size
       packets.push(Packet { number, variety, harvested_in: season, keeper: plot, seeds })

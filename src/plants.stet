@@ -23,6 +23,10 @@ pub data Plant {
   is_flowering: Bool = false,  // Whether its gardener lets it flower this season.
 }
 
+pub spec fn Plant.is_of(self, plot: PlotNumber?, variety: Variety) -> Bool {
+  plot == @plot and variety == @variety
+}
+
 // The days of the season on which a plant is in flower, including the last.
 pub data Bloom { first_day: Int, last_day: Int }
 pub Bloom is Json

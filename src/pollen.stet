@@ -2,6 +2,7 @@
 import random { Rng }
 import ./genes { Genome, Trait }
 import ./plants { Plant, PlotNumber }
+import ./varieties { Variety }
 
 // A net keeps the bees out, and what flowers under it has to be pollinated by hand.
 const seeds_in_the_open = 4
@@ -26,13 +27,23 @@ pub spec fn may_cross(a: Plant, b: Plant, nets: [PlotNumber]) -> Bool {
     and (a.plot == b.plot or not (nets.has(a.plot) or nets.has(b.plot)))
 }
 
-// How much of the father's pollen reaches the mother. A cabbage rejects its own.
+// Pollen drifts two plots at most, and a cabbage rejects its own.
+pub spec fn can_father(father: Plant, mother: Plant, nets: [PlotNumber]) -> Bool {
+  may_cross(mother, father, nets)
+    and mother.number != father.number
+    and (mother.plot - father.plot).abs() <= 2
+}
+
+// How many seeds a plant is to set.
+pub spec fn seeds_due(mother: Plant, plants: [Plant], nets: [PlotNumber]) -> Int {
+  if not (any father in plants { can_father(father, mother, nets) }) { return 0 }
+  if nets.has(mother.plot) { 3 } else { 4 }
+}
+
+// How much of the father's pollen reaches the mother.
 fn pollen_between(mother: Plant, father: Plant, nets: [PlotNumber]) -> Int {
   claim result >= 0
-  claim (result > 0)
-    == (may_cross(mother, father, nets)
-      and mother.number != father.number
-      and (mother.plot - father.plot).abs() <= 2)
+  claim (result > 0) == can_father(father, mother, nets)
 
   if mother.number == father.number { return 0 }
   if not (mother.is_flowering and father.is_flowering) { return 0 }
@@ -48,6 +59,9 @@ fn pollen_between(mother: Plant, father: Plant, nets: [PlotNumber]) -> Int {
 // Picks a position with a chance in proportion to its weight, or none if they're all zero.
 fn pick(weights: [Int], edit rng: Rng) -> Int? {
   claim if result is some(at) { 0 <= at < weights.size and weights[at] > 0 }
+  claim if every weight in weights { weight >= 0 } {
+    (result is none) == every weight in weights { weight == 0 }
+  }
 
   total = weights.sum()
   if total <= 0 { return none }
@@ -76,10 +90,34 @@ pub spec fn has_fair_parents(genome: Genome, plants: [Plant], nets: [PlotNumber]
   any cross: Cross { cross.genome == genome and is_fair(cross, plants, nets) }
 }
 
+pub spec fn seeds_picked(crosses: [Cross], plot: PlotNumber, variety: Variety) -> Int {
+  crosses.count(cross => cross.mother.is_of(plot, variety))
+}
+
+pub spec fn harvest_due(
+  plot: PlotNumber,
+  variety: Variety,
+  plants: [Plant],
+  nets: [PlotNumber],
+) -> Int {
+  plants.sum(mother => if mother.is_of(plot, variety) {
+    seeds_due(mother, plants, nets)
+  } else {
+    0
+  })
+}
+
 // Returns the season's seed. Each seed has a father of its own, and a plant that no pollen reaches
 // sets none.
 pub fn pollinate(plants: [Plant], nets: [PlotNumber], edit rng: Rng) -> List<Cross> {
   claim every cross in result { is_fair(cross, plants, nets) }
+
+  // Every plant that has a partner sets its share of seed.
+  claim every plot: PlotNumber {
+    every variety: Variety {
+      seeds_picked(result, plot, variety) == harvest_due(plot, variety, plants, nets)
+    }
+  }
 
   // No trait comes from nowhere.
   claim every cross in result {
@@ -91,10 +129,32 @@ pub fn pollinate(plants: [Plant], nets: [PlotNumber], edit rng: Rng) -> List<Cro
   }
 
   var crosses = List<Cross>()
-  for mother in plants {
+  for at, mother in plants {
+    invariant every plot: PlotNumber {
+      every variety: Variety {
+        seeds_picked(crosses, plot, variety)
+          == plants[..at].sum(done => if done.is_of(plot, variety) {
+            seeds_due(done, plants, nets)
+          } else {
+            0
+          })
+      }
+    }
+
     pollen = plants.map(father => pollen_between(mother, father, nets))
     seed_count = if nets.has(mother.plot) { seeds_under_a_net } else { seeds_in_the_open }
-    for _ in 0..seed_count {
+    spec before = crosses
+    prove (every weight in pollen { weight == 0 }) == (seeds_due(mother, plants, nets) == 0)
+    for made in 0..seed_count {
+      invariant made <= seeds_due(mother, plants, nets)
+      invariant every plot: PlotNumber {
+        every variety: Variety {
+          seeds_picked(crosses, plot, variety)
+            == seeds_picked(before, plot, variety)
+              + if mother.is_of(plot, variety) { made } else { 0 }
+        }
+      }
+
       father = plants[pick(pollen, edit rng) else break]
       genome = genes.cross(mother.genome, father.genome, edit rng)
       crosses.push(Cross { mother, father, genome })
