@@ -6,6 +6,7 @@ import ./harvest { Harvest }
 import ./plants { Plant, PlantCount, PlotNumber, net_room, plot_room }
 import ./seeds { Packet, Seed }
 import ./varieties { Variety }
+import ./fair_play
 import ./pollen
 
 pub type Garden {
@@ -32,6 +33,7 @@ pub type Garden {
     plant.number <= @plants_made
       and every earlier in 0..at { @plants[earlier].number < plant.number }
   }
+  claim every method except [close_season] { fair_play.is_move(old self, self) }
 
 pub Garden is store.Row
 pub Garden is Equal
@@ -47,6 +49,8 @@ pub type Refusal =
 
 // A garden starts with one packet of each variety.
 pub fn Garden.new(edit rng: Rng) -> Garden {
+  claim fair_play.is_founded(result)
+
   var packets = List<Packet>()
   for at, variety in Variety.all {
     seeds = variety.founding_genomes(edit rng).map(genome => Seed(genome, 0, edit rng))
@@ -202,6 +206,7 @@ pub data Outcome { harvests: List<Harvest>, seeds_expired: Int, lost: List<Trait
 // Ends the season. The flowers set seed, and the stored seed grows a season older.
 pub fn Garden.close_season(edit self, edit rng: Rng) -> Outcome {
   claim @season == old @season + 1
+  claim fair_play.is_end_of_season(old self, self, result)
 
   // Every seed on the shelf was there before, or has two parents here that were able to cross.
   claim every packet in @packets {
@@ -313,7 +318,7 @@ fn missing_traits(plants: [Plant], packets: [Packet]) -> List<Trait> {
   })
 }
 
-spec fn is_carried(wanted: Trait, plants: [Plant], packets: [Packet]) -> Bool {
+pub spec fn is_carried(wanted: Trait, plants: [Plant], packets: [Packet]) -> Bool {
   (any plant in plants { plant.genome.carries(wanted) }) or any packet in packets {
     any seed in packet.seeds { seed.genome.carries(wanted) }
   }

@@ -10,6 +10,7 @@ import ./calendar { Calendar }
 import ./circle { Circle, CircleName, Member, Report }
 import ./garden { Garden, Refusal }
 import ./plants { PlotNumber }
+import ./fair_play
 import ./refusals
 import ./score
 
@@ -168,7 +169,15 @@ pub fn State.end_season(edit self, tx: Tx, id: Str, calendar: Calendar) {
 // The library calls this, as the member, once they've deleted their account.
 pub fn State.remove_member(edit self, edit tx: Tx, _member_id: Str) {
   State { circles: _, reports: _ } = self  // A new table won't compile until it's listed here.
-  for id in @circles.all_with_key(it => it.member, tx.user_id).keys() { @leave_circle(tx, id) }
+  ids = @circles.all_with_key(it => it.member, tx.user_id).keys()
+  for done, id in ids {
+    invariant every other: Text { is_fairly_played(old self, self, other) }
+    invariant every at in done..ids.size {
+      identical(@circles.row(ids[at]), (old self).circles.row(ids[at]))
+    }
+
+    @leave_circle(tx, id)
+  }
 }
 
 pub State is saved_state.Stored {
@@ -215,6 +224,23 @@ pub State is saved_state.Stored {
     reports_stand =
       reports.all_changes(before.reports, ((id, _), was, _) => was is none or not circles.has(id))
     tx.guard_rule("a report never changes", reports_stand)
+
+    // This one is only proved, since looking for every seed's parents would be slow. It leaves out
+    // the tests that break a rule on purpose.
+    if not tx.skips_proof {
+      proved require every id: Text { is_fairly_played(before, after, id) }
+    }
+  }
+}
+
+spec fn is_fairly_played(before: State, after: State, id: Text) -> Bool {
+  match (before.circles.row(id), after.circles.row(id)) {
+    (none, some(now)) => fair_play.is_founded(now.garden)
+    (some(was), some(now)) => identical(was.garden, now.garden)
+      or fair_play.is_move(was.garden, now.garden)
+      or (after.reports.row((id, was.garden.season)) is some(report)
+        and fair_play.is_end_of_season(was.garden, now.garden, report.outcome))
+    (_, none) => true
   }
 }
 
