@@ -22,6 +22,12 @@ pub data Circle {
 pub data Report { ended_at: Moment, outcome: Outcome, scores: List<VarietyScore> }
 
 pub fn Circle.plot_of(self, member_id: Str) -> PlotNumber? {
+  // The rules and the routes both call this, so only these claims would notice a mistake in it.
+  claim (result is none) == every member in @members { member.id != member_id }
+  claim if result is some(plot) {
+    any member in @members { member.id == member_id and member.plot == plot }
+  }
+
   @members.first_where(member => member.id == member_id)?.plot
 }
 

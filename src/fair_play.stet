@@ -4,7 +4,7 @@ import ./garden { Garden, Outcome, is_carried }
 import ./genes { Trait }
 import ./harvest
 import ./seeds
-import ./plants { Plant }
+import ./plants { Plant, PlotNumber }
 
 // The founding seed is the only seed that has no parents.
 pub spec fn is_founded(garden: Garden) -> Bool {
@@ -56,6 +56,14 @@ spec fn is_sowing(was: Garden, now: Garden) -> Bool {
           and plant.sown_in == was.season
       }
   }
+}
+
+// The other plots' plants, nets and held-back packets are just as they were.
+pub spec fn is_confined_to(own: PlotNumber, was: Garden, now: Garden) -> Bool {
+  was.plants.filter(plant => plant.plot != own) == now.plants.filter(plant => plant.plot != own)
+    and was.nets.filter(plot => plot != own) == now.nets.filter(plot => plot != own)
+    and was.packets.filter(packet => packet.is_held_back and packet.keeper != own)
+      == now.packets.filter(packet => packet.is_held_back and packet.keeper != own)
 }
 
 // `outcome` is what the circle is told in the season's report.

@@ -70,6 +70,7 @@ fn Garden.place_of_packet(self, number: Int) -> Int {
 
 // A packet's seed is in a random order already, so this takes the first.
 pub fn Garden.sow(edit self, plot: PlotNumber, packet_number: Int, count: PlantCount) {
+  claim fair_play.is_confined_to(plot, old self, self)
   claim if fails { identical(self, old self) }
 
   // One packet gives up `count` seeds, each of which becomes a plant with the same genes.
@@ -121,6 +122,7 @@ pub fn Garden.sow(edit self, plot: PlotNumber, packet_number: Int, count: PlantC
 
 // Only its keeper can sow from a packet that's held back.
 pub fn Garden.hold_back(edit self, plot: PlotNumber, packet_number: Int, is_held_back: Bool) {
+  claim fair_play.is_confined_to(plot, old self, self)
   claim @plants == old @plants
   claim @packets.size == (old @packets).size
   claim every at, packet in old @packets {
@@ -135,6 +137,7 @@ pub fn Garden.hold_back(edit self, plot: PlotNumber, packet_number: Int, is_held
 // A plot that's given up keeps its plants and packets for whoever takes it next. Until then, anyone
 // may borrow its seed, which would otherwise die on the shelf.
 pub fn Garden.give_up(edit self, plot: PlotNumber) {
+  claim fair_play.is_confined_to(plot, old self, self)
   claim @plants == old @plants
   claim @packets.size == (old @packets).size
   claim every at, packet in old @packets { @packets[at].seeds == packet.seeds }
@@ -153,6 +156,7 @@ fn Garden.check_plants(self, plot: PlotNumber, numbers: [Int]) {
 }
 
 pub fn Garden.pull(edit self, plot: PlotNumber, numbers: [Int]) {
+  claim fair_play.is_confined_to(plot, old self, self)
   claim @packets == old @packets
   claim if fails { identical(self, old self) }
 
@@ -165,11 +169,20 @@ pub fn Garden.pull(edit self, plot: PlotNumber, numbers: [Int]) {
   }
 
   @check_plants(plot, numbers)
+  proof pulling_spares_other_plots(@plants, plot, numbers)
   @plants.retain(plant => not (plant.plot == plot and numbers.has(plant.number)))
+}
+
+proof fn pulling_spares_other_plots(plants: [Plant], plot: PlotNumber, numbers: [Int]) {
+  claim plants
+      .filter(plant => not (plant.plot == plot and numbers.has(plant.number)))
+      .filter(plant => plant.plot != plot)
+    == plants.filter(plant => plant.plot != plot)
 }
 
 // Replaces the plot's earlier choice, so the plants that aren't listed won't flower.
 pub fn Garden.choose_flowering(edit self, plot: PlotNumber, numbers: [Int], is_netted: Bool) {
+  claim fair_play.is_confined_to(plot, old self, self)
   claim @packets == old @packets
   claim if fails { identical(self, old self) }
 

@@ -193,13 +193,16 @@ pub State is saved_state.Stored {
         or is_new_season(was, now)
     })
 
-    tx.guard_rule("within a season, only its members change a circle", by_member)
+    kept_by_member = tx.keeps_rule("within a season, only its members change a circle", by_member)
+    proved require kept_by_member
 
     own_seat_only = circles.all_changes(before.circles, (_, was, now) => {
       other_members(was, tx.user_id) == other_members(now, tx.user_id)
     })
 
-    tx.guard_rule("a member joins or leaves only by their own request", own_seat_only)
+    kept_own_seat_only =
+      tx.keeps_rule("a member joins or leaves only by their own request", own_seat_only)
+    proved require kept_own_seat_only
 
     own_plot_only = circles.all_changes(before.circles, (_, was, now) => match (was, now) {
       (some(earlier), some(later)) =>
@@ -207,7 +210,8 @@ pub State is saved_state.Stored {
       else => true
     })
 
-    tx.guard_rule("a member tends only their own plot and seed", own_plot_only)
+    kept_own_plot_only = tx.keeps_rule("a member tends only their own plot and seed", own_plot_only)
+    proved require kept_own_plot_only
 
     on_time = circles.all_changes(before.circles, (id, was, now) => match (was, now) {
       (some(earlier), some(later)) if is_new_season(was, now) => {
@@ -223,7 +227,8 @@ pub State is saved_state.Stored {
 
     reports_stand =
       reports.all_changes(before.reports, ((id, _), was, _) => was is none or not circles.has(id))
-    tx.guard_rule("a report never changes", reports_stand)
+    kept_reports_stand = tx.keeps_rule("a report never changes", reports_stand)
+    proved require kept_reports_stand
 
     // This one is only proved, since looking for every seed's parents would be slow. It leaves out
     // the tests that break a rule on purpose.
