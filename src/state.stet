@@ -204,6 +204,16 @@ pub State is saved_state.Stored {
       tx.keeps_rule("a member joins or leaves only by their own request", own_seat_only)
     proved require kept_own_seat_only
 
+    // Otherwise a member could make a neighbor's plot their own, and then tend it.
+    free_plot_only = circles.all_changes(before.circles, (_, was, now) => {
+      taken = now?.plot_of(tx.user_id)
+      taken == was?.plot_of(tx.user_id)
+        or other_members(now, tx.user_id).all(member => taken != member.plot)
+    })
+
+    kept_free_plot_only = tx.keeps_rule("a member takes only a free plot", free_plot_only)
+    proved require kept_free_plot_only
+
     own_plot_only = circles.all_changes(before.circles, (_, was, now) => match (was, now) {
       (some(earlier), some(later)) =>
         is_new_season(was, now) or spares_neighbors(earlier, later, tx.user_id)
@@ -224,6 +234,34 @@ pub State is saved_state.Stored {
     })
 
     tx.guard_rule("a season ends once it's due, with a report", on_time)
+
+    // Otherwise a move could bring the end forward, and the rule above would call that on time.
+    end_stands = circles.all_changes(before.circles, (_, was, now) => match (was, now) {
+      (some(earlier), some(later)) =>
+        is_new_season(was, now) or later.season_ends_at == earlier.season_ends_at
+      else => true
+    })
+
+    kept_end_stands = tx.keeps_rule("a season's end never moves", end_stands)
+    proved require kept_end_stands
+
+    has_time = circles.all_changes(before.circles, (_, was, now) => match now?.season_ends_at {
+      some(due) if was is none or is_new_season(was, now) => tx.now < due
+      else => true
+    })
+
+    tx.guard_rule("a new season isn't due yet", has_time)
+
+    // A report declares losses, so there mustn't be one that no season's end accounts for.
+    reports_are_earned = reports.all_changes(before.reports, ((id, season), was, _) => {
+      was is not none
+        or (before.circles.get(id)?.garden.season == season
+          and is_new_season(before.circles.get(id), circles.get(id)))
+    })
+
+    kept_reports_are_earned =
+      tx.keeps_rule("a report is written only as its season ends", reports_are_earned)
+    proved require kept_reports_are_earned
 
     reports_stand =
       reports.all_changes(before.reports, ((id, _), was, _) => was is none or not circles.has(id))

@@ -44,6 +44,12 @@ test "a member joins or leaves only by their own request" {
     == "a member joins or leaves only by their own request"
 }
 
+test "a member takes only a free plot" {
+  expect broken_rule("ann", circle => circle.members[0].plot = 3) is none
+  expect broken_rule("bo", circle => circle.members.push(Member { id: "bo", name: "Bo", plot: 1 }))
+    == "a member takes only a free plot"
+}
+
 test "a member tends only their own plot and seed" {
   expect broken_rule("ann", circle => circle.garden.sow(1, 1, 5)) is none
   expect broken_rule("ann", circle => circle.garden.sow(1, 5, 5)) is none
@@ -63,6 +69,26 @@ test "a season ends once it's due, with a report" {
 
   var rng = random.new(1)
   expect broken_rule("ann", circle => { _ = circle.garden.close_season(edit rng) }) == rule
+}
+
+test "a season's end never moves" {
+  rule = "a season's end never moves"
+  expect broken_rule("ann", circle => circle.season_ends_at = each(due - 1h, due + 1h)) == rule
+  expect broken_rule("ann", circle => circle.season_ends_at = none) == rule
+}
+
+test "a new season isn't due yet" {
+  expect rule_broken_at(due, "", (state, tx) => {
+    state.end_season(tx, "c", Calendar {})
+    _ = state.circles.update("c", circle => circle.season_ends_at = due)
+  }) == "a new season isn't due yet"
+}
+
+test "a report is written only as its season ends" {
+  expect rule_broken_at(due, "ann", (state, _) => {
+    report = state.reports.get(("c", 1)) else panic("the first season has a report")
+    state.reports.insert(each(("c", 2), ("c", 3), ("d", 1)), report)
+  }) == "a report is written only as its season ends"
 }
 
 test "a report never changes" {
