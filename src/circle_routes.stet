@@ -19,12 +19,12 @@ pub fn add_routes(edit router: http.Router<Text>) {
   router.write("DELETE /circles/:id/members/me", leave)
 }
 
-data MemberView is Json { name: Text, plot: Int }
+pub data MemberView is Json { name: Text, plot: Int }
 
 // What can be seen of a plot over the fence, which is enough to plan around its pollen.
-data StandView is Json { plot: Int, net: Bool, variety: Variety, bloom: Bloom, plants: Int }
+pub data StandView is Json { plot: Int, net: Bool, variety: Variety, bloom: Bloom, plants: Int }
 
-data CircleView {
+pub data CircleView {
   id: Text,
   name: Text,
   invitation: Text,
@@ -38,20 +38,24 @@ data CircleView {
 
 CircleView is Json { writes_null = true }
 
-fn stand_views(garden: Garden) -> List<StandView> {
+pub fn seen_in_flower(garden: Garden) -> List<(PlotNumber, Variety, Bloom)> {
+  garden.plants
+    .filter(plant => plant.is_flowering)
+    .map(plant => (plant.plot, plant.variety, plant.bloom()))
+}
+
+fn stand_views(in_flower: [(PlotNumber, Variety, Bloom)], nets: [PlotNumber]) -> List<StandView> {
   var counts = Map<(PlotNumber, Variety, Bloom), Int>()
-  for plant in garden.plants {
-    if plant.is_flowering { counts.increment((plant.plot, plant.variety, plant.bloom())) }
-  }
+  for seen in in_flower { counts.increment(seen) }
 
   stands = counts.map(((plot, variety, bloom), plants) => {
-    StandView { plot, net: garden.nets.has(plot), variety, bloom, plants }
+    StandView { plot, net: nets.has(plot), variety, bloom, plants }
   })
 
   stands.sorted_by(stand => (stand.plot, stand.bloom.first_day))
 }
 
-fn circle_view(id: Str, circle: Circle) -> CircleView {
+pub fn circle_view(id: Str, circle: Circle) -> CircleView {
   members = circle.members.map(member => MemberView { name: member.name, plot: member.plot })
   CircleView {
     id,
@@ -62,7 +66,7 @@ fn circle_view(id: Str, circle: Circle) -> CircleView {
     points: circle.points,
     lost: circle.garden.lost,
     members,
-    flowering: stand_views(circle.garden),
+    flowering: stand_views(seen_in_flower(circle.garden), circle.garden.nets),
   }
 }
 

@@ -60,6 +60,8 @@ pub fn Garden.new(edit rng: Rng) -> Garden {
   Garden { packets, packets_made: packets.size }
 }
 
+pub spec fn Garden.plants_sown(self) -> Int { @plants_made }
+
 pub fn Garden.plants_in(self, plot: PlotNumber) -> List<Plant> {
   @plants.filter(plant => plant.plot == plot)
 }

@@ -12,6 +12,7 @@ import ./calendar { Calendar }
 import ./circle_routes
 import ./plot_routes
 import ./season_routes
+import ./secrecy  // so that it's proved
 import ./seed_routes
 import ./state { database }
 

@@ -15,7 +15,7 @@ pub fn add_routes(edit router: http.Router<Text>) {
 }
 
 // This has the traits that the plant shows, and never those that it hides.
-data PlantView is Json {
+pub data PlantView is Json {
   plant: Int,
   variety: Variety,
   packet: Int,
@@ -25,7 +25,7 @@ data PlantView is Json {
   flowering: Bool,
 }
 
-fn plant_view(plant: Plant) -> PlantView {
+pub fn plant_view(plant: Plant) -> PlantView {
   PlantView {
     plant: plant.number,
     variety: plant.variety,
@@ -37,9 +37,9 @@ fn plant_view(plant: Plant) -> PlantView {
   }
 }
 
-data PlotView is Json { season: Int, plot: Int, net: Bool, plants: List<PlantView> }
+pub data PlotView is Json { season: Int, plot: Int, net: Bool, plants: List<PlantView> }
 
-fn plot_view(seat: Seat) -> PlotView {
+pub fn plot_view(seat: Seat) -> PlotView {
   garden = seat.circle.garden
   plants = garden.plants_in(seat.plot).map(plant => plant_view(plant))
   PlotView { season: garden.season, plot: seat.plot, net: garden.nets.has(seat.plot), plants }

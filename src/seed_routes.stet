@@ -38,7 +38,7 @@ fn list_varieties(_: Anyone) -> VarietyList {
 }
 
 // Nobody can see a seed's genes, or how long it will keep.
-data PacketView {
+pub data PacketView {
   packet: Int,
   variety: Variety,
   harvested_in: Int,
@@ -62,13 +62,14 @@ fn packet_view(circle: Circle, packet: Packet) -> PacketView {
   }
 }
 
-data PacketList is Json { packets: List<PacketView> }
+pub data PacketList is Json { packets: List<PacketView> }
+
+pub fn shelf_view(circle: Circle) -> PacketList {
+  PacketList { packets: circle.garden.packets.map(packet => packet_view(circle, packet)) }
+}
 
 fn list_packets(caller: SignedIn<Text>, request: Request, id: Str) -> PacketList {
-  database.read(request, state => {
-    circle = state.seat(caller, id).circle
-    PacketList { packets: circle.garden.packets.map(packet => packet_view(circle, packet)) }
-  })
+  database.read(request, state => shelf_view(state.seat(caller, id).circle))
 }
 
 data Holding is Json { held_back: Bool }

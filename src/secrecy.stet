@@ -1,0 +1,77 @@
+// Proves that members learn nothing about hidden genes, or how long a seed will keep, until a
+// season ends. Each proof takes two gardens that differ only in those. Nothing calls this code.
+import ./circle { Circle }
+import ./circle_routes { circle_view }
+import ./garden { Garden }
+import ./genes { Genome, gene_count }
+import ./plants { Plant, PlotNumber }
+import ./plot_routes { plot_view }
+import ./seed_routes { shelf_view }
+import ./state { Seat }
+
+// This doesn't call `shows`, or a `shows` that told too much would change the rule too.
+spec fn shows_the_same(a: Genome, b: Genome) -> Bool {
+  every at in 0..gene_count {
+    min(a.from_mother[at], a.from_father[at]) == min(b.from_mother[at], b.from_father[at])
+  }
+}
+
+spec fn is_lookalike(a: Plant, b: Plant) -> Bool {
+  a == Plant { ..b, genome: a.genome } and shows_the_same(a.genome, b.genome)
+}
+
+spec fn are_lookalikes(a: [Plant], b: [Plant]) -> Bool {
+  a.size == b.size and every at, plant in a { is_lookalike(plant, b[at]) }
+}
+
+// The gardens may differ in the genes that their plants hide, and in everything about their seeds
+// but how many each packet has.
+pub spec fn look_alike(a: Garden, b: Garden) -> Bool {
+  a.season == b.season
+    and a.nets == b.nets
+    and a.lost == b.lost
+    and a.plants_sown() == b.plants_sown()
+    and are_lookalikes(a.plants, b.plants)
+    and a.packets.size == b.packets.size
+    and every at, packet in a.packets {
+      other = b.packets[at]
+      packet.has_label_of(other)
+        and packet.is_held_back == other.is_held_back
+        and packet.seeds.size == other.seeds.size
+    }
+}
+
+// These three views are all that a route shows of a garden. Add a claim for each new one.
+pub proof fn views_keep_secrets(id: Str, circle: Circle, other: Garden, plot: PlotNumber) {
+  require look_alike(circle.garden, other)
+  claim shelf_view(circle) == shelf_view(Circle { ..circle, garden: other })
+  claim plot_view(Seat { circle, plot })
+    == plot_view(Seat { circle: Circle { ..circle, garden: other }, plot })
+  claim circle_view(id, circle) == circle_view(id, Circle { ..circle, garden: other })
+
+  filters_keep_lookalikes(circle.garden.plants, other.plants, plant => plant.plot == plot)
+  prove every at, plant in circle.garden.plants { plant.bloom() == other.plants[at].bloom() }
+  prove every at, plant in circle.garden.plants_in(plot) {
+    plot_routes.plant_view(plant) == plot_routes.plant_view(other.plants_in(plot)[at])
+  } by {
+    lookalikes_have_one_view(plant, other.plants_in(plot)[at])
+  }
+
+  filters_keep_lookalikes(circle.garden.plants, other.plants, plant => plant.is_flowering)
+  prove circle_routes.seen_in_flower(circle.garden) == circle_routes.seen_in_flower(other)
+}
+
+proof fn lookalikes_have_one_view(a: Plant, b: Plant) {
+  require is_lookalike(a, b)
+  claim plot_routes.plant_view(a) == plot_routes.plant_view(b)
+  prove every gene: genes.Gene { a.genome.shows(gene) == b.genome.shows(gene) }
+}
+
+proof fn filters_keep_lookalikes(a: [Plant], b: [Plant], keep: fn(Plant) -> Bool) {
+  require are_lookalikes(a, b), every at, plant in a { keep(plant) == keep(b[at]) }
+  claim are_lookalikes(a.filter(keep), b.filter(keep))
+
+  if a.size > 0 {
+    filters_keep_lookalikes(a[..a.size - 1], b[..b.size - 1], keep)
+  }
+}
