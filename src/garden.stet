@@ -149,7 +149,15 @@ pub fn Garden.give_up(edit self, plot: PlotNumber) {
   })
 }
 
+pub spec fn Garden.has_plants(self, plot: PlotNumber, numbers: [Int]) -> Bool {
+  every number in numbers {
+    any plant in @plants { plant.plot == plot and plant.number == number }
+  }
+}
+
 fn Garden.check_plants(self, plot: PlotNumber, numbers: [Int]) {
+  claim if @has_plants(plot, numbers) { succeeds } else { fails :no_such_plant }
+
   for number in numbers {
     if not @plants.any(plant => plant.plot == plot and plant.number == number) {
       fail Refusal.no_such_plant

@@ -2,9 +2,9 @@
 // season ends. Each proof takes two gardens that differ only in those. Nothing calls this code.
 import ./circle { Circle }
 import ./circle_routes { circle_view }
-import ./garden { Garden }
+import ./garden { Garden, Refusal }
 import ./genes { Genome, gene_count }
-import ./plants { Plant, PlotNumber }
+import ./plants { Plant, PlantCount, PlotNumber }
 import ./plot_routes { plot_view }
 import ./seed_routes { shelf_view }
 import ./state { Seat }
@@ -74,4 +74,90 @@ proof fn filters_keep_lookalikes(a: [Plant], b: [Plant], keep: fn(Plant) -> Bool
   if a.size > 0 {
     filters_keep_lookalikes(a[..a.size - 1], b[..b.size - 1], keep)
   }
+}
+
+// Each move gets the same refusal in both gardens, or none, and they still look alike afterward. So
+// no run of moves and views can tell them apart. Add a proof for each new move.
+
+fn refusal_of(move: fn() fails Refusal) -> Refusal? {
+  move() catch refusal { return refusal }
+  none
+}
+
+// Sowing is meant to reveal the traits that a seed shows, and nothing else about it.
+spec fn would_come_up_alike(a: Garden, b: Garden) -> Bool {
+  a.packets.size == b.packets.size and every at, packet in a.packets {
+    others = b.packets[at].seeds
+    packet.seeds.size == others.size
+      and every i, seed in packet.seeds { shows_the_same(seed.genome, others[i].genome) }
+  }
+}
+
+pub fn sowing_keeps_secrets(
+  edit a: Garden,
+  edit b: Garden,
+  plot: PlotNumber,
+  packet: Int,
+  count: PlantCount,
+) -> Bool fails nothing {
+  proved require look_alike(a, b)
+  claim result
+  claim if would_come_up_alike(old a, old b) { look_alike(a, b) and would_come_up_alike(a, b) }
+
+  proof filters_keep_lookalikes(a.plants, b.plants, plant => plant.plot == plot)
+  refusal_of(() => a.sow(plot, packet, count)) == refusal_of(() => b.sow(plot, packet, count))
+}
+
+pub fn pulling_keeps_secrets(
+  edit a: Garden,
+  edit b: Garden,
+  plot: PlotNumber,
+  numbers: [Int],
+) -> Bool fails nothing {
+  proved require look_alike(a, b)
+  claim result and look_alike(a, b)
+
+  proof filters_keep_lookalikes(
+    a.plants,
+    b.plants,
+    plant => not (plant.plot == plot and numbers.has(plant.number)),
+  )
+  refusal_of(() => a.pull(plot, numbers)) == refusal_of(() => b.pull(plot, numbers))
+}
+
+pub fn choosing_keeps_secrets(
+  edit a: Garden,
+  edit b: Garden,
+  plot: PlotNumber,
+  numbers: [Int],
+  is_netted: Bool,
+) -> Bool fails nothing {
+  proved require look_alike(a, b)
+  claim result and look_alike(a, b)
+
+  prove a.has_plants(plot, numbers) == b.has_plants(plot, numbers)
+  refusal_of(() => a.choose_flowering(plot, numbers, is_netted))
+    == refusal_of(() => b.choose_flowering(plot, numbers, is_netted))
+}
+
+pub fn holding_back_keeps_secrets(
+  edit a: Garden,
+  edit b: Garden,
+  plot: PlotNumber,
+  packet: Int,
+  is_held_back: Bool,
+) -> Bool fails nothing {
+  proved require look_alike(a, b)
+  claim result and look_alike(a, b)
+
+  refusal_of(() => a.hold_back(plot, packet, is_held_back))
+    == refusal_of(() => b.hold_back(plot, packet, is_held_back))
+}
+
+pub fn giving_up_keeps_secrets(edit a: Garden, edit b: Garden, plot: PlotNumber) fails nothing {
+  proved require look_alike(a, b)
+  claim look_alike(a, b)
+
+  a.give_up(plot)
+  b.give_up(plot)
 }
