@@ -75,6 +75,15 @@ pub fn Garden.sow(edit self, plot: PlotNumber, packet_number: Int, count: PlantC
   claim fair_play.is_confined_to(plot, old self, self)
   claim if fails { identical(self, old self) }
 
+  // It's refused only for want of seed, permission or room.
+  claim succeeds
+    == ((old @plants).count(plant => plant.plot == plot) + count <= 24
+      and any packet in old @packets {
+        packet.number == packet_number
+          and count <= packet.seeds.size
+          and (not packet.is_held_back or packet.keeper == plot)
+      })
+
   // One packet gives up `count` seeds, each of which becomes a plant with the same genes.
   claim if succeeds {
     any at, packet in old @packets {
@@ -131,6 +140,18 @@ pub fn Garden.hold_back(edit self, plot: PlotNumber, packet_number: Int, is_held
     @packets[at].seeds == packet.seeds and (packet.keeper == plot or @packets[at] == packet)
   }
 
+  // A keeper is never refused, and just that packet is held back or offered.
+  claim succeeds
+    == any packet in old @packets { packet.number == packet_number and packet.keeper == plot }
+  claim every at, packet in old @packets {
+    @packets[at].is_held_back
+      == if succeeds and packet.number == packet_number {
+        is_held_back
+      } else {
+        packet.is_held_back
+      }
+  }
+
   at = @place_of_packet(packet_number)
   if @packets[at].keeper != plot { fail Refusal.not_keeper }
   @packets[at].is_held_back = is_held_back
@@ -168,6 +189,7 @@ fn Garden.check_plants(self, plot: PlotNumber, numbers: [Int]) {
 pub fn Garden.pull(edit self, plot: PlotNumber, numbers: [Int]) {
   claim fair_play.is_confined_to(plot, old self, self)
   claim @packets == old @packets
+  claim succeeds == (old self).has_plants(plot, numbers)
   claim if fails { identical(self, old self) }
 
   // It takes the plants that were named, and leaves every other as it was.
@@ -194,6 +216,8 @@ proof fn pulling_spares_other_plots(plants: [Plant], plot: PlotNumber, numbers: 
 pub fn Garden.choose_flowering(edit self, plot: PlotNumber, numbers: [Int], is_netted: Bool) {
   claim fair_play.is_confined_to(plot, old self, self)
   claim @packets == old @packets
+  claim succeeds
+    == ((old self).has_plants(plot, numbers) and (not is_netted or Set.of(numbers).size <= 8))
   claim if fails { identical(self, old self) }
 
   // Every plant stays, with its genes. All that changes is whether this plot's plants flower.
