@@ -159,3 +159,39 @@ test "no run of moves overfills a plot or a net, reuses a number or misreports a
     }
   }
 }
+
+// Returns a garden that no member should be able to tell from this one. Every seed, and every plant
+// in `plot`, hides other genes behind the same traits, and each seed keeps for another time.
+pub fn with_other_secrets(garden: Garden, plot: PlotNumber, edit rng: Rng) -> Garden {
+  var plants = copy garden.plants, packets = copy garden.packets
+  for edit plant in plants {
+    if plant.plot == plot { plant.genome = lookalike_of(plant.genome, edit rng) }
+  }
+
+  for edit packet in packets {
+    if not packet.is_open_to(plot) { continue }
+    for edit seed in packet.seeds {
+      seed = Seed {
+        genome: lookalike_of(seed.genome, edit rng),
+        last_season: garden.season + rng.below(5),
+      }
+    }
+  }
+
+  Garden { ..garden, plants, packets }
+}
+
+fn lookalike_of(genome: Genome, edit rng: Rng) -> Genome {
+  var other = genome
+  for at in 0..8 {
+    shown = min(genome.from_mother[at], genome.from_father[at])
+    hidden = u8(rng.between(shown, 3))
+    (other.from_mother[at], other.from_father[at]) = if rng.below(2) == 0 {
+      (shown, hidden)
+    } else {
+      (hidden, shown)
+    }
+  }
+
+  other
+}

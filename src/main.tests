@@ -10,6 +10,10 @@ with scenarios
 // accounts, and a search meets the ends of many seasons.
 fn with_short_seasons(scene: fn()) { scenarios.run(main, settings: ["SEASON=2m"], scene) }
 
+// These let a test start the server with some routes of its own.
+pub fn add_real_routes(edit router: http.Router<Text>) { add_routes(edit router) }
+pub fn real_sign_in(request: http.SignInRequest) -> auth.SignIn<Text> { sign_in(request) }
+
 // A customer is one circle.
 fn set_up_customer(name: Str) -> Customer {
   (founder, neighbor, spare) = (sign_up(name), sign_up("{name}2"), sign_up("{name}3"))

@@ -1,0 +1,127 @@
+// The proofs stop at the views and the moves that they list. These tests find each route by
+// themselves, and compare its whole replies in two worlds that differ only in a secret.
+import error
+import random
+import settings
+import server/http { Request, Response, SignedIn }
+import server/saved_state
+import server/scenarios { anonymous }
+import server/two_worlds
+import server/verbs { Verbs }
+import ./calendar { Calendar }
+import ./garden { with_other_secrets }
+import ./main
+import ./players { found_circle, invite, let_flower, pass_week, sign_up, sow, with_server }
+import ./state { database }
+
+with scenarios
+
+// Gives the caller's plants, and the seed that's open to them, other secrets.
+fn swap_secrets(caller: SignedIn<Text>, request: Request, id: Str) -> Response {
+  database.write(request, caller, (state, tx) => {
+    var rng = random.new(1)
+    _ = state.tend(tx, id, (garden, plot) => garden = with_other_secrets(garden, plot, edit rng))
+    http.empty(204)
+  })
+}
+
+// Tells the member in plot 3 a secret, which shows that the two worlds do differ.
+fn read_secret(caller: SignedIn<Text>, request: Request, id: Str) -> Response {
+  database.read(request, state => {
+    seat = state.seat(caller, id)
+    if seat.plot != 3 { fail error.not_found() }
+    http.text(200, "{seat.circle.garden.plants.map(plant => plant.genome)}")
+  })
+}
+
+fn add_routes(edit router: http.Router<Text>) {
+  main.add_real_routes(edit router)
+  router.write("PUT /laboratory/:id", swap_secrets)
+  router.read("GET /laboratory/:id", read_secret)
+}
+
+fn serve() {
+  with saved_state.Store = database.open(), settings.Given = settings.give(Calendar {}) {
+    http.serve(
+      "127.0.0.1",
+      scenarios.port,
+      http.Config {},
+      main.real_sign_in,
+      http.coded_errors,
+      add_routes,
+      store: database.upkeep(),
+    )
+  }
+}
+
+fn with_laboratory(scene: fn()) {
+  scenarios.run(() => {
+    serve() catch _ { return 1 }
+    0
+  }, scene)
+}
+
+fn in_laboratory(circle: Str) -> Text { circle.replace("circles", "laboratory") }
+
+test "no reply or refusal in a season depends on hidden genes or a seed's life" {
+  set_time_limit(5m)
+  two_worlds.run(
+    with_laboratory,
+    worlds => {
+      (ann, bo, breeder) = (sign_up("ann"), sign_up("bo"), sign_up("breeder"))
+      circle = found_circle(ann)
+      for member in [bo, breeder] { invite(ann, circle, member) }
+      _ = sow(ann, circle, 1, 10)
+      _ = sow(bo, circle, 2, 6)
+      _ = let_flower(ann, circle, [1, 2, 3, 4, 5, 6], net: false)
+      pass_week()
+      expect ann.put("{circle}/packets/5", `{"held_back":true}`).status() == 204
+      expect let_flower(bo, circle, [11, 12, 13], net: true).status() == 200
+
+      _ = worlds.secretly(owner: breeder, outsiders: [ann, bo], () => {
+        expect ann.put(in_laboratory(circle), "").status() == 204
+        bo.put(in_laboratory(circle), "")
+      })
+
+      // Each move is made, and each refusal is met.
+      expect sow(ann, circle, 5, 12).status() == 200
+      expect sow(bo, circle, 3, 18).status() == 200
+      expect ann.post("{circle}/plot/pull", `{"plants":[7,17]}`).status() == 200
+      expect let_flower(ann, circle, [8, 9, 18, 19], net: true).status() == 200
+      refusals = [
+        sow(ann, circle, 9, 1),
+        bo.put("{circle}/packets/5", `{"held_back":false}`),
+        sow(bo, circle, 5, 1),
+        sow(ann, circle, 5, 13),
+        sow(bo, circle, 4, 1),
+        let_flower(ann, circle, [11], net: false),
+        let_flower(ann, circle, List.filled_by(9, i => 18 + i), net: true),
+      ]
+
+      expect refusals.map(reply => reply.text_at("error"))
+        == Refusal.all.map(refusal => "{refusal}")
+    },
+    except: ["PUT /laboratory/:id"],
+  )
+}
+
+test "a stranger can't tell what a circle has sown" {
+  two_worlds.run(
+    with_server,
+    worlds => {
+      (ann, eve) = (sign_up("ann"), sign_up("eve"))
+      circle = found_circle(ann)
+      _ = found_circle(eve)
+
+      // Both writes go in here, so that the worlds' clocks agree afterward. Ids and reports show
+      // them.
+      _ = worlds.secretly(owner: ann, outsiders: [eve, anonymous()], () => {
+        _ = sow(ann, circle, 1, 24)
+        let_flower(ann, circle, [1, 2, 3], net: false)
+      })
+
+      pass_week()
+    },
+    except: ["POST /circles/:id/members"],
+  )  // With the invitation, she's no longer a stranger.
+}
