@@ -1,6 +1,5 @@
-import tasks
 import server/scenarios { anonymous, becomes_true, stored_rows }
-import ./players { found_circle, invitation_to, invite, sign_up, with_server }
+import ./players { found_circle, invitation_to, invite, race, sign_up, with_server }
 
 with scenarios
 
@@ -70,16 +69,17 @@ test "a deleted account leaves its circles, and the last to leave takes the circ
   })
 }
 
-test "of two who ask for the last plot at once, one gets it" {
+test "of two who ask for the last plot at once, one gets it" (delays: [u8; 2]) {
   with_server(() => {
     ann = sign_up("ann")
     circle = found_circle(ann)
     for plot in 2..12 { invite(ann, circle, sign_up("member{plot}")) }
     (rivals, body) = ([sign_up("bo"), sign_up("cy")], invitation_to(circle, ann))
-    statuses = simulate(only: [], () => {
-      tasks.map_index(2, i => rivals[i].post("{circle}/members", body).status())
-    })
-
-    expect statuses.sorted() == [201, 409]
+    replies = race(delays, i => rivals[i].post("{circle}/members", body))
+    expect replies.map(reply => reply.status()).sorted() == [201, 409]
+    for i, reply in replies {
+      plot = rivals[i].get("{circle}/plot")
+      expect if reply.status() == 201 { plot.int_at("plot") == 12 } else { plot.status() == 404 }
+    }
   })
 }

@@ -1,5 +1,6 @@
 // Steps that the scenes share.
 import json
+import tasks
 import server/scenarios { Reply, TestClient, anonymous, as_user, day, move_clock, wait }
 import ./main
 
@@ -38,4 +39,13 @@ pub fn let_flower(member: TestClient, circle: Str, plants: List<Int>, net: Bool)
 pub fn pass_week() {
   move_clock(day * 7)
   wait(5s)
+}
+
+// Makes one request for each delay, all within about 5 ms, and lets the simulator order the tasks.
+// It tries only a few orders of a long scene, so a test draws the delays to get more.
+pub fn race(delays: [u8], request: concurrent fn(Int) -> Reply) -> List<Reply> {
+  simulate(only: [], () => tasks.map_index(delays.size, i => {
+    _ = tasks.sleep(20us * delays[i])
+    request(i)
+  }))
 }

@@ -1,6 +1,5 @@
-import tasks
 import server/scenarios
-import ./players { found_circle, invite, let_flower, sign_up, sow, with_server }
+import ./players { found_circle, invite, let_flower, race, sign_up, sow, with_server }
 
 with scenarios
 
@@ -35,16 +34,18 @@ test "a member pulls up only their own plants" {
   })
 }
 
-test "five members who sow at once don't get more seed than the packet has" {
+test "five members who sow at once don't get more seed than the packet has" (delays: [u8; 5]) {
   with_server(() => {
     members = List.filled_by(5, i => sign_up("member{i}"))
     circle = found_circle(members[0])
     for member in members[1..] { invite(members[0], circle, member) }
-    statuses = simulate(only: [], () => {
-      tasks.map_index(5, i => sow(members[i], circle, 1, 24).status())
-    })
-
+    statuses = race(delays, i => sow(members[i], circle, 1, 24)).map(reply => reply.status())
     expect statuses.sorted() == [200, 200, 200, 200, 409]
+    for i, member in members {
+      expect member.get("{circle}/plot").int_at("plants.size")
+        == if statuses[i] == 200 { 24 } else { 0 }
+    }
+
     expect members[0].get("{circle}/packets").int_at("packets.0.seeds") == 4
   })
 }
