@@ -90,3 +90,49 @@ spec fn declares_losses(was: Garden, now: Garden, outcome: Outcome) -> Bool {
       == (not was.lost.has(wanted) and not is_carried(wanted, now.plants, now.packets))
   }
 }
+
+// The harms that the rules above are there to prevent. If one were loosened too far, these would
+// fail.
+
+pub proof fn no_move_loses_seed(was: Garden, now: Garden) {
+  require is_move(was, now)
+
+  // A gardener gets a plant for each seed that's gone from the shelf.
+  claim was.packets.sum(packet => packet.seeds.size) - now.packets.sum(packet => packet.seeds.size)
+    == max(now.plants.size - was.plants.size, 0)
+}
+
+pub proof fn no_trait_is_lost_while_it_could_be_saved(
+  was: Garden,
+  now: Garden,
+  outcome: Outcome,
+  saved: Trait,
+) {
+  require is_end_of_season(was, now, outcome)
+  claim every plant in was.plants {
+    if plant.genome.carries(saved) and not plant.is_flowering and plant.sown_in == was.season {
+      not outcome.lost.has(saved)
+    }
+  }
+
+  claim every packet in was.packets {
+    every seed in packet.seeds {
+      if seed.genome.carries(saved) and was.season < seed.last_season {
+        not outcome.lost.has(saved)
+      }
+    }
+  }
+
+  kept = now.packets[..now.packets.size - outcome.harvests.size]
+  prove every packet in was.packets {
+    every seed in packet.seeds {
+      if was.season < seed.last_season { seeds.is_stored(seed, now.packets) }
+    }
+  } by {
+    prove packet.seeds.count_of(seed) > 0
+    prove seeds.copies_of(seed, packet.number, was.packets) > 0
+    prove seeds.copies_of(seed, packet.number, kept) > 0
+    prove any other in kept { other.seeds.count_of(seed) > 0 }
+    prove seeds.is_stored(seed, kept)
+  }
+}

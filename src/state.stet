@@ -107,6 +107,10 @@ pub fn State.found_circle(
 }
 
 pub fn State.join_circle(edit self, tx: Tx, id: Str, invitation: Str) -> Circle {
+  claim if succeeds {
+    (old self).circles.row(id) is some(joined) and joined.invitation == invitation
+  }
+
   var circle = error.found(@circles.get(id))
   if not sha256.constant_time_eq(circle.invitation, invitation) { fail error.not_found() }
   if circle.plot_of(tx.user_id) is not none {
