@@ -66,7 +66,8 @@ pub spec fn is_confined_to(own: PlotNumber, was: Garden, now: Garden) -> Bool {
       == now.packets.filter(packet => packet.is_held_back and packet.keeper != own)
 }
 
-// `outcome` is what the circle is told in the season's report.
+// `outcome` is what the circle is told in the season's report. The shelf has the old packets, and
+// then the new.
 pub spec fn is_end_of_season(was: Garden, now: Garden, outcome: Outcome) -> Bool {
   kept = now.packets.size - outcome.harvests.size
   now.season == was.season + 1
@@ -77,6 +78,7 @@ pub spec fn is_end_of_season(was: Garden, now: Garden, outcome: Outcome) -> Bool
     and declares_losses(was, now, outcome)
 }
 
+// A plant that didn't flower in its first season stands for a second, just as it was.
 spec fn leaves_standing(was: Garden, now: Garden) -> Bool {
   every plant: Plant {
     stands = not plant.is_flowering and plant.sown_in == was.season
@@ -123,16 +125,11 @@ pub proof fn no_trait_is_lost_while_it_could_be_saved(
     }
   }
 
-  kept = now.packets[..now.packets.size - outcome.harvests.size]
   prove every packet in was.packets {
     every seed in packet.seeds {
       if was.season < seed.last_season { seeds.is_stored(seed, now.packets) }
     }
   } by {
-    prove packet.seeds.count_of(seed) > 0
     prove seeds.copies_of(seed, packet.number, was.packets) > 0
-    prove seeds.copies_of(seed, packet.number, kept) > 0
-    prove any other in kept { other.seeds.count_of(seed) > 0 }
-    prove seeds.is_stored(seed, kept)
   }
 }

@@ -273,23 +273,7 @@ pub fn Garden.close_season(edit self, edit rng: Rng) -> Outcome {
     }
   }
 
-  // The shelf has the old packets and then the new. No old seed is copied, moved or merged.
-  claim result.harvests.size <= @packets.size
-    and seeds.is_aged(old @packets, @packets[..@packets.size - result.harvests.size], @season)
-  claim harvest.is_harvest_of(
-    @packets[@packets.size - result.harvests.size..],
-    old @plants,
-    old @nets,
-    old @season,
-  )
-
-  // A plant that didn't flower in its first season stands for a second, just as it was.
-  claim every plant: Plant {
-    stands = not plant.is_flowering and plant.sown_in == old @season
-    @plants.count_of(plant) == if stands { (old @plants).count_of(plant) } else { 0 }
-  }
-
-  // So a gardener can count on such a plant to save its traits.
+  // A gardener can count on a plant that's kept from flowering to save its traits for a season.
   claim every plant in old @plants {
     if not plant.is_flowering and plant.sown_in == old @season {
       every gone in @lost { not plant.genome.carries(gone) }
@@ -311,9 +295,6 @@ pub fn Garden.close_season(edit self, edit rng: Rng) -> Outcome {
   old_packets = seeds.aged(@packets, @season + 1)
   packets = old_packets + new_packets
   prove packets[old_packets.size..] == new_packets and packets[..old_packets.size] == old_packets
-  prove every gone in @lost {
-    every cross in crosses { not cross.genome.carries(gone) }
-  }
 
   prove every gone in @lost {
     every packet in new_packets {
@@ -359,6 +340,8 @@ fn missing_traits(plants: [Plant], packets: [Packet]) -> List<Trait> {
     result.has(wanted) == not is_carried(wanted, plants, packets)
   }
 
+  // With this, the proof needs no long search.
+  prove every wanted: Trait { Trait.all[Int(wanted)] == wanted }
   Trait.all.filter(wanted => {
     not plants.any(plant => plant.genome.carries(wanted))
       and not packets.any(packet => packet.seeds.any(seed => seed.genome.carries(wanted)))

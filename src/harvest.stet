@@ -55,6 +55,7 @@ spec fn is_set_in(packet: Packet, seed: Seed, plants: [Plant], nets: [PlotNumber
   }
 }
 
+// This finds each seed's parents for the claims on the end of a season.
 pub proof fn fair_crosses_fill_fair_packets(
   packets: [Packet],
   crosses: [Cross],
@@ -68,17 +69,6 @@ pub proof fn fair_crosses_fill_fair_packets(
     every seed in packet.seeds {
       is_set_in(packet, seed, plants, nets) and pollen.has_fair_parents(seed.genome, plants, nets)
     }
-  }
-
-  prove every packet in packets {
-    every at, seed in packet.seeds {
-      is_set_in(packet, seed, plants, nets) and pollen.has_fair_parents(seed.genome, plants, nets)
-    }
-  } by {
-    picked = crosses.filter(cross => cross.mother.is_of(packet.keeper, packet.variety))
-    prove picked.size == packet.seeds.size
-    prove picked[at].genome == seed.genome and pollen.is_fair(picked[at], plants, nets)
-    prove picked[at].mother.is_of(packet.keeper, packet.variety)
   }
 }
 
@@ -107,15 +97,8 @@ pub fn fill_packets(
   var packets = List<Packet>()
   for plot in 1..plot_count + 1 {
     invariant every packet in packets { is_filled_from(packet, crosses, season) }
-    invariant every other: PlotNumber {
-      every label: Variety {
-        seeds_filed(packets, other, label)
-          == if other < plot { seeds_picked(crosses, other, label) } else { 0 }
-      }
-    }
 
     for done, variety in Variety.all {
-      invariant every packet in packets { is_filled_from(packet, crosses, season) }
       invariant every other: PlotNumber {
         every label: Variety {
           is_filed = other < plot or (other == plot and Int(label) < done)

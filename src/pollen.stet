@@ -144,7 +144,6 @@ pub fn pollinate(plants: [Plant], nets: [PlotNumber], edit rng: Rng) -> List<Cro
     pollen = plants.map(father => pollen_between(mother, father, nets))
     seed_count = if nets.has(mother.plot) { seeds_under_a_net } else { seeds_in_the_open }
     spec before = crosses
-    prove (every weight in pollen { weight == 0 }) == (seeds_due(mother, plants, nets) == 0)
     for made in 0..seed_count {
       invariant made <= seeds_due(mother, plants, nets)
       invariant every plot: PlotNumber {

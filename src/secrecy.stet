@@ -64,7 +64,6 @@ pub proof fn views_keep_secrets(id: Str, circle: Circle, other: Garden, plot: Pl
 proof fn lookalikes_have_one_view(a: Plant, b: Plant) {
   require is_lookalike(a, b)
   claim plot_routes.plant_view(a) == plot_routes.plant_view(b)
-  prove every gene: genes.Gene { a.genome.shows(gene) == b.genome.shows(gene) }
 }
 
 proof fn filters_keep_lookalikes(a: [Plant], b: [Plant], keep: fn(Plant) -> Bool) {
