@@ -9,14 +9,19 @@
   only in another variety isn't declared lost, but its own variety scores less.
 - **Is borrowed seed paid back?** No. Every harvest is on offer to the circle unless its keeper
   holds it back, which is the only return.
+- **May the shelf show how many of a packet's seeds expired?** Yes. The report gives only the total,
+  but members can compare each packet's count before and after a season ends. That tells them about
+  seeds that are gone, and a gardener has to know how many are left to sow.
 
 ## Rules that must always hold
-1. Every gene in a seed comes from one of its two parents.
+1. Every gene in a seed comes from one of its two parents. Only the founding seed has none.
 2. Plants cross only when their flowering overlaps and no net separates them.
 3. A trait is declared lost only when no living plant or viable stored seed carries it.
 4. My seed doesn't vanish: it leaves its packet only by being sown, or by growing too old.
 5. Nobody else tends my plot or sows seed that I hold back, and strangers can't see my circle.
 6. A season is played once, and never before its time, even if the server crashes.
+7. Members learn nothing of hidden genes, or of how long a seed will keep, except from the counts
+   and losses at the end of a season.
 
 ## Other rules
 - A member can be in 10 circles at most.
@@ -27,4 +32,5 @@
 - A circle's first season starts when it's founded, and each ends at that time of the week.
 - After an outage, the season that was open ends and the missed ones aren't played. The next ends at
   the first usual time that's at least half a week away.
-- A move that arrives after a season has ended belongs to the next.
+- A move belongs to the season that's open when it's saved. A season stays open until the server has
+  played it, which can be a moment after it's due.

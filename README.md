@@ -71,20 +71,43 @@ All but the first two rows need the token from `/join` or `/login`. A refusal is
 | `GET /circles/:id/seasons` | | Past reports, from the latest. `?limit=` is 1 to 100, and `?from=` takes a page's `next` |
 
 ## What's proved, and what isn't
-Proved, of a circle's game:
-- Every new seed has two different parents, and of each pair of its genes, one is from each.
-- Those parents were both in flower on some day, and no net stood between them.
-- When a season ends, a trait is declared lost exactly if no living plant or viable seed carries it
-  and it wasn't lost already. Nothing ever carries a lost trait.
-- Sowing takes just the seeds that it's asked for, and each becomes a plant with the same genes. A
-  held-back packet is sown only in its keeper's plot. No other move takes seed from a packet.
-- The end of a season keeps every viable seed, and no seed that's too old.
+**Proved of the saved circle, after every route and job** (src/fair_play.stet and `State.rules`):
+- After its founding, a circle gets seed only at the end of a season. Each new seed has two
+  different parents among its plants, and of each pair of its genes, one is from each.
+- Those parents were both in flower on some day, by the days above, and no net stood between them.
+- Each new seed is filed under its mother's plot and variety. Each plot gets, of each variety, 4
+  seeds for every plant that had a partner, or 3 under a net.
+- A trait is declared lost only at the end of a season, and then exactly if no living plant or
+  viable seed carries it and it wasn't lost already. Nothing ever carries a lost trait.
+- A seed stays in its packet until it's sown, and becomes a plant with the same genes, or until it's
+  too old. None is copied, altered, moved to another packet or merged with an identical one.
+- No plant's genes change. The end of a season keeps just the plants that didn't flower and were
+  sown in it.
+- Within a season, only its members change a circle, and none changes another's plants, net or
+  held-back seed. Nobody takes a plot that's in use or removes another member, so only its last
+  member can delete a circle.
+- A season's end is never moved. A report is written only as its season ends, and never changes.
 
-Checked on every change, before it's saved: within a season, only its members change a circle, and
-nobody changes another's plants, net or held-back seed. A season ends only once it's due, and with a
-report, which never changes.
+These proofs compare a circle before and after each change, so they don't vouch for data that an
+earlier version saved. They take the store's library at its word, and sign-in for who is calling.
 
-Only tested: that a plant with a partner does set seed, the odds of each father and each gene, which
-plants flower and die, the room in a plot and under a net, the scores, and the calendar. So are the
-routes, which includes that strangers can't see a circle, and that a crash or a retry doesn't lose
-or repeat a sowing or a season.
+**Proved of each move:** sowing, pulling up, choosing what flowers and holding back each do what's
+asked. They're refused exactly when the seed or plants aren't there, aren't the member's to use, or
+don't fit the plot or the net. Choosing what flowers keeps every plant, and pulling up takes only
+those that are named. Joining takes the invitation. That a route passes on what the member sent is
+only tested.
+
+**Proved of the secrets** (src/secrecy.stet): the views of a circle, a plot and the shelf, and
+whether and why a move is refused, don't depend on hidden genes or on how long a seed will keep.
+The proof covers the views and moves that it lists, and not the handlers around them. Those are
+tested, by comparing each route's replies in two worlds that differ only in these secrets. Neither
+covers timing, or what the end of a season reveals: its report, the losses and points, and how many
+seeds are left in each packet.
+
+**Checked on every change, before it's saved:** a season ends only once it's due, and a new one
+isn't due yet. The last two points of the first list are checked then too.
+
+**Only tested:** the odds of each father and each gene, the founding seed, that nets come off, the
+scores and the other counts in a report, and the calendar. So are the routes, which includes that
+strangers can't see a circle, that a crash or a retry doesn't lose or repeat a sowing or a season,
+and that members who race each other or the end of a season get what their replies say.
