@@ -69,6 +69,18 @@ test "a deleted account leaves its circles, and the last to leave takes the circ
   })
 }
 
+test "a deleted account's invitation doesn't let anyone take over its circle" {
+  with_server(() => {
+    (ann, eve) = (sign_up("ann"), sign_up("eve"))
+    circle = found_circle(ann)
+    old_invitation = invitation_to(circle, ann)
+    simulate(only: [], () => {
+      expect ann.delete("/me").status() == 204
+      expect eve.post("{circle}/members", old_invitation).status() == 404
+    })
+  })
+}
+
 test "of two who ask for the last plot at once, one gets it" (delays: [u8; 2]) {
   with_server(() => {
     ann = sign_up("ann")
