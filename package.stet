@@ -7,3 +7,6 @@ limits src/main.stet
   // `including` lets an operator link a subfolder to another disk, which they name in MORE_DATA.
   may edit ($DATA or data) including $MORE_DATA
   nobody may use saved_state.Tx.skip_proof
+  // The library's way of deleting an account leaves its circles for later.
+  nobody may use members.delete_account
+  only src/state may use members.remove_account
