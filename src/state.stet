@@ -4,6 +4,7 @@ import random { Rng }
 import sha256
 import uuid
 import server/http { SignedIn }
+import server/members
 import server/saved_state { Tx }
 import server/store
 import ./calendar { Calendar }
@@ -170,7 +171,15 @@ pub fn State.end_season(edit self, tx: Tx, id: Str, calendar: Calendar) {
   @circles.put(id, circle)
 }
 
-// The library calls this, as the member, once they've deleted their account.
+// The caller leaves their circles in the same change, so no invitation outlasts their account.
+pub fn State.delete_account(edit self, edit tx: Tx) {
+  member_id = tx.user_id
+  tx.allow_when_full()
+  @remove_member(edit tx, member_id)
+  members.remove_account(edit tx, member_id, members.as_self(), database)
+}
+
+// Takes the member that the change is made for out of all their circles.
 pub fn State.remove_member(edit self, edit tx: Tx, _member_id: Str) {
   State { circles: _, reports: _ } = self  // A new table won't compile until it's listed here.
   ids = @circles.all_with_key(it => it.member, tx.user_id).keys()
