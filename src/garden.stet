@@ -73,6 +73,7 @@ fn Garden.place_of_packet(self, number: Int) -> Int {
 // A packet's seed is in a random order already, so this takes the first.
 pub fn Garden.sow(edit self, plot: PlotNumber, packet_number: Int, count: PlantCount) {
   claim fair_play.is_confined_to(plot, old self, self)
+  claim @nets == old @nets
   claim if fails { identical(self, old self) }
 
   // It's refused only for want of seed, permission or room.
@@ -106,10 +107,12 @@ pub fn Garden.sow(edit self, plot: PlotNumber, packet_number: Int, count: PlantC
     plant.plot == plot and plant.sown_in == @season and not plant.is_flowering
   }
 
-  // Seed that's held back is only sown in its keeper's plot.
+  // Seed that's held back is only sown in its keeper's plot, and stays held back afterward.
   claim every at, packet in old @packets {
     if packet.is_held_back and packet.keeper != plot { @packets[at] == packet }
   }
+
+  claim every at, packet in old @packets { @packets[at].is_held_back == packet.is_held_back }
 
   at = @place_of_packet(packet_number)
   packet = copy @packets[at]
@@ -134,7 +137,7 @@ pub fn Garden.sow(edit self, plot: PlotNumber, packet_number: Int, count: PlantC
 // Only its keeper can sow from a packet that's held back.
 pub fn Garden.hold_back(edit self, plot: PlotNumber, packet_number: Int, is_held_back: Bool) {
   claim fair_play.is_confined_to(plot, old self, self)
-  claim @plants == old @plants
+  claim @plants == old @plants and @nets == old @nets
   claim @packets.size == (old @packets).size
   claim every at, packet in old @packets {
     @packets[at].seeds == packet.seeds and (packet.keeper == plot or @packets[at] == packet)
@@ -161,9 +164,12 @@ pub fn Garden.hold_back(edit self, plot: PlotNumber, packet_number: Int, is_held
 // may borrow its seed, which would otherwise die on the shelf.
 pub fn Garden.give_up(edit self, plot: PlotNumber) {
   claim fair_play.is_confined_to(plot, old self, self)
-  claim @plants == old @plants
+  claim @plants == old @plants and @nets == old @nets
   claim @packets.size == (old @packets).size
-  claim every at, packet in old @packets { @packets[at].seeds == packet.seeds }
+  claim every at, packet in old @packets {
+    @packets[at].seeds == packet.seeds
+      and @packets[at].is_held_back == (packet.is_held_back and packet.keeper != plot)
+  }
 
   @packets = @packets.map(packet => {
     if packet.keeper == plot { Packet { ..packet, is_held_back: false } } else { packet }
@@ -188,7 +194,7 @@ fn Garden.check_plants(self, plot: PlotNumber, numbers: [Int]) {
 
 pub fn Garden.pull(edit self, plot: PlotNumber, numbers: [Int]) {
   claim fair_play.is_confined_to(plot, old self, self)
-  claim @packets == old @packets
+  claim @packets == old @packets and @nets == old @nets
   claim succeeds == (old self).has_plants(plot, numbers)
   claim if fails { identical(self, old self) }
 
