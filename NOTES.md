@@ -1,6 +1,19 @@
 # Notes
 
 ## Open questions
+- **Should one member be able to use up everyone's seed?** Today they can, by sowing and pulling up
+  over and over. Forty requests destroy all the founding seed, and a neighbor's harvest can go before
+  its keeper has had a chance to hold it back. A limit on each season's sowing would stop that, but
+  also limits how many seedlings a gardener can choose from.
+- **Can a circle get rid of a member?** No, and there's no way to reset a password either. So a
+  vandal stays, and a member who is locked out keeps their plot and their held-back seed.
+- **Should an outage extend the season?** It doesn't. If the server is down as a season ends, it's
+  played at the restart, and second-year plants that nobody could let flower die without seed.
+- **Should seasons follow Portugal's clocks?** They follow UTC, so the end moves by an hour with
+  summer time.
+- **Should a member's moves be rate limited?** They aren't. One account can have 100,000 replies
+  stored for its idempotency keys in a day, which takes about 500 MB of disk.
+- **Does a netted plot separate the plots on either side?** No. Pollen drifts over it.
 - **Is there one circle, or many?** The spec speaks of one. The service keeps any number, each
   entered by invitation, so that a stranger who signs up can't shed pollen on a circle's plots.
 - **What is a living plant once a season has ended?** Cabbages are biennial, so a plant that isn't
@@ -22,10 +35,12 @@
 6. A season is played once, and never before its time, even if the server crashes.
 7. Members learn nothing of hidden genes, or of how long a seed will keep, except from the counts
    and losses at the end of a season.
+8. A member who's told that they've left is gone, and the invitation that they knew no longer works.
+   Deleting an account leaves every circle.
 
 ## Other rules
 - A member can be in 10 circles at most.
-- A circle's invitation is replaced whenever a member leaves. Deleting an account leaves every circle.
+- A circle's invitation is replaced whenever a member leaves.
 - A plot that's given up keeps its plants, its choices and its packets, which are no longer held
   back. The next member to take the plot gets them.
 - When its last member leaves, a circle is deleted with all that it had.

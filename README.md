@@ -46,8 +46,8 @@ Each variety then scores up to 100 points, over its living plants and viable see
 - **Diverse** is how safe its other founding traits are. Each counts in full with 20 carriers.
 - Its **points** are distinct × diverse ÷ 100, and the circle adds them up from season to season.
 
-The season's report counts each trait's carriers, and the seeds that stray pollen fathered, but
-doesn't say which they are.
+The season's report counts the carriers of those other traits in each variety, and the seeds that
+stray pollen fathered, but doesn't say which they are.
 
 ## Routes
 All but the first two rows need the token from `/join` or `/login`. A refusal is
@@ -74,7 +74,8 @@ All but the first two rows need the token from `/join` or `/login`. A refusal is
 **Proved of the saved circle, after every route and job** (src/fair_play.stet and `State.rules`):
 - After its founding, a circle gets seed only at the end of a season. Each new seed has two
   different parents among its plants, and of each pair of its genes, one is from each.
-- Those parents were both in flower on some day, by the days above, and no net stood between them.
+- Those parents were both in flower on some day, by the days above. If either was under a net, they
+  were in the same plot.
 - Each new seed is filed under its mother's plot and variety. Each plot gets, of each variety, 4
   seeds for every plant that had a partner, or 3 under a net.
 - A trait is declared lost only at the end of a season, and then exactly if no living plant or
@@ -94,7 +95,8 @@ earlier version saved. They take the store's library at its word, and sign-in fo
 **Proved of each move:** sowing, pulling up, choosing what flowers and holding back each do what's
 asked. They're refused exactly when the seed or plants aren't there, aren't the member's to use, or
 don't fit the plot or the net. Choosing what flowers keeps every plant, and pulling up takes only
-those that are named. Joining takes the invitation. That a route passes on what the member sent is
+those that are named. No move takes off a net, or offers held-back seed, unless that's what was asked.
+Joining takes the invitation. That a route passes on what the member sent, and saves the result, is
 only tested.
 
 **Proved of the secrets** (src/secrecy.stet): the views of a circle, a plot and the shelf, and
@@ -108,6 +110,8 @@ seeds are left in each packet.
 isn't due yet. The last two points of the first list are checked then too.
 
 **Only tested:** the odds of each father and each gene, the founding seed, that nets come off, the
-scores and the other counts in a report, and the calendar. So are the routes, which includes that
-strangers can't see a circle, that a crash or a retry doesn't lose or repeat a sowing or a season,
-and that members who race each other or the end of a season get what their replies say.
+scores and the other counts in a report, the calendar, and when the game ends. So are the routes,
+which includes that strangers can't see a circle, that a crash or a retry doesn't lose or repeat a
+sowing or a season, and that members who race each other or the end of a season get what their
+replies say. So is that leaving, or deleting an account, frees the plot and its seed and ends the
+invitation, all at once.
