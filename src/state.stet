@@ -147,7 +147,9 @@ pub fn State.tend(
   move: fn(edit Garden, PlotNumber) fails Refusal,
 ) -> Seat {
   var seat = @seat_of(tx.user_id, id)
+  spec was = seat.circle
   move(edit seat.circle.garden, seat.plot) catch refusal { fail refusals.to_error(refusal) }
+  proof confined_move_spares_neighbors(was, seat.circle, tx.user_id, seat.plot)
   @circles.put(id, seat.circle)
   seat
 }
@@ -316,4 +318,11 @@ fn spares_neighbors(was: Circle, now: Circle, user_id: Str) -> Bool {
     and was.garden.nets.filter(plot => own != plot) == now.garden.nets.filter(plot => own != plot)
     and was.garden.packets.filter(packet => packet.is_held_back and packet.keeper != own)
       == now.garden.packets.filter(packet => packet.is_held_back and packet.keeper != own)
+}
+
+// This takes a move's claim about its plot to the store's rule about its member.
+proof fn confined_move_spares_neighbors(was: Circle, now: Circle, user_id: Str, own: PlotNumber) {
+  claim if was.plot_of(user_id) == own and fair_play.is_confined_to(own, was.garden, now.garden) {
+    spares_neighbors(was, now, user_id)
+  }
 }
