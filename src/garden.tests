@@ -160,6 +160,67 @@ test "no run of moves overfills a plot or a net, reuses a number or misreports a
   }
 }
 
+// The limits on borrowing, worked out from a list of the season's sowings.
+data Loan { plot: Int, packet: Int, count: Int }
+type Ledger { loans: List<Loan> = [] }
+
+fn Ledger.borrowed_by(self, plot: Int) -> Int {
+  @loans.filter(loan => loan.plot == plot).sum(loan => loan.count)
+}
+
+// The code that a sowing should be refused with, if any.
+fn Ledger.refusal(self, garden: Garden, plot: Plot, packet: Packet, count: Int) -> Text? {
+  is_borrowing = packet.keeper != plot
+  if is_borrowing and packet.is_held_back { return "held_back" }
+  if count > packet.seeds.size { return "too_few_seeds" }
+  if garden.plants_in(plot).size + count > 24 { return "no_room" }
+  if is_borrowing and @borrowed_by(plot) + count > 48 { return "borrow_limit" }
+  none
+}
+
+// Sows, and expects the ledger's answer.
+fn Ledger.try_sowing(edit self, edit garden: Garden, plot: Plot, place: u8, count: PlantCount) {
+  before = copy garden
+  packet = before.packets[place % before.packets.size]
+  expected = @refusal(before, plot, packet, count)
+  garden.sow(plot, packet.number, count) catch refusal {
+    expect expected == "{refusal}" and garden == before
+    return
+  }
+
+  expect expected is none
+  if packet.keeper != plot { @loans.push(Loan { plot, packet: packet.number, count }) }
+}
+
+// Plain moves seldom reach a limit, so a spree clears the plot and sows it, up to six times.
+type Rounds = Int where 1 <= it <= 6
+type Turn = plain(Move) | spree(Plot, u8, PlantCount, Rounds)
+
+test "in any run of moves, a plot can borrow just what the season's limits allow" (
+  seed: u8,
+  turns: List<Turn>,
+) {
+  var rng = random.new(seed), garden = Garden(edit rng), ledger = Ledger {}
+  garden.grow(1, 1, rng.between(2, 24))
+  garden.grow(2, 2, rng.between(2, 8), net: true)
+  _ = garden.close_season(edit rng)
+  for turn in turns {
+    if garden.packets.is_empty() { return }
+    match turn {
+      :spree(plot, place, count, rounds) => for _ in 0..rounds {
+        garden.pull(plot, garden.last_plants(plot, 24))
+        ledger.try_sowing(edit garden, plot, place, count)
+      }
+      :plain(:sow(plot, place, count)) => ledger.try_sowing(edit garden, plot, place, count)
+      :plain(:close) => {
+        _ = garden.close_season(edit rng)
+        ledger = Ledger {}
+      }
+      :plain(move) => garden.make(move, edit rng) catch _ {}
+    }
+  }
+}
+
 // Returns a garden that no member should be able to tell from this one. Every seed, and every plant
 // in `plot`, hides other genes behind the same traits, and each seed keeps for another time.
 pub fn with_other_secrets(garden: Garden, plot: PlotNumber, edit rng: Rng) -> Garden {
