@@ -1,10 +1,6 @@
 # Notes
 
 ## Open questions
-- **Should one member be able to use up everyone's seed?** Today they can, by sowing and pulling up
-  over and over. Forty requests destroy all the founding seed, and a neighbor's harvest can go before
-  its keeper has had a chance to hold it back. A limit on each season's sowing would stop that, but
-  also limits how many seedlings a gardener can choose from.
 - **Can a circle get rid of a member?** No, and there's no way to reset a password either. So a
   vandal stays, and a member who is locked out keeps their plot and their held-back seed.
 - **Should an outage extend the season?** It doesn't. If the server is down as a season ends, it's
@@ -37,6 +33,7 @@
    and losses at the end of a season.
 8. A member who's told that they've left is gone, and the invitation that they knew no longer works.
    Deleting an account leaves every circle.
+9. No plot borrows more than 48 seeds in a season, whoever tends it.
 
 ## Other rules
 - A member can be in 10 circles at most.

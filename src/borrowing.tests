@@ -1,6 +1,6 @@
 // The limits on sowing seed that isn't the plot's own.
-import server/scenarios { TestClient }
-import ./players { found_circle, invite, pass_week, pull_all, sign_up, sow, with_server }
+import server/scenarios { Reply, TestClient }
+import ./players { found_circle, invite, pass_week, pull_all, race, sign_up, sow, with_server }
 
 with scenarios
 
@@ -26,5 +26,59 @@ test "a member who sows and pulls up over and over can't end the game" {
     expect [0, 1, 2, 3].map(at => shelf.int_at("packets.{at}.seeds")) == [52, 100, 100, 100]
     pass_week()
     expect ann.get(circle).json_at("season_ends_at") != "null"
+  })
+}
+
+fn may_borrow(member: TestClient, circle: Str) -> Int {
+  member.get("{circle}/plot").int_at("may_borrow")
+}
+
+fn is_refused(reply: Reply, code: Str) -> Bool {
+  reply.status() == 409 and reply.text_at("error") == code
+}
+
+// Returns the plot's `may_borrow`, which pulling up mustn't change.
+fn sow_and_pull(member: TestClient, circle: Str, packet: Int, count: Int) -> Int {
+  left = sow(member, circle, packet, count).int_at("may_borrow")
+  expect pull_all(member, circle).int_at("may_borrow") == left
+  left
+}
+
+test "each plot may borrow 48 seeds a season, from all packets together" {
+  with_server(() => {
+    (ann, bo, _, circle) = circle_of_three()
+    expect may_borrow(bo, circle) == 48
+    expect sow_and_pull(bo, circle, 1, 24) == 24
+    expect sow_and_pull(bo, circle, 2, 24) == 0
+    expect is_refused(sow(bo, circle, 3, 1), "borrow_limit")
+    expect bo.get("{circle}/packets").int_at("packets.2.seeds") == 100
+    expect may_borrow(ann, circle) == 48
+
+    pass_week()
+    expect may_borrow(ann, circle) == 48 and may_borrow(bo, circle) == 48
+  })
+}
+
+test "a full plot is refused before a spent allowance, and neither refusal counts" {
+  with_server(() => {
+    (_, bo, _, circle) = circle_of_three()
+    _ = sow_and_pull(bo, circle, 1, 24)
+    expect sow(bo, circle, 1, 20).int_at("may_borrow") == 4
+    expect is_refused(sow(bo, circle, 1, 5), "no_room")
+    expect bo.post("{circle}/plot/pull", `{"plants":[25]}`).status() == 200
+    expect is_refused(sow(bo, circle, 1, 5), "borrow_limit")
+    expect sow(bo, circle, 1, 4).int_at("may_borrow") == 0
+  })
+}
+
+test "sowings at the same moment share one allowance" (delays: [u8; 3]) {
+  with_server(() => {
+    ann = sign_up("ann")
+    circle = found_circle(ann)
+    for count in [24, 12] { _ = sow_and_pull(ann, circle, 4, count) }
+    replies = race(delays, i => sow(ann, circle, i + 1, 5))
+    expect replies.count(reply => reply.status() == 200) == 2
+    expect replies.count(reply => is_refused(reply, "borrow_limit")) == 1
+    expect may_borrow(ann, circle) == 2
   })
 }

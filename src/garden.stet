@@ -3,11 +3,16 @@ import random { Rng }
 import server/store
 import ./genes { Genome, Trait }
 import ./harvest { Harvest }
-import ./plants { Plant, PlantCount, PlotNumber, net_room, plot_room }
+import ./plants { Plant, PlantCount, PlotNumber, net_room, plot_count, plot_room }
 import ./seeds { Packet, Seed }
 import ./varieties { Variety }
 import ./fair_play
 import ./pollen
+
+// The most seeds that a plot may sow in a season from packets that it doesn't keep.
+pub const max_borrowed = 48
+
+pub type Borrowed = Int where 0 <= it <= max_borrowed
 
 pub type Garden {
   pub readonly season: Int = 1,
@@ -15,6 +20,7 @@ pub type Garden {
   pub readonly nets: List<PlotNumber> = [],  // The plots that are netted this season.
   pub readonly packets: List<Packet> = [],
   pub readonly lost: List<Trait> = [],  // In the order that they were declared.
+  pub readonly borrowed: [Borrowed; plot_count] = [0; plot_count],  // By each plot, this season.
   plants_made: Int = 0,
   packets_made: Int = 0,
 }
@@ -44,6 +50,7 @@ pub type Refusal =
   | held_back
   | too_few_seeds
   | no_room
+  | borrow_limit
   | no_such_plant
   | net_too_small
 
@@ -66,6 +73,8 @@ pub fn Garden.plants_in(self, plot: PlotNumber) -> List<Plant> {
   @plants.filter(plant => plant.plot == plot)
 }
 
+pub fn Garden.may_borrow(self, plot: PlotNumber) -> Int { max_borrowed - @borrowed[plot - 1] }
+
 fn Garden.place_of_packet(self, number: Int) -> Int {
   @packets.find_where(packet => packet.number == number) else fail Refusal.no_such_packet
 }
@@ -76,13 +85,14 @@ pub fn Garden.sow(edit self, plot: PlotNumber, packet_number: Int, count: PlantC
   claim @nets == old @nets
   claim if fails { identical(self, old self) }
 
-  // It's refused only for want of seed, permission or room.
+  // It's refused only for want of seed, permission, room or allowance.
   claim succeeds
     == ((old @plants).count(plant => plant.plot == plot) + count <= 24
       and any packet in old @packets {
         packet.number == packet_number
           and count <= packet.seeds.size
-          and (not packet.is_held_back or packet.keeper == plot)
+          and (packet.keeper == plot
+            or (not packet.is_held_back and (old @borrowed)[plot - 1] + count <= 48))
       })
 
   // One packet gives up `count` seeds, each of which becomes a plant with the same genes.
@@ -119,6 +129,10 @@ pub fn Garden.sow(edit self, plot: PlotNumber, packet_number: Int, count: PlantC
   if not packet.is_open_to(plot) { fail Refusal.held_back }
   if count > packet.seeds.size { fail Refusal.too_few_seeds }
   if @plants_in(plot).size + count > plot_room { fail Refusal.no_room }
+  if packet.keeper != plot {
+    if count > @may_borrow(plot) { fail Refusal.borrow_limit }
+    @borrowed[plot - 1] += count
+  }
 
   seedlings = List.filled_by(count, i => Plant {
     number: @plants_made + i + 1,
@@ -329,6 +343,7 @@ pub fn Garden.close_season(edit self, edit rng: Rng) -> Outcome {
     nets: [],
     packets,
     lost: @lost + outcome.lost,
+    borrowed: [0; plot_count],
     plants_made: @plants_made,
     packets_made: @packets_made + new_packets.size,
   }

@@ -37,12 +37,24 @@ pub fn plant_view(plant: Plant) -> PlantView {
   }
 }
 
-pub data PlotView is Json { season: Int, plot: Int, net: Bool, plants: List<PlantView> }
+pub data PlotView is Json {
+  season: Int,
+  plot: Int,
+  net: Bool,
+  may_borrow: Int,
+  plants: List<PlantView>,
+}
 
 pub fn plot_view(seat: Seat) -> PlotView {
   garden = seat.circle.garden
   plants = garden.plants_in(seat.plot).map(plant => plant_view(plant))
-  PlotView { season: garden.season, plot: seat.plot, net: garden.nets.has(seat.plot), plants }
+  PlotView {
+    season: garden.season,
+    plot: seat.plot,
+    net: garden.nets.has(seat.plot),
+    may_borrow: garden.may_borrow(seat.plot),
+    plants,
+  }
 }
 
 fn show(caller: SignedIn<Text>, request: Request, id: Str) -> PlotView {

@@ -1,6 +1,6 @@
 // What a member is told when the garden refuses a move.
 import error
-import ./garden { Refusal }
+import ./garden { Refusal, max_borrowed }
 import ./plants { net_room, plot_room }
 
 pub fn to_error(refusal: Refusal) -> error.Error {
@@ -12,6 +12,7 @@ pub fn to_error(refusal: Refusal) -> error.Error {
     :held_back => error.new(403, "That packet's keeper is holding it back.", code)
     :too_few_seeds => error.conflict("That packet doesn't have so many seeds.", code)
     :no_room => error.conflict("A plot has room for {plot_room} plants.", code)
+    :borrow_limit => error.conflict("A plot may borrow {max_borrowed} seeds a season.", code)
     :net_too_small => error.conflict("A net fits over {net_room} plants in flower.", code)
   }
 }

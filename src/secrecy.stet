@@ -30,6 +30,7 @@ pub spec fn look_alike(a: Garden, b: Garden) -> Bool {
   a.season == b.season
     and a.nets == b.nets
     and a.lost == b.lost
+    and a.borrowed == b.borrowed
     and a.plants_sown() == b.plants_sown()
     and are_lookalikes(a.plants, b.plants)
     and a.packets.size == b.packets.size

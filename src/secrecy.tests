@@ -11,7 +11,9 @@ import server/verbs { Verbs }
 import ./calendar { Calendar }
 import ./garden { with_other_secrets }
 import ./main
-import ./players { found_circle, invite, let_flower, pass_week, sign_up, sow, with_server }
+import ./players {
+  found_circle, invite, let_flower, pass_week, pull_all, sign_up, sow, with_server,
+}
 import ./state { database }
 
 with scenarios
@@ -88,12 +90,18 @@ test "no reply or refusal in a season depends on hidden genes or a seed's life" 
       expect sow(bo, circle, 3, 18).status() == 200
       expect ann.post("{circle}/plot/pull", `{"plants":[7,17]}`).status() == 200
       expect let_flower(ann, circle, [8, 9, 18, 19], net: true).status() == 200
+      for _ in 0..2 {
+        expect sow(breeder, circle, 4, 24).status() == 200
+        expect pull_all(breeder, circle).status() == 200
+      }
+
       refusals = [
         sow(ann, circle, 9, 1),
         bo.put("{circle}/packets/5", `{"held_back":false}`),
         sow(bo, circle, 5, 1),
         sow(ann, circle, 5, 13),
         sow(bo, circle, 4, 1),
+        sow(breeder, circle, 4, 1),
         let_flower(ann, circle, [11], net: false),
         let_flower(ann, circle, List.filled_by(9, i => 18 + i), net: true),
       ]
