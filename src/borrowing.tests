@@ -1,6 +1,8 @@
 // The limits on sowing seed that isn't the plot's own.
 import server/scenarios { Reply, TestClient }
-import ./players { found_circle, invite, pass_week, pull_all, race, sign_up, sow, with_server }
+import ./players {
+  found_circle, invite, let_flower, pass_week, pull_all, race, sign_up, sow, with_server,
+}
 
 with scenarios
 
@@ -80,5 +82,22 @@ test "sowings at the same moment share one allowance" (delays: [u8; 3]) {
     expect replies.count(reply => reply.status() == 200) == 2
     expect replies.count(reply => is_refused(reply, "borrow_limit")) == 1
     expect may_borrow(ann, circle) == 2
+  })
+}
+
+// Nets some new Roxa plants and ends the first season, which leaves 3 seeds for each in packet 5.
+fn harvest_roxa(keeper: TestClient, circle: Str, plants: Size) {
+  _ = sow(keeper, circle, 1, plants)
+  _ = let_flower(keeper, circle, List.filled_by(plants, i => i + 1), net: true)
+  pass_week()
+  expect keeper.get("{circle}/packets").int_at("packets.4.seeds") == 3 * plants
+}
+
+test "a neighbor who is first to a new harvest leaves its keeper seed to sow" {
+  with_server(() => {
+    (ann, bo, _, circle) = circle_of_three()
+    harvest_roxa(ann, circle, 8)
+    _ = sow(bo, circle, 5, 24)
+    expect sow(ann, circle, 5, 12).status() == 200
   })
 }
