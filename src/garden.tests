@@ -160,12 +160,19 @@ test "no run of moves overfills a plot or a net, reuses a number or misreports a
   }
 }
 
-// The limits on borrowing, worked out from a list of the season's sowings.
+// The limits on borrowing, worked out from the last report's harvests and a list of this season's
+// sowings.
 data Loan { plot: Int, packet: Int, count: Int }
-type Ledger { loans: List<Loan> = [] }
+type Ledger { harvests: List<Harvest>, loans: List<Loan> = [] }
 
 fn Ledger.borrowed_by(self, plot: Int) -> Int {
   @loans.filter(loan => loan.plot == plot).sum(loan => loan.count)
+}
+
+// Whether borrowers would have more than half of a fresh harvest, after `count` more seeds.
+fn Ledger.would_pass_half(self, packet: Int, count: Int) -> Bool {
+  lent = @loans.filter(loan => loan.packet == packet).sum(loan => loan.count)
+  @harvests.any(made => made.packet == packet and 2 * (lent + count) > made.seeds)
 }
 
 // The code that a sowing should be refused with, if any.
@@ -175,6 +182,7 @@ fn Ledger.refusal(self, garden: Garden, plot: Plot, packet: Packet, count: Int) 
   if count > packet.seeds.size { return "too_few_seeds" }
   if garden.plants_in(plot).size + count > 24 { return "no_room" }
   if is_borrowing and @borrowed_by(plot) + count > 48 { return "borrow_limit" }
+  if is_borrowing and @would_pass_half(packet.number, count) { return "keepers_share" }
   none
 }
 
@@ -200,10 +208,10 @@ test "in any run of moves, a plot can borrow just what the season's limits allow
   seed: u8,
   turns: List<Turn>,
 ) {
-  var rng = random.new(seed), garden = Garden(edit rng), ledger = Ledger {}
+  var rng = random.new(seed), garden = Garden(edit rng)
   garden.grow(1, 1, rng.between(2, 24))
   garden.grow(2, 2, rng.between(2, 8), net: true)
-  _ = garden.close_season(edit rng)
+  var ledger = Ledger { harvests: garden.close_season(edit rng).harvests }
   for turn in turns {
     if garden.packets.is_empty() { return }
     match turn {
@@ -212,10 +220,7 @@ test "in any run of moves, a plot can borrow just what the season's limits allow
         ledger.try_sowing(edit garden, plot, place, count)
       }
       :plain(:sow(plot, place, count)) => ledger.try_sowing(edit garden, plot, place, count)
-      :plain(:close) => {
-        _ = garden.close_season(edit rng)
-        ledger = Ledger {}
-      }
+      :plain(:close) => ledger = Ledger { harvests: garden.close_season(edit rng).harvests }
       :plain(move) => garden.make(move, edit rng) catch _ {}
     }
   }
