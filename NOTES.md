@@ -34,6 +34,7 @@
 8. A member who's told that they've left is gone, and the invitation that they knew no longer works.
    Deleting an account leaves every circle.
 9. No plot borrows more than 48 seeds in a season, whoever tends it.
+10. Others never take more than half of my harvest in the season that follows it.
 
 ## Other rules
 - A member can be in 10 circles at most.

@@ -1,5 +1,5 @@
 // The limits on sowing seed that isn't the plot's own.
-import server/scenarios { Reply, TestClient }
+import server/scenarios { Reply, TestClient, kill, start }
 import ./players {
   found_circle, invite, let_flower, pass_week, pull_all, race, sign_up, sow, with_server,
 }
@@ -99,5 +99,106 @@ test "a neighbor who is first to a new harvest leaves its keeper seed to sow" {
     harvest_roxa(ann, circle, 8)
     _ = sow(bo, circle, 5, 24)
     expect sow(ann, circle, 5, 12).status() == 200
+  })
+}
+
+// Returns what the member sees on the shelf as a packet's `seeds` and `to_lend`.
+fn on_shelf(member: TestClient, circle: Str, packet: Int) -> (Int, Int) {
+  shelf = member.get("{circle}/packets")
+  expect shelf.int_at("packets.{packet - 1}.packet") == packet
+  (shelf.int_at("packets.{packet - 1}.seeds"), shelf.int_at("packets.{packet - 1}.to_lend"))
+}
+
+test "a founding packet has no keeper's share" {
+  with_server(() => {
+    (ann, bo, cy, circle) = circle_of_three()
+    for member in [bo, cy] {
+      for left in [24, 0] { expect sow_and_pull(member, circle, 1, 24) == left }
+    }
+
+    expect on_shelf(ann, circle, 1) == (4, 4)
+  })
+}
+
+test "borrowers share half of a fresh harvest, and its keeper has the rest" {
+  with_server(() => {
+    (ann, bo, cy, circle) = circle_of_three()
+    harvest_roxa(ann, circle, 8)
+    for member in [ann, bo, cy] { expect on_shelf(member, circle, 5) == (24, 12) }
+    expect is_refused(sow(bo, circle, 5, 13), "keepers_share")
+    expect sow(bo, circle, 5, 7).int_at("may_borrow") == 41
+    expect sow(cy, circle, 5, 5).int_at("may_borrow") == 43
+
+    expect on_shelf(ann, circle, 5) == (12, 0)
+    for member in [bo, cy] {
+      expect is_refused(sow(member, circle, 5, 1), "keepers_share")
+    }
+
+    expect sow(ann, circle, 5, 12).int_at("may_borrow") == 48
+  })
+}
+
+test "after its first season, all of a harvest can be borrowed" {
+  with_server(() => {
+    (ann, bo, _, circle) = circle_of_three()
+    harvest_roxa(ann, circle, 8)
+    pass_week()
+    expect on_shelf(bo, circle, 5) == (24, 24)
+    expect sow(bo, circle, 5, 24).status() == 200
+  })
+}
+
+test "the half is of the harvest, whatever its keeper holds back or sows" {
+  with_server(() => {
+    (ann, bo, _, circle) = circle_of_three()
+    harvest_roxa(ann, circle, 3)
+    expect on_shelf(bo, circle, 5) == (9, 4)
+    _ = sow(bo, circle, 5, 1)
+    expect on_shelf(bo, circle, 5) == (8, 3)
+
+    _ = ann.put("{circle}/packets/5", `{"held_back":true}`)
+    for member in [ann, bo] { expect on_shelf(member, circle, 5) == (8, 0) }
+    _ = ann.put("{circle}/packets/5", `{"held_back":false}`)
+    expect on_shelf(bo, circle, 5) == (8, 3)
+
+    _ = sow(ann, circle, 5, 4)
+    expect on_shelf(bo, circle, 5) == (4, 3)
+    _ = sow(ann, circle, 5, 2)
+    expect on_shelf(bo, circle, 5) == (2, 2)
+    expect is_refused(sow(bo, circle, 5, 3), "too_few_seeds")
+    expect sow(bo, circle, 5, 2).status() == 200
+  })
+}
+
+test "the allowance and the share stay with the plot, through a restart and a new member" {
+  with_server(() => {
+    (ann, bo, _, circle) = circle_of_three()
+    harvest_roxa(bo, circle, 8)
+    for left in [24, 0] { expect sow_and_pull(bo, circle, 2, 24) == left }
+    expect bo.delete("{circle}/members/me").status() == 204
+    expect on_shelf(ann, circle, 5) == (24, 12)
+
+    kill()
+    start([])
+    di = sign_up("di")
+    invite(ann, circle, di)
+    expect di.get("{circle}/plot").int_at("plot") == 2 and may_borrow(di, circle) == 0
+    expect sow(di, circle, 5, 24).int_at("may_borrow") == 0
+  })
+}
+
+test "of two who ask for the half at once, one gets it, and a repeat is free" (delays: [u8; 2]) {
+  with_server(() => {
+    (ann, bo, cy, circle) = circle_of_three()
+    harvest_roxa(ann, circle, 8)
+    keyed = [bo, cy].map(member => member.with_header("idempotency-key", "k"))
+    replies = race(delays, i => sow(keyed[i], circle, 5, 12))
+    (winner, loser) = if replies[0].status() == 200 { (0, 1) } else { (1, 0) }
+    expect is_refused(replies[loser], "keepers_share") and may_borrow(keyed[loser], circle) == 48
+
+    expect sow(keyed[winner], circle, 5, 12).body == replies[winner].body
+    plot = keyed[winner].get("{circle}/plot")
+    expect plot.int_at("plants.size") == 12 and plot.int_at("may_borrow") == 36
+    expect on_shelf(ann, circle, 5) == (12, 0)
   })
 }

@@ -72,6 +72,7 @@ test "a sowing that meets the end of a season takes its seed once" (delay: u8) {
     expect plot.int_at("season") == 2 and plot.json_at("plants") == sown.json_at("plants")
     expect plot.int_at("plants.size") == 10
       and plot.int_at("plants.9.sown_in") == sown.int_at("season")
+    expect plot.int_at("may_borrow") == if sown.int_at("season") == 2 { 38 } else { 48 }
     expect ann.get("{circle}/packets").int_at("packets.0.seeds") == 90
     expect ann.get("{circle}/seasons").int_at("seasons.0.varieties.0.population") == 100
   })

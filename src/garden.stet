@@ -51,6 +51,7 @@ pub type Refusal =
   | too_few_seeds
   | no_room
   | borrow_limit
+  | keepers_share
   | no_such_plant
   | net_too_small
 
@@ -85,14 +86,14 @@ pub fn Garden.sow(edit self, plot: PlotNumber, packet_number: Int, count: PlantC
   claim @nets == old @nets
   claim if fails { identical(self, old self) }
 
-  // It's refused only for want of seed, permission, room or allowance.
+  // It's refused only for want of seed, permission, room or allowance, or to save a keeper's share.
   claim succeeds
     == ((old @plants).count(plant => plant.plot == plot) + count <= 24
       and any packet in old @packets {
         packet.number == packet_number
           and count <= packet.seeds.size
           and (packet.keeper == plot
-            or (not packet.is_held_back and (old @borrowed)[plot - 1] + count <= 48))
+            or (count <= packet.to_lend(@season) and (old @borrowed)[plot - 1] + count <= 48))
       })
 
   // One packet gives up `count` seeds, each of which becomes a plant with the same genes.
@@ -131,7 +132,9 @@ pub fn Garden.sow(edit self, plot: PlotNumber, packet_number: Int, count: PlantC
   if @plants_in(plot).size + count > plot_room { fail Refusal.no_room }
   if packet.keeper != plot {
     if count > @may_borrow(plot) { fail Refusal.borrow_limit }
+    if count > packet.to_lend(@season) { fail Refusal.keepers_share }
     @borrowed[plot - 1] += count
+    @packets[at].lent += count
   }
 
   seedlings = List.filled_by(count, i => Plant {
@@ -146,6 +149,7 @@ pub fn Garden.sow(edit self, plot: PlotNumber, packet_number: Int, count: PlantC
   @plants.extend(seedlings)
   @plants_made += count
   @packets[at].seeds = copy packet.seeds[count..]
+  @packets[at].sown += count
 }
 
 // Only its keeper can sow from a packet that's held back.

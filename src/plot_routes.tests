@@ -61,6 +61,7 @@ test "whatever fails, a sowing that's retried takes its seed once" {
     expect sow(keyed, circle, 1, 10).status() == 200
     expect ann.get("{circle}/plot").int_at("plants.size") == 10
     expect ann.get("{circle}/packets").int_at("packets.0.seeds") == 90
+    expect ann.get("{circle}/plot").int_at("may_borrow") == 38
   })
 }
 

@@ -13,6 +13,7 @@ pub fn to_error(refusal: Refusal) -> error.Error {
     :too_few_seeds => error.conflict("That packet doesn't have so many seeds.", code)
     :no_room => error.conflict("A plot has room for {plot_room} plants.", code)
     :borrow_limit => error.conflict("A plot may borrow {max_borrowed} seeds a season.", code)
+    :keepers_share => error.conflict("Half of a fresh harvest is its keeper's.", code)
     :net_too_small => error.conflict("A net fits over {net_room} plants in flower.", code)
   }
 }

@@ -25,7 +25,7 @@ spec fn are_lookalikes(a: [Plant], b: [Plant]) -> Bool {
 }
 
 // The gardens may differ in the genes that their plants hide, and in everything about their seeds
-// but how many each packet has.
+// but how many each packet has, and has had sown.
 pub spec fn look_alike(a: Garden, b: Garden) -> Bool {
   a.season == b.season
     and a.nets == b.nets
@@ -39,6 +39,8 @@ pub spec fn look_alike(a: Garden, b: Garden) -> Bool {
       packet.has_label_of(other)
         and packet.is_held_back == other.is_held_back
         and packet.seeds.size == other.seeds.size
+        and packet.sown == other.sown
+        and packet.lent == other.lent
     }
 }
 

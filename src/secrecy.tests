@@ -76,6 +76,8 @@ test "no reply or refusal in a season depends on hidden genes or a seed's life" 
       _ = sow(ann, circle, 1, 10)
       _ = sow(bo, circle, 2, 6)
       _ = let_flower(ann, circle, [1, 2, 3, 4, 5, 6], net: false)
+      _ = sow(breeder, circle, 1, 2)
+      _ = let_flower(breeder, circle, [17, 18], net: true)
       pass_week()
       expect ann.put("{circle}/packets/5", `{"held_back":true}`).status() == 204
       expect let_flower(bo, circle, [11, 12, 13], net: true).status() == 200
@@ -88,8 +90,8 @@ test "no reply or refusal in a season depends on hidden genes or a seed's life" 
       // Each move is made, and each refusal is met.
       expect sow(ann, circle, 5, 12).status() == 200
       expect sow(bo, circle, 3, 18).status() == 200
-      expect ann.post("{circle}/plot/pull", `{"plants":[7,17]}`).status() == 200
-      expect let_flower(ann, circle, [8, 9, 18, 19], net: true).status() == 200
+      expect ann.post("{circle}/plot/pull", `{"plants":[7,19]}`).status() == 200
+      expect let_flower(ann, circle, [8, 9, 20, 21], net: true).status() == 200
       for _ in 0..2 {
         expect sow(breeder, circle, 4, 24).status() == 200
         expect pull_all(breeder, circle).status() == 200
@@ -102,8 +104,9 @@ test "no reply or refusal in a season depends on hidden genes or a seed's life" 
         sow(ann, circle, 5, 13),
         sow(bo, circle, 4, 1),
         sow(breeder, circle, 4, 1),
+        sow(ann, circle, 6, 4),
         let_flower(ann, circle, [11], net: false),
-        let_flower(ann, circle, List.filled_by(9, i => 18 + i), net: true),
+        let_flower(ann, circle, List.filled_by(9, i => 20 + i), net: true),
       ]
 
       expect refusals.map(reply => reply.text_at("error"))

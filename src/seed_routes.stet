@@ -46,6 +46,7 @@ pub data PacketView {
   keeper: Text?,
   held_back: Bool,
   seeds: Int,
+  to_lend: Int,
 }
 
 PacketView is Json { writes_null = true }
@@ -59,6 +60,7 @@ fn packet_view(circle: Circle, packet: Packet) -> PacketView {
     keeper: circle.members.first_where(member => packet.keeper == member.plot)?.name,
     held_back: packet.is_held_back,
     seeds: packet.seeds.size,
+    to_lend: packet.to_lend(circle.garden.season),
   }
 }
 

@@ -17,7 +17,7 @@ test "a new circle has a packet of each variety" {
     shelf = ann.get("{found_circle(ann)}/packets")
     expect shelf.int_at("packets.size") == 4
     expect shelf.json_at("packets.3")
-      == `{"packet":4,"variety":"dourada","harvested_in":0,"plot":null,"keeper":null,"held_back":false,"seeds":100}`
+      == `{"packet":4,"variety":"dourada","harvested_in":0,"plot":null,"keeper":null,"held_back":false,"seeds":100,"to_lend":100}`
   })
 }
 
@@ -46,7 +46,8 @@ test "a harvest can be borrowed, except while its keeper holds it back" {
 
     expect ann.put("{circle}/packets/5", `{"held_back":false}`).status() == 204
     expect sow(bo, circle, 5, 13).text_at("error") == "too_few_seeds"
-    expect sow(bo, circle, 5, 12).status() == 200
+    expect sow(bo, circle, 5, 12).text_at("error") == "keepers_share"
+    expect sow(bo, circle, 5, 6).status() == 200
   })
 }
 
@@ -57,6 +58,9 @@ test "a member who leaves doesn't lock their seed away" {
     expect ann.put("{circle}/packets/5", `{"held_back":true}`).status() == 204
     expect ann.delete("{circle}/members/me").status() == 204
     expect bo.get("{circle}/packets").json_at("packets.4.keeper") == "null"
-    expect sow(bo, circle, 5, 16).status() == 200
+    expect sow(bo, circle, 5, 16).text_at("error") == "keepers_share"
+    expect sow(bo, circle, 5, 8).status() == 200
+    pass_week()
+    expect sow(bo, circle, 5, 8).status() == 200
   })
 }

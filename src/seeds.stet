@@ -24,9 +24,23 @@ pub data Packet {
   keeper: PlotNumber?,  // The founding packets have none, and belong to the whole circle.
   is_held_back: Bool = false,
   seeds: List<Seed>,
+  // How many seeds have been sown from it, and how many of those by borrowers. A packet that was
+  // saved without these starts from 0, as if it had been harvested with the seeds that it has.
+  sown: Size = 0,
+  lent: Size = 0,
 }
 
 pub fn Packet.is_open_to(self, plot: PlotNumber) -> Bool { not @is_held_back or @keeper == plot }
+
+// How many seeds borrowers could take between them in `season`. In the first season that a harvest
+// can be sown, half of it is its keeper's.
+pub fn Packet.to_lend(self, season: Int) -> Int {
+  if @is_held_back { return 0 }
+  if @keeper is none or season != @harvested_in + 1 { return @seeds.size }
+
+  harvested = @seeds.size + @sown  // None has grown too old yet.
+  min(harvested / 2 - @lent, @seeds.size)
+}
 
 // Returns the packets with just their seeds that can still be sown in `season`. A packet that's
 // left empty is thrown away.
