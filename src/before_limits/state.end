@@ -1,0 +1,2 @@
+
+2436809220 69919 13 2 4989
