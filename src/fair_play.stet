@@ -11,6 +11,7 @@ pub spec fn is_founded(garden: Garden) -> Bool {
   garden.season == 1
     and garden.plants.is_empty()
     and garden.lost.is_empty()
+    and (every count in garden.borrowed { count == 0 })
     and every packet in garden.packets { packet.harvested_in == 0 and packet.keeper is none }
 }
 
@@ -28,6 +29,8 @@ pub spec fn is_move(was: Garden, now: Garden) -> Bool {
 // altered.
 spec fn is_tending(was: Garden, now: Garden) -> Bool {
   now.packets.map(packet => packet.seeds) == was.packets.map(packet => packet.seeds)
+    and now.borrowed == was.borrowed
+    and (every at, packet in was.packets { now.packets[at].has_counts_of(packet) })
     and now.plants.size <= was.plants.size
     and every plant in now.plants {
       any earlier in was.plants {
@@ -47,8 +50,10 @@ spec fn is_sowing(was: Garden, now: Garden) -> Bool {
     seedlings.size <= packet.seeds.size
       and now.packets[at].seeds == packet.seeds[seedlings.size..]
       and (every other, kept in was.packets {
-        other == at or now.packets[other].seeds == kept.seeds
+        other == at
+          or (now.packets[other].seeds == kept.seeds and now.packets[other].has_counts_of(kept))
       })
+      and is_within_limits(was, now, at, seedlings)
       and every i, plant in seedlings {
         plant.genome == packet.seeds[i].genome
           and plant.variety == packet.variety
@@ -56,6 +61,25 @@ spec fn is_sowing(was: Garden, now: Garden) -> Bool {
           and plant.sown_in == was.season
       }
   }
+}
+
+// The seedlings from the packet at `at` come up in one plot. Unless that's its keeper, they count
+// toward the plot's allowance, and toward the borrowers' half of a fresh harvest.
+spec fn is_within_limits(was: Garden, now: Garden, at: Int, seedlings: [Plant]) -> Bool {
+  if seedlings.is_empty() or not (0 <= at < min(was.packets.size, now.packets.size)) {
+    return false
+  }
+
+  (sower, before, after) = (seedlings[0].plot, was.packets[at], now.packets[at])
+  lent = if before.keeper == sower { 0 } else { seedlings.size }
+  is_fresh = before.keeper is not none and was.season == before.harvested_in + 1
+  (every plant in seedlings { plant.plot == sower })
+    and (every plot: PlotNumber {
+      now.borrowed[plot - 1] == was.borrowed[plot - 1] + if plot == sower { lent } else { 0 }
+    })
+    and after.sown == before.sown + seedlings.size
+    and after.lent == before.lent + lent
+    and if is_fresh and lent > 0 { 2 * after.lent <= after.seeds.size + after.sown }
 }
 
 // The other plots' plants, nets and held-back packets are just as they were.
@@ -74,6 +98,7 @@ pub spec fn is_end_of_season(was: Garden, now: Garden, outcome: Outcome) -> Bool
     and kept >= 0
     and seeds.is_aged(was.packets, now.packets[..kept], now.season)
     and harvest.is_harvest_of(now.packets[kept..], was.plants, was.nets, was.season)
+    and (every count in now.borrowed { count == 0 })
     and leaves_standing(was, now)
     and declares_losses(was, now, outcome)
 }

@@ -93,7 +93,11 @@ pub fn Garden.sow(edit self, plot: PlotNumber, packet_number: Int, count: PlantC
         packet.number == packet_number
           and count <= packet.seeds.size
           and (packet.keeper == plot
-            or (count <= packet.to_lend(@season) and (old @borrowed)[plot - 1] + count <= 48))
+            or (not packet.is_held_back
+              and (old @borrowed)[plot - 1] + count <= 48
+              and (packet.keeper is none
+                or @season != packet.harvested_in + 1
+                or 2 * (packet.lent + count) <= packet.seeds.size + packet.sown)))
       })
 
   // One packet gives up `count` seeds, each of which becomes a plant with the same genes.

@@ -14,6 +14,8 @@ pub spec fn is_filled_from(packet: Packet, crosses: [Cross], season: Int) -> Boo
   picked = crosses.filter(cross => cross.mother.is_of(packet.keeper, packet.variety))
   packet.harvested_in == season
     and not packet.is_held_back
+    and packet.sown == 0
+    and packet.lent == 0
     and picked.size > 0
     and packet.seeds.map(seed => seed.genome) == picked.map(cross => cross.genome)
     and every seed in packet.seeds { season + 2 <= seed.last_season <= season + 5 }
@@ -36,9 +38,13 @@ pub spec fn is_harvest_of(
   season: Int,
 ) -> Bool {
   (every packet in packets {
-    packet.harvested_in == season and not packet.is_held_back and every seed in packet.seeds {
-      season + 2 <= seed.last_season <= season + 5 and is_set_in(packet, seed, plants, nets)
-    }
+    packet.harvested_in == season
+      and not packet.is_held_back
+      and packet.sown == 0
+      and packet.lent == 0
+      and every seed in packet.seeds {
+        season + 2 <= seed.last_season <= season + 5 and is_set_in(packet, seed, plants, nets)
+      }
   })
     and every plot: PlotNumber {
       every variety: Variety {

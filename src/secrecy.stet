@@ -39,8 +39,7 @@ pub spec fn look_alike(a: Garden, b: Garden) -> Bool {
       packet.has_label_of(other)
         and packet.is_held_back == other.is_held_back
         and packet.seeds.size == other.seeds.size
-        and packet.sown == other.sown
-        and packet.lent == other.lent
+        and packet.has_counts_of(other)
     }
 }
 

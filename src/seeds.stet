@@ -72,12 +72,17 @@ pub spec fn is_stored(seed: Seed, packets: [Packet]) -> Bool {
   any packet in packets { packet.seeds.has(seed) }
 }
 
-// All that's written on a packet, which leaves out its seeds and whether it's held back.
+// All that's written on a packet, which leaves out its seeds, its counts and whether it's held
+// back.
 pub spec fn Packet.has_label_of(self, other: Packet) -> Bool {
   @number == other.number
     and @variety == other.variety
     and @harvested_in == other.harvested_in
     and @keeper == other.keeper
+}
+
+pub spec fn Packet.has_counts_of(self, other: Packet) -> Bool {
+  @sown == other.sown and @lent == other.lent
 }
 
 // How many seeds just like this one are in the packet with this number. Sisters can be identical,
