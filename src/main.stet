@@ -8,6 +8,7 @@ import server/http
 import server/members
 import server/saved_state
 import ./accounts
+import ./borrowing  // so that it's proved
 import ./calendar { Calendar }
 import ./circle_routes
 import ./plot_routes
