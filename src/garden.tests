@@ -191,6 +191,14 @@ fn Ledger.try_sowing(edit self, edit garden: Garden, plot: Plot, place: u8, coun
   before = copy garden
   packet = before.packets[place % before.packets.size]
   expected = @refusal(before, plot, packet, count)
+
+  // Members can see both limits coming.
+  expect garden.may_borrow(plot) == 48 - @borrowed_by(plot)
+  expect (count <= packet.to_lend(garden.season))
+    == (not packet.is_held_back
+      and count <= packet.seeds.size
+      and not @would_pass_half(packet.number, count))
+
   garden.sow(plot, packet.number, count) catch refusal {
     expect expected == "{refusal}" and garden == before
     return
