@@ -1,26 +1,11 @@
 # Notes
 
 ## Open questions
-- **Can a circle get rid of a member?** No, and there's no way to reset a password either. So a
-  vandal stays, and a member who is locked out keeps their plot and their held-back seed.
-- **Should an outage extend the season?** It doesn't. If the server is down as a season ends, it's
-  played at the restart, and second-year plants that nobody could let flower die without seed.
-- **Should seasons follow Portugal's clocks?** They follow UTC, so the end moves by an hour with
-  summer time.
-- **Should a member's moves be rate limited?** They aren't. One account can have 100,000 replies
-  stored for its idempotency keys in a day, which takes about 500 MB of disk.
-- **Does a netted plot separate the plots on either side?** No. Pollen drifts over it.
-- **Is there one circle, or many?** The spec speaks of one. The service keeps any number, each
-  entered by invitation, so that a stranger who signs up can't shed pollen on a circle's plots.
-- **What is a living plant once a season has ended?** Cabbages are biennial, so a plant that isn't
-  let flower stands for one more season, and still counts as a carrier of its traits.
-- **Is a trait lost from a variety, or from the circle?** From the circle. A trait that survives
-  only in another variety isn't declared lost, but its own variety scores less.
-- **Is borrowed seed paid back?** No. Every harvest is on offer to the circle unless its keeper
-  holds it back, which is the only return.
-- **May the shelf show how many of a packet's seeds expired?** Yes. The report gives only the total,
-  but members can compare each packet's count before and after a season ends. That tells them about
-  seeds that are gone, and a gardener has to know how many are left to sow.
+- **Should one person be able to take several plots?** They can. Every member knows the invitation,
+  anyone can sign up, and the allowance is the plot's. So someone who brings in enough accounts to
+  have nine plots can still use up all 400 founding seeds in the first season. A new account that
+  takes an empty plot also keeps its packets, and may sow them all. Stopping that would take a say in
+  who joins, or a limit for the whole circle.
 
 ## Rules that must always hold
 1. Every gene in a seed comes from one of its two parents. Only the founding seed has none.
@@ -37,13 +22,25 @@
 10. Others never take more than half of my harvest in the season that follows it.
 
 ## Other rules
+- The service keeps any number of circles, each entered by invitation.
 - A member can be in 10 circles at most.
 - A circle's invitation is replaced whenever a member leaves.
 - A plot that's given up keeps its plants, its choices and its packets, which are no longer held
   back. The next member to take the plot gets them.
 - When its last member leaves, a circle is deleted with all that it had.
-- A circle's first season starts when it's founded, and each ends at that time of the week.
-- After an outage, the season that was open ends and the missed ones aren't played. The next ends at
-  the first usual time that's at least half a week away.
+- Borrowed seed isn't paid back.
+- A sowing gets any other refusal before `borrow_limit`, and that before `keepers_share`. A refused
+  sowing counts for nothing.
+- In a circle that was saved before there were limits on borrowing, nothing counts as borrowed yet
+  in the season that's open, and a fresh packet's half is of the seeds that it holds at the upgrade.
+- A net covers only its own plot, so pollen drifts over it.
+- A plant that stands for a second season counts as a carrier of its traits.
+- A trait is lost from the circle, and not from a variety. One that survives only in another variety
+  isn't declared lost, but its own variety scores less.
+- The shelf may show how many of a packet's seeds expired, to a member who compares its counts.
+- A circle's first season starts when it's founded, and each ends at that time of the week, in UTC.
+  So the end moves by an hour with Portugal's summer time.
+- An outage doesn't extend a season. If the open one came due, it ends at the restart, and the missed
+  ones aren't played. The next ends at the first usual time that's at least half a week away.
 - A move belongs to the season that's open when it's saved. A season stays open until the server has
   played it, which can be a moment after it's due.

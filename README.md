@@ -24,9 +24,16 @@ sleep 62
 api $circle/seasons
 ```
 
+Before you run it for others, know its three limits:
+- **Nobody can remove a member.** One who does harm stays until they choose to leave.
+- **Nobody can reset a password.** A member who's locked out keeps their plot and held-back seed.
+- **Moves have no rate limit.** One account can have 100,000 replies stored for its idempotency keys
+  in a day, which takes about 500 MB of disk.
+
 ## A season
 1. **Sow** from any packet on the shelf that isn't held back: a founding packet, your own, or a
-   neighbor's. A plot has room for 24 plants, which come up at once.
+   neighbor's, within the limits on borrowing below. A plot has room for 24 plants, which come up
+   at once.
 2. **Look at them.** A plant has two copies of each of eight genes, and shows one trait for each, so
    it may hide another. In the table in src/genes.stet, a trait hides the later ones of its gene.
    You can pull up any plant that you don't want.
@@ -49,6 +56,19 @@ Each variety then scores up to 100 points, over its living plants and viable see
 The season's report counts the carriers of those other traits in each variety, and the seeds that
 stray pollen fathered, but doesn't say which they are.
 
+## Borrowing
+A plot borrows when it sows from a packet that it doesn't keep: a founding packet, a neighbor's, or
+an empty plot's. Sowing from its own packets counts toward neither of these limits.
+- **A plot may borrow 48 seeds a season,** from all packets together, or it gets 409 `borrow_limit`.
+  Pulling up gives none back, and nothing carries over. Whoever takes a plot gets what's left, which
+  each reply that shows the plot gives as `may_borrow`.
+- **Half of a fresh harvest is its keeper's.** In the first season that it can be sown, all borrowers
+  together may take half of the seeds that it was harvested with, rounded down, or they get 409
+  `keepers_share`. That's so even if its plot has no member. Founding packets have no such share.
+
+Each packet on the shelf has `to_lend`, which is how many of its seeds borrowers could take between
+them now, leaving their allowances aside. It's 0 while the packet is held back.
+
 ## Routes
 All but the first two rows need the token from `/join` or `/login`. A refusal is
 `{"error", "message"}`, and a move that's repeated with its `Idempotency-Key` is made once.
@@ -64,7 +84,7 @@ All but the first two rows need the token from `/join` or `/login`. A refusal is
 | `DELETE /circles/:id/members/me` | | Leaves |
 | `GET /circles/:id/packets` | | The shelf |
 | `PUT /circles/:id/packets/:packet` | `held_back` | Keeps your packet from borrowers, or offers it again |
-| `GET /circles/:id/plot` | | Your plants and their traits |
+| `GET /circles/:id/plot` | | Your plants and their traits, and what you may still borrow |
 | `POST /circles/:id/plot/sow` | `packet`, `count` | Sows |
 | `POST /circles/:id/plot/pull` | `plants` | Pulls plants up |
 | `PUT /circles/:id/plot/flowering` | `plants`, `net` | Replaces your choice for this season |
@@ -84,6 +104,9 @@ All but the first two rows need the token from `/join` or `/login`. A refusal is
   too old. None is copied, altered, moved to another packet or merged with an identical one.
 - No plant's genes change. The end of a season keeps just the plants that didn't flower and were
   sown in it.
+- However many moves a season has, no plot borrows more than 48 seeds, and the other plots take at
+  most half of a packet that was harvested as it began (src/borrowing.stet). Both limits are about
+  plots, and not about people.
 - Within a season, only its members change a circle, and none changes another's plants, net or
   held-back seed. Nobody takes a plot that's in use or removes another member, so only its last
   member can delete a circle.
@@ -93,11 +116,11 @@ These proofs compare a circle before and after each change, so they don't vouch 
 earlier version saved. They take the store's library at its word, and sign-in for who is calling.
 
 **Proved of each move:** sowing, pulling up, choosing what flowers and holding back each do what's
-asked. They're refused exactly when the seed or plants aren't there, aren't the member's to use, or
-don't fit the plot or the net. Choosing what flowers keeps every plant, and pulling up takes only
-those that are named. No move takes off a net, or offers held-back seed, unless that's what was asked.
-Joining takes the invitation. That a route passes on what the member sent, and saves the result, is
-only tested.
+asked. They're refused exactly when the seed or plants aren't there, aren't the member's to use, don't
+fit the plot or the net, or would pass a limit on borrowing. Choosing what flowers keeps every plant,
+and pulling up takes only those that are named. No move takes off a net, or offers held-back seed,
+unless that's what was asked. Joining takes the invitation. That a route passes on what the member
+sent, and saves the result, is only tested.
 
 **Proved of the secrets** (src/secrecy.stet): the views of a circle, a plot and the shelf, and
 whether and why a move is refused, don't depend on hidden genes or on how long a seed will keep.
@@ -114,4 +137,5 @@ scores and the other counts in a report, the calendar, and when the game ends. S
 which includes that strangers can't see a circle, that a crash or a retry doesn't lose or repeat a
 sowing or a season, and that members who race each other or the end of a season get what their
 replies say. So is that leaving, or deleting an account, frees the plot and its seed and ends the
-invitation, all at once.
+invitation, all at once. So are which refusal a sowing gets, the `may_borrow` and `to_lend` that
+members see, and how the limits apply to a circle that was saved before there were any.
