@@ -1,11 +1,7 @@
 # Notes
 
 ## Open questions
-- **Should one person be able to take several plots?** They can. Every member knows the invitation,
-  anyone can sign up, and the allowance is the plot's. So someone who brings in enough accounts to
-  have nine plots can still use up all 400 founding seeds in the first season. A new account that
-  takes an empty plot also keeps its packets, and may sow them all. Stopping that would take a say in
-  who joins, or a limit for the whole circle.
+None.
 
 ## Rules that must always hold
 1. Every gene in a seed comes from one of its two parents. Only the founding seed has none.
@@ -15,24 +11,34 @@
 5. Nobody else tends my plot or sows seed that I hold back, and strangers can't see my circle.
 6. A season is played once, and never before its time, even if the server crashes.
 7. Members learn nothing of hidden genes, or of how long a seed will keep, except from the counts
-   and losses at the end of a season.
+   and losses at the end of a season. Those include the carriers in each hand cross's packet.
 8. A member who's told that they've left is gone, and the invitation that they knew no longer works.
    Deleting an account leaves every circle.
 9. No plot borrows more than 48 seeds in a season, whoever tends it.
 10. Others never take more than half of my harvest in the season that follows it.
+11. Every seed in a hand cross's packet is a child of the two plants on its label.
+12. A bagged plant takes and gives no pollen except by hand.
 
 ## Other rules
 - The service keeps any number of circles, each entered by invitation.
 - A member can be in 10 circles at most.
+- One person may take several plots, with an account for each. A circle trusts whoever has its
+  invitation.
 - A circle's invitation is replaced whenever a member leaves.
-- A plot that's given up keeps its plants, its choices and its packets, which are no longer held
-  back. The next member to take the plot gets them.
+- A plot that's given up keeps its plants, its choices, its hand crosses and its packets, which are
+  no longer held back. The next member to take the plot gets them.
 - When its last member leaves, a circle is deleted with all that it had.
 - Borrowed seed isn't paid back.
 - A sowing gets any other refusal before `borrow_limit`, and that before `keepers_share`. A refused
   sowing counts for nothing.
 - In a circle that was saved before there were limits on borrowing, nothing counts as borrowed yet
   in the season that's open, and a fresh packet's half is of the seeds that it holds at the upgrade.
+- A list of hand crosses gets the first of these that any cross in it earns: `bad_request`,
+  `no_such_plant`, `not_flowering`, `no_overlap`. A refused list changes nothing.
+- A cross that's dropped doesn't come back by itself, and its mother is an ordinary plant again.
+- Hand crosses' packets are numbered after all of the season's ordinary ones, by plot and then by
+  mother.
+- What was harvested before there were hand crosses has null for `parents` and `heirlooms`.
 - A net covers only its own plot, so pollen drifts over it.
 - A plant that stands for a second season counts as a carrier of its traits.
 - A trait is lost from the circle, and not from a variety. One that survives only in another variety
