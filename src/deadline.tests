@@ -50,7 +50,7 @@ test "a net and a choice of flowers count just if they were in time" (delays: [u
     }
 
     expect ann.get("{circle}/plot").body
-      == `{"season":2,"plot":1,"net":false,"may_borrow":48,"plants":[]}`
+      == `{"season":2,"plot":1,"net":false,"may_borrow":48,"plants":[],"crosses":[]}`
     if replies[1].int_at("season") == 1 {
       expect reports.int_at("seasons.0.harvests.1.mothers") == 4
       expect bo.get("{circle}/plot").int_at("plants.size") == 0

@@ -2,6 +2,7 @@
 import random { Rng }
 import server/store
 import ./genes { Genome, Trait }
+import ./hand_crosses { HandCross, HandCrosses }
 import ./harvest { Harvest }
 import ./plants { Plant, PlantCount, PlotNumber, net_room, plot_count, plot_room }
 import ./seeds { Packet, Seed }
@@ -54,6 +55,8 @@ pub type Refusal =
   | keepers_share
   | no_such_plant
   | net_too_small
+  | not_flowering
+  | no_overlap
 
 // A garden starts with one packet of each variety.
 pub fn Garden.new(edit rng: Rng) -> Garden {
@@ -72,6 +75,14 @@ pub spec fn Garden.plants_sown(self) -> Int { @plants_made }
 
 pub fn Garden.plants_in(self, plot: PlotNumber) -> List<Plant> {
   @plants.filter(plant => plant.plot == plot)
+}
+
+// They're in the order of their mothers' numbers.
+pub fn Garden.crosses_in(self, plot: PlotNumber) -> List<HandCross> {
+  @plants_in(plot).filter_map(plant => plant.crossed_with.map(father => HandCross {
+    mother: plant.number,
+    father,
+  }))
 }
 
 pub fn Garden.may_borrow(self, plot: PlotNumber) -> Int { max_borrowed - @borrowed[plot - 1] }
@@ -273,6 +284,38 @@ pub fn Garden.choose_flowering(edit self, plot: PlotNumber, numbers: [Int], is_n
 
   @nets.retain(netted => netted != plot)
   if is_netted { @nets.push(plot) }
+}
+
+fn Garden.plant_in(self, plot: PlotNumber, number: Int) -> Plant {
+  @plants.first_where(plant => plant.plot == plot and plant.number == number)
+    else fail Refusal.no_such_plant
+}
+
+// Each check covers the whole list before the next begins, so the list's order doesn't matter.
+fn Garden.check_crosses(self, plot: PlotNumber, crosses: [HandCross]) {
+  pairs = crosses.map(cross => (@plant_in(plot, cross.mother), @plant_in(plot, cross.father)))
+  if pairs.any(((mother, father)) => not (mother.is_flowering and father.is_flowering)) {
+    fail Refusal.not_flowering
+  }
+
+  if pairs.any(((mother, father)) => mother.bloom().days_shared(father.bloom()) == 0) {
+    fail Refusal.no_overlap
+  }
+}
+
+// Replaces the plot's earlier hand crosses.
+pub fn Garden.choose_crosses(edit self, plot: PlotNumber, crosses: HandCrosses) {
+  @check_crosses(plot, crosses)
+  @plants = @plants.map(plant => {
+    if plant.plot == plot {
+      Plant {
+        ..plant,
+        crossed_with: crosses.first_where(cross => cross.mother == plant.number)?.father,
+      }
+    } else {
+      plant
+    }
+  })
 }
 
 // What happened when a season ended.

@@ -2,7 +2,7 @@
 import server/access_test { Customer }
 import server/request_search
 import server/scenarios { day, move_clock, wait }
-import ./players { found_circle, invite, let_flower, pass_week, sign_up, sow, with_server }
+import ./players { cross, found_circle, invite, let_flower, pass_week, sign_up, sow, with_server }
 
 with scenarios
 
@@ -22,6 +22,7 @@ fn set_up_customer(name: Str) -> Customer {
   expect sow(founder, circle, 1, 6).status() == 200
   expect founder.post("{circle}/plot/pull", `{"plants":[6]}`).status() == 200
   expect let_flower(founder, circle, [1, 2, 3, 4], net: true).status() == 200
+  expect cross(founder, circle, [(1, 2)]).status() == 200
   move_clock(2m)
   wait(5s)
   expect sow(founder, circle, 2, 4).status() == 200

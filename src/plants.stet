@@ -21,6 +21,7 @@ pub data Plant {
   sown_in: Int,
   genome: Genome,
   is_flowering: Bool = false,  // Whether its gardener lets it flower this season.
+  crossed_with: Int? = none,   // The father's number, if it's the mother of a hand cross.
 }
 
 pub spec fn Plant.is_of(self, plot: PlotNumber?, variety: Variety) -> Bool {
@@ -54,4 +55,8 @@ pub fn Plant.bloom(self) -> Bloom {
   }
 
   blooms[@genome.shows(:bloom).form]
+}
+
+pub fn Bloom.days_shared(self, other: Bloom) -> Int {
+  max(min(@last_day, other.last_day) - max(@first_day, other.first_day) + 1, 0)
 }

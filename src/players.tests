@@ -2,6 +2,7 @@
 import json
 import tasks
 import server/scenarios { Reply, TestClient, anonymous, as_user, day, move_clock, wait }
+import ./hand_crosses { HandCross }
 import ./main
 
 pub fn with_server(scene: fn()) { scenarios.run(main.main, scene) }
@@ -39,6 +40,24 @@ pub fn let_flower(member: TestClient, circle: Str, plants: List<Int>, net: Bool)
     "{circle}/plot/flowering",
     json.object().put("plants", plants).put("net", net).finish(),
   )
+}
+
+// Returns the number of the last plant of this variety that opens on `first_day`.
+pub fn find_plant(plot: Reply, variety: Str, first_day: Int) -> Int {
+  for i in reverse 0..plot.int_at("plants.size") {
+    if plot.text_at("plants.{i}.variety") == variety
+        and plot.int_at("plants.{i}.bloom.first_day") == first_day {
+      return plot.int_at("plants.{i}.plant")
+    }
+  }
+
+  panic("no such plant came up")
+}
+
+// Each pair is a mother and a father.
+pub fn cross(member: TestClient, circle: Str, pairs: [(Int, Int)]) -> Reply {
+  crosses = pairs.map(((mother, father)) => HandCross { mother, father })
+  member.put("{circle}/plot/crosses", json.object().put("crosses", crosses).finish())
 }
 
 // Moves the clock on by a week, and gives the server time to end the season.

@@ -3,6 +3,7 @@ import json { Json }
 import server/http { Request, Response, SignedIn }
 import server/verbs { Verbs }
 import ./genes { Gene, Trait }
+import ./hand_crosses { HandCross, HandCrosses }
 import ./plants { Bloom, Plant, PlantCount, plot_room }
 import ./state { Seat, database }
 import ./varieties { Variety }
@@ -12,6 +13,7 @@ pub fn add_routes(edit router: http.Router<Text>) {
   router.write("POST /circles/:id/plot/sow", sow_seed)
   router.write("POST /circles/:id/plot/pull", pull_plants)
   router.write("PUT /circles/:id/plot/flowering", choose_flowering)
+  router.write("PUT /circles/:id/plot/crosses", choose_crosses)
 }
 
 // This has the traits that the plant shows, and never those that it hides.
@@ -43,6 +45,7 @@ pub data PlotView is Json {
   net: Bool,
   may_borrow: Int,
   plants: List<PlantView>,
+  crosses: List<HandCross>,
 }
 
 pub fn plot_view(seat: Seat) -> PlotView {
@@ -54,6 +57,7 @@ pub fn plot_view(seat: Seat) -> PlotView {
     net: garden.nets.has(seat.plot),
     may_borrow: garden.may_borrow(seat.plot),
     plants,
+    crosses: garden.crosses_in(seat.plot),
   }
 }
 
@@ -92,6 +96,15 @@ fn choose_flowering(
   database.write(request, caller, (state, tx) => {
     seat =
       state.tend(tx, id, (garden, plot) => garden.choose_flowering(plot, choice.plants, choice.net))
+    http.json_of(200, plot_view(seat))
+  })
+}
+
+data Crossing is Json { crosses: HandCrosses }
+
+fn choose_crosses(caller: SignedIn<Text>, request: Request, id: Str, choice: Crossing) -> Response {
+  database.write(request, caller, (state, tx) => {
+    seat = state.tend(tx, id, (garden, plot) => garden.choose_crosses(plot, choice.crosses))
     http.json_of(200, plot_view(seat))
   })
 }

@@ -49,11 +49,7 @@ fn pollen_between(mother: Plant, father: Plant, nets: [PlotNumber]) -> Int {
   if not (mother.is_flowering and father.is_flowering) { return 0 }
   if mother.plot != father.plot and (nets.has(mother.plot) or nets.has(father.plot)) { return 0 }
 
-  first_day = max(mother.bloom().first_day, father.bloom().first_day)
-  last_day = min(mother.bloom().last_day, father.bloom().last_day)
-  if first_day > last_day { return 0 }
-
-  (last_day - first_day + 1) * drift((mother.plot - father.plot).abs())
+  mother.bloom().days_shared(father.bloom()) * drift((mother.plot - father.plot).abs())
 }
 
 // Picks a position with a chance in proportion to its weight, or none if they're all zero.

@@ -15,5 +15,7 @@ pub fn to_error(refusal: Refusal) -> error.Error {
     :borrow_limit => error.conflict("A plot may borrow {max_borrowed} seeds a season.", code)
     :keepers_share => error.conflict("Half of a fresh harvest is its keeper's.", code)
     :net_too_small => error.conflict("A net fits over {net_room} plants in flower.", code)
+    :not_flowering => error.conflict("Both parents of a cross must be chosen to flower.", code)
+    :no_overlap => error.conflict("The parents of a cross must share a day of bloom.", code)
   }
 }

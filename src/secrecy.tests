@@ -12,7 +12,8 @@ import ./calendar { Calendar }
 import ./garden { with_other_secrets }
 import ./main
 import ./players {
-  found_circle, invite, let_flower, pass_week, pull_all, sign_up, sow, with_server,
+  cross, find_plant, found_circle, invite, let_flower, pass_week, pull_all, sign_up, sow,
+  with_server,
 }
 import ./state { database }
 
@@ -92,6 +93,9 @@ test "no reply or refusal in a season depends on hidden genes or a seed's life" 
       expect sow(bo, circle, 3, 18).status() == 200
       expect ann.post("{circle}/plot/pull", `{"plants":[7,19]}`).status() == 200
       expect let_flower(ann, circle, [8, 9, 20, 21], net: true).status() == 200
+      expect cross(ann, circle, [(8, 20), (21, 9)]).status() == 200
+      (earliest, dourada) = (find_plant(sow(ann, circle, 4, 1), "roxa", first_day: 1), 49)
+      expect let_flower(ann, circle, [8, 9, 20, 21, earliest, dourada], net: true).status() == 200
       for _ in 0..2 {
         expect sow(breeder, circle, 4, 24).status() == 200
         expect pull_all(breeder, circle).status() == 200
@@ -107,6 +111,8 @@ test "no reply or refusal in a season depends on hidden genes or a seed's life" 
         sow(ann, circle, 6, 4),
         let_flower(ann, circle, [11], net: false),
         let_flower(ann, circle, List.filled_by(9, i => 20 + i), net: true),
+        cross(ann, circle, [(8, 10)]),
+        cross(ann, circle, [(earliest, dourada)]),
       ]
 
       expect refusals.map(reply => reply.text_at("error"))
