@@ -225,6 +225,7 @@ fn Garden.check_plants(self, plot: PlotNumber, numbers: [Int]) {
   }
 }
 
+// A hand cross goes with either of its parents.
 pub fn Garden.pull(edit self, plot: PlotNumber, numbers: [Int]) {
   claim fair_play.is_confined_to(plot, old self, self)
   claim @packets == old @packets and @nets == old @nets
@@ -241,7 +242,15 @@ pub fn Garden.pull(edit self, plot: PlotNumber, numbers: [Int]) {
 
   @check_plants(plot, numbers)
   proof pulling_spares_other_plots(@plants, plot, numbers)
-  @plants.retain(plant => not (plant.plot == plot and numbers.has(plant.number)))
+  @plants = @plants
+    .filter(plant => not (plant.plot == plot and numbers.has(plant.number)))
+    .map(plant => {
+      if plant.plot == plot and plant.crossed_with is some(father) and numbers.has(father) {
+        Plant { ..plant, crossed_with: none }
+      } else {
+        plant
+      }
+    })
 }
 
 proof fn pulling_spares_other_plots(plants: [Plant], plot: PlotNumber, numbers: [Int]) {
@@ -251,7 +260,8 @@ proof fn pulling_spares_other_plots(plants: [Plant], plot: PlotNumber, numbers: 
     == plants.filter(plant => plant.plot != plot)
 }
 
-// Replaces the plot's earlier choice, so the plants that aren't listed won't flower.
+// Replaces the plot's earlier choice, so the plants that aren't listed won't flower. A hand cross
+// stays only if both of its parents are listed.
 pub fn Garden.choose_flowering(edit self, plot: PlotNumber, numbers: [Int], is_netted: Bool) {
   claim fair_play.is_confined_to(plot, old self, self)
   claim @packets == old @packets
@@ -276,7 +286,13 @@ pub fn Garden.choose_flowering(edit self, plot: PlotNumber, numbers: [Int], is_n
 
   @plants = @plants.map(plant => {
     if plant.plot == plot {
-      Plant { ..plant, is_flowering: numbers.has(plant.number) }
+      is_flowering = numbers.has(plant.number)
+      stays_crossed = is_flowering and plant.crossed_with is some(father) and numbers.has(father)
+      Plant {
+        ..plant,
+        is_flowering,
+        crossed_with: if stays_crossed { plant.crossed_with } else { none },
+      }
     } else {
       plant
     }

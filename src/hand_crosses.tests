@@ -1,6 +1,8 @@
 // Crossing chosen plants by hand.
 import server/scenarios { Reply, TestClient }
-import ./players { cross, find_plant, found_circle, invite, let_flower, sign_up, sow, with_server }
+import ./players {
+  cross, find_plant, found_circle, invite, let_flower, pass_week, sign_up, sow, with_server,
+}
 
 with scenarios
 
@@ -70,5 +72,41 @@ test "a list gets the first refusal that any of its crosses earns, and changes n
       expect reply.status() == status and reply.text_at("error") == code
       expect ann.get("{circle}/plot").body == plot.body
     }
+  })
+}
+
+test "a cross is dropped with either parent, and doesn't come back" {
+  with_server(() => {
+    (ann, _, circle) = circle_of_two()
+    six: List<Int> = [1, 2, 3, 4, 5, 6]
+    _ = sow(ann, circle, 1, 6)
+    _ = let_flower(ann, circle, six, net: false)
+    _ = cross(ann, circle, [(1, 2), (3, 2), (5, 6)])
+    expect crosses_in(let_flower(ann, circle, six, net: true)) == [(1, 2), (3, 2), (5, 6)]
+    expect crosses_in(ann.post("{circle}/plot/pull", `{"plants":[2]}`)) == [(5, 6)]
+    expect crosses_in(let_flower(ann, circle, [1, 3, 4, 5], net: false)).is_empty()
+    expect crosses_in(let_flower(ann, circle, [1, 3, 4, 5, 6], net: false)).is_empty()
+
+    pass_week()
+    report = ann.get("{circle}/seasons")
+    expect report.int_at("seasons.0.harvests.size") == 1
+    expect report.int_at("seasons.0.harvests.0.seeds") == 20
+  })
+}
+
+test "a mother who is left out or pulled up takes only her own cross with her" {
+  with_server(() => {
+    (ann, _, circle) = circle_of_two()
+    _ = sow(ann, circle, 1, 4)
+    _ = let_flower(ann, circle, [1, 2, 3, 4], net: false)
+    _ = cross(ann, circle, [(1, 4), (2, 4), (3, 4)])
+    expect crosses_in(let_flower(ann, circle, [2, 3, 4], net: false)) == [(2, 4), (3, 4)]
+    expect crosses_in(let_flower(ann, circle, [1, 2, 3, 4], net: false)) == [(2, 4), (3, 4)]
+    expect crosses_in(ann.post("{circle}/plot/pull", `{"plants":[3]}`)) == [(2, 4)]
+
+    // Moves that are refused drop nothing.
+    expect ann.post("{circle}/plot/pull", `{"plants":[4,3]}`).status() == 404
+    expect let_flower(ann, circle, [1, 3], net: false).status() == 404
+    expect crosses_in(ann.get("{circle}/plot")) == [(2, 4)]
   })
 }
