@@ -40,7 +40,7 @@ CircleView is Json { writes_null = true }
 
 pub fn seen_in_flower(garden: Garden) -> List<(PlotNumber, Variety, Bloom)> {
   garden.plants
-    .filter(plant => plant.is_flowering)
+    .filter(plant => plant.is_flowering and not plant.is_bagged())
     .map(plant => (plant.plot, plant.variety, plant.bloom()))
 }
 

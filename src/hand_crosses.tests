@@ -110,3 +110,17 @@ test "a mother who is left out or pulled up takes only her own cross with her" {
     expect crosses_in(ann.get("{circle}/plot")) == [(2, 4)]
   })
 }
+
+test "neighbors don't see a bagged plant in flower, but it counts toward a net's eight" {
+  with_server(() => {
+    (ann, bo, circle) = circle_of_two()
+    _ = sow(ann, circle, 1, 9)
+    _ = let_flower(ann, circle, [1, 2], net: false)
+    _ = cross(ann, circle, [(1, 2)])
+    seen = bo.get(circle)
+    expect seen.int_at("flowering.size") == 1 and seen.int_at("flowering.0.plants") == 1
+
+    nine = List.filled_by(9, i => i + 1)
+    expect let_flower(ann, circle, nine, net: true).text_at("error") == "net_too_small"
+  })
+}

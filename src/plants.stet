@@ -24,6 +24,9 @@ pub data Plant {
   crossed_with: Int? = none,   // The father's number, if it's the mother of a hand cross.
 }
 
+// The mother of a hand cross is bagged, so the bees neither bring her pollen nor take hers.
+pub fn Plant.is_bagged(self) -> Bool { @crossed_with is not none }
+
 pub spec fn Plant.is_of(self, plot: PlotNumber?, variety: Variety) -> Bool {
   plot == @plot and variety == @variety
 }

@@ -27,10 +27,12 @@ pub spec fn may_cross(a: Plant, b: Plant, nets: [PlotNumber]) -> Bool {
     and (a.plot == b.plot or not (nets.has(a.plot) or nets.has(b.plot)))
 }
 
-// Pollen drifts two plots at most, and a cabbage rejects its own.
+// Pollen drifts two plots at most, and never into or out of a bag. A cabbage rejects its own.
 pub spec fn can_father(father: Plant, mother: Plant, nets: [PlotNumber]) -> Bool {
   may_cross(mother, father, nets)
     and mother.number != father.number
+    and mother.crossed_with is none
+    and father.crossed_with is none
     and (mother.plot - father.plot).abs() <= 2
 }
 
@@ -47,6 +49,7 @@ fn pollen_between(mother: Plant, father: Plant, nets: [PlotNumber]) -> Int {
 
   if mother.number == father.number { return 0 }
   if not (mother.is_flowering and father.is_flowering) { return 0 }
+  if mother.is_bagged() or father.is_bagged() { return 0 }
   if mother.plot != father.plot and (nets.has(mother.plot) or nets.has(father.plot)) { return 0 }
 
   mother.bloom().days_shared(father.bloom()) * drift((mother.plot - father.plot).abs())

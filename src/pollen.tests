@@ -33,6 +33,14 @@ test "pollen drifts two plots, and not through a net in either direction" {
   expect seeds_set(plants_at([(1, 0), (1, 0)]), nets: [1]) == 6
 }
 
+test "the bees leave a bagged plant alone, and visit one that's only a father" {
+  var plants = plants_at([(1, 0), (1, 0), (2, 0)]), rng = random.new(1)
+  plants[0].crossed_with = 1
+  expect seeds_set(plants[..2]) == 0
+  expect pollinate(plants, [], edit rng).map(cross => (cross.mother.number, cross.father.number))
+    == List.filled(4, (1, 2)) + List.filled(4, (2, 1))
+}
+
 test "fathers are drawn by nearness, and by the days of flowering that they share" {
   // The first plant's pollen is weighted 10 × 20, 3 × 20, 10 × 3 and 10 × 1, which is 300 in all.
   plants = plants_at([(1, 0), (1, 0), (1, 1), (2, 0), (3, 0)])
