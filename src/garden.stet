@@ -33,7 +33,7 @@ pub type Garden {
     }
   }
   // Numbers only go up, so each names one packet or one plant.
-  // allow(slow-guard): a shelf has 48 packets at most from each of five seasons.
+  // allow(slow-guard): a shelf has 84 packets at most from each of five seasons.
   claim seeds.is_in_order(@packets) and every packet in @packets { packet.number <= @packets_made }
   // allow(slow-guard): the plots have room for 288 plants.
   claim every at, plant in @plants {
@@ -376,8 +376,10 @@ pub fn Garden.close_season(edit self, edit rng: Rng) -> Outcome {
 
   var crosses = pollen.pollinate(@plants, @nets, edit rng)
   rng.shuffle(edit crosses)  // Sowing takes a packet's first seeds, which mustn't all be sisters.
-  new_packets = harvest.fill_packets(crosses, @season, @packets_made + 1, edit rng)
-  proof harvest.fair_crosses_fill_fair_packets(new_packets, crosses, @plants, @nets, @season)
+  by_bees = harvest.fill_packets(crosses, @season, @packets_made + 1, edit rng)
+  proof harvest.fair_crosses_fill_fair_packets(by_bees, crosses, @plants, @nets, @season)
+  by_hand = hand_crosses.fill_packets(@plants, @season, @packets_made + by_bees.size + 1, edit rng)
+  new_packets = by_bees + by_hand
   prove harvest.is_harvest_of(new_packets, @plants, @nets, @season)
   old_packets = seeds.aged(@packets, @season + 1)
   packets = old_packets + new_packets

@@ -1,7 +1,8 @@
 // Crossing chosen plants by hand.
 import server/scenarios { Reply, TestClient }
 import ./players {
-  cross, find_plant, found_circle, invite, let_flower, pass_week, sign_up, sow, with_server,
+  cross, find_plant, found_circle, invite, let_flower, pass_week, pull_all, sign_up, sow,
+  with_server,
 }
 
 with scenarios
@@ -122,5 +123,134 @@ test "neighbors don't see a bagged plant in flower, but it counts toward a net's
 
     nine = List.filled_by(9, i => i + 1)
     expect let_flower(ann, circle, nine, net: true).text_at("error") == "net_too_small"
+  })
+}
+
+// Returns the packet, plot, seeds and mothers of each harvest in the latest report.
+fn harvests(member: TestClient, circle: Str) -> List<(Int, Int, Int, Int)> {
+  report = member.get("{circle}/seasons")
+  List.filled_by(report.int_at("seasons.0.harvests.size"), i => {
+    at = "seasons.0.harvests.{i}"
+    (
+      report.int_at("{at}.packet"),
+      report.int_at("{at}.plot"),
+      report.int_at("{at}.seeds"),
+      report.int_at("{at}.mothers"),
+    )
+  })
+}
+
+// Checks the label at `path` against the plot, whose plants have to be numbered from 1.
+fn expect_parents(reply: Reply, path: Str, plot: Reply, mother: Int, father: Int) {
+  for (role, number) in [("mother", mother), ("father", father)] {
+    for field in ["plant", "variety", "packet", "traits"] {
+      expect reply.json_at("{path}.{role}.{field}") == plot.json_at("plants.{number - 1}.{field}")
+    }
+  }
+}
+
+test "a bagged plant sets six seeds in a labeled packet, with or without a net" {
+  net = each(false, true)
+  with_server(() => {
+    (ann, _, circle) = circle_of_two()
+    _ = sow(ann, circle, 1, 4)
+    _ = let_flower(ann, circle, [1, 2, 3, 4], net)
+    plot = cross(ann, circle, [(1, 2)])
+    pass_week()
+    expect harvests(ann, circle) == [(5, 1, if net { 9 } else { 12 }, 3), (6, 1, 6, 1)]
+
+    shelf = ann.get("{circle}/packets")
+    expect shelf.json_at("packets.4.parents") == "null"
+    expect_parents(shelf, "packets.5.parents", plot, mother: 1, father: 2)
+  })
+}
+
+test "crosses' packets come after the ordinary ones, by plot and then by mother" {
+  with_server(() => {
+    (ann, bo, circle) = circle_of_two()
+    for member in [bo, ann] { _ = sow(member, circle, 1, 3) }
+    _ = let_flower(bo, circle, [1, 2, 3], net: true)
+    _ = let_flower(ann, circle, [4, 5, 6], net: true)
+    _ = cross(bo, circle, [(1, 2)])
+    _ = cross(ann, circle, [(6, 4), (5, 4)])
+    pass_week()
+    expect harvests(ann, circle) == [(5, 2, 6, 2), (6, 1, 6, 1), (7, 1, 6, 1), (8, 2, 6, 1)]
+
+    shelf = ann.get("{circle}/packets")
+    expect [5, 6, 7].map(at => shelf.int_at("packets.{at}.parents.mother.plant")) == [5, 6, 1]
+  })
+}
+
+test "two plants that are crossed both ways neither take nor give a neighbor pollen" {
+  with_server(() => {
+    (ann, bo, circle) = circle_of_two()
+    for member in [ann, bo] { _ = sow(member, circle, 1, 2) }
+    _ = let_flower(ann, circle, [1, 2], net: false)
+    plot = cross(ann, circle, [(2, 1), (1, 2)])
+    expect crosses_in(plot) == [(1, 2), (2, 1)]
+    _ = let_flower(bo, circle, [3, 4], net: false)
+    seen = ann.get(circle)
+    stands = List.filled_by(seen.int_at("flowering.size"), i => "flowering.{i}")
+    expect stands.all(stand => seen.int_at("{stand}.plot") == 2)
+    expect stands.sum(stand => seen.int_at("{stand}.plants")) == 2
+
+    pass_week()
+    expect harvests(ann, circle) == [(5, 2, 8, 2), (6, 1, 6, 1), (7, 1, 6, 1)]
+    (shelf, report) = (ann.get("{circle}/packets"), ann.get("{circle}/seasons"))
+    expect_parents(shelf, "packets.5.parents", plot, mother: 1, father: 2)
+    expect_parents(shelf, "packets.6.parents", plot, mother: 2, father: 1)
+    for i in 0..3 {
+      expect report.int_at("seasons.0.harvests.{i}.fathered_by_other_plots") == 0
+    }
+  })
+}
+
+test "a cross with another variety is filed under its mother's, and every seed shows its father" {
+  with_server(() => {
+    (ann, _, circle) = circle_of_two()
+    _ = sow(ann, circle, 1, 8)
+    frisada = find_plant(sow(ann, circle, 2, 16), "frisada", first_day: 8)
+    _ = let_flower(ann, circle, [1, 2, 3, 4, 5, 6, 7, 8, frisada], net: false)
+    plot = cross(ann, circle, [(1, frisada)])
+    pass_week()
+
+    report = ann.get("{circle}/seasons")
+    expect report.int_at("seasons.0.harvests.2.packet") == 7
+    expect report.text_at("seasons.0.harvests.2.variety") == "roxa"
+    expect report.int_at("seasons.0.harvests.2.fathered_by_other_varieties") == 6
+    expect_parents(ann.get("{circle}/packets"), "packets.6.parents", plot, 1, father: frisada)
+
+    _ = pull_all(ann, circle)
+    children = sow(ann, circle, 7, 6)
+    for i in 0..6 {
+      expect children.json_at("plants.{i}.traits").starts_with(`["purple","frilled","pointed",`)
+    }
+  })
+}
+
+test "a cross ends with its season, and its packet is lent like any other harvest" {
+  with_server(() => {
+    (ann, bo, circle) = circle_of_two()
+    _ = sow(ann, circle, 1, 2)
+    _ = let_flower(ann, circle, [1, 2], net: false)
+    plot = cross(ann, circle, [(1, 2)])
+    pass_week()
+    expect harvests(ann, circle) == [(5, 1, 6, 1)]  // Plant 2's only partner was bagged.
+    expect crosses_in(ann.get("{circle}/plot")).is_empty()
+
+    shelf = bo.get("{circle}/packets")
+    expect shelf.body == ann.get("{circle}/packets").body
+    expect_parents(shelf, "packets.4.parents", plot, mother: 1, father: 2)
+    expect shelf.int_at("packets.4.to_lend") == 3
+
+    _ = ann.put("{circle}/packets/5", `{"held_back":true}`)
+    expect sow(bo, circle, 5, 1).text_at("error") == "held_back"
+    _ = ann.put("{circle}/packets/5", `{"held_back":false}`)
+    expect sow(bo, circle, 5, 4).text_at("error") == "keepers_share"
+    expect sow(bo, circle, 5, 3).int_at("may_borrow") == 45
+    expect sow(ann, circle, 5, 3).status() == 200
+
+    pass_week()
+    expect ann.get("{circle}/packets").int_at("packets.size") == 4
   })
 }

@@ -3,7 +3,7 @@ import json { Json }
 import random { Rng }
 import ./plants { Plant, PlotNumber, plot_count }
 import ./pollen { Cross, seeds_picked }
-import ./seeds { Packet, Seed }
+import ./seeds { Packet, Parents, Seed }
 import ./varieties { Variety }
 
 fn is_picked_from(cross: Cross, plot: PlotNumber?, variety: Variety) -> Bool {
@@ -145,7 +145,10 @@ pub data Harvest {
 
 pub Harvest is Json
 
+// `crosses` is the seed that the bees set.
 pub fn describe(packet: Packet, crosses: [Cross]) -> Harvest {
+  if packet.parents is some(parents) { return describe_hand_cross(packet, parents) }
+
   picked = crosses.filter(cross => is_picked_from(cross, packet.keeper, packet.variety))
   Harvest {
     packet: packet.number,
@@ -155,5 +158,18 @@ pub fn describe(packet: Packet, crosses: [Cross]) -> Harvest {
     mothers: Set.of(picked.map(cross => cross.mother.number)).size,
     fathered_by_other_plots: picked.count(cross => cross.father.plot != cross.mother.plot),
     fathered_by_other_varieties: picked.count(cross => cross.father.variety != packet.variety),
+  }
+}
+
+fn describe_hand_cross(packet: Packet, parents: Parents) -> Harvest {
+  is_hybrid = parents.father.variety != packet.variety
+  Harvest {
+    packet: packet.number,
+    plot: packet.keeper,
+    variety: packet.variety,
+    seeds: packet.seeds.size,
+    mothers: 1,
+    fathered_by_other_plots: 0,
+    fathered_by_other_varieties: if is_hybrid { packet.seeds.size } else { 0 },
   }
 }

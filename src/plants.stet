@@ -1,6 +1,6 @@
 // The plots, and the plants that stand in them.
 import json { Json }
-import ./genes { Gene, Genome }
+import ./genes { Gene, Genome, Trait }
 import ./varieties { Variety }
 
 pub const plot_count = 12
@@ -23,6 +23,9 @@ pub data Plant {
   is_flowering: Bool = false,  // Whether its gardener lets it flower this season.
   crossed_with: Int? = none,   // The father's number, if it's the mother of a hand cross.
 }
+
+// The traits that it shows, and never those that it hides.
+pub fn Plant.traits(self) -> List<Trait> { Gene.all.map(gene => @genome.shows(gene)) }
 
 // The mother of a hand cross is bagged, so the bees neither bring her pollen nor take hers.
 pub fn Plant.is_bagged(self) -> Bool { @crossed_with is not none }

@@ -2,7 +2,7 @@
 import json { Json }
 import server/http { Request, Response, SignedIn }
 import server/verbs { Verbs }
-import ./genes { Gene, Trait }
+import ./genes { Trait }
 import ./hand_crosses { HandCross, HandCrosses }
 import ./plants { Bloom, Plant, PlantCount, plot_room }
 import ./state { Seat, database }
@@ -33,7 +33,7 @@ pub fn plant_view(plant: Plant) -> PlantView {
     variety: plant.variety,
     packet: plant.packet,
     sown_in: plant.sown_in,
-    traits: Gene.all.map(gene => plant.genome.shows(gene)),
+    traits: plant.traits(),
     bloom: plant.bloom(),
     flowering: plant.is_flowering,
   }

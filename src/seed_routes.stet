@@ -4,7 +4,7 @@ import server/http { Anyone, Request, Response, SignedIn }
 import server/verbs { Verbs }
 import ./circle { Circle }
 import ./genes { Trait }
-import ./seeds { Packet }
+import ./seeds { Packet, Parents }
 import ./state { database }
 import ./varieties { Variety }
 
@@ -47,6 +47,7 @@ pub data PacketView {
   held_back: Bool,
   seeds: Int,
   to_lend: Int,
+  parents: Parents?,
 }
 
 PacketView is Json { writes_null = true }
@@ -61,6 +62,7 @@ fn packet_view(circle: Circle, packet: Packet) -> PacketView {
     held_back: packet.is_held_back,
     seeds: packet.seeds.size,
     to_lend: packet.to_lend(circle.garden.season),
+    parents: packet.parents,
   }
 }
 

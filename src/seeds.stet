@@ -1,7 +1,8 @@
 // Stored seed, and how long it keeps.
+import json { Json }
 import random { Rng }
 import ./plants { PlotNumber }
-import ./genes { Genome }
+import ./genes { Genome, Trait }
 import ./varieties { Variety }
 
 // Each seed can be sown for a number of seasons in this range, which no gardener can tell.
@@ -17,6 +18,12 @@ pub fn Seed.new(genome: Genome, harvested_in: Int, edit rng: Rng) -> Seed {
   Seed { genome, last_season: harvested_in + rng.between(shortest_life, longest_life) }
 }
 
+// A parent of a hand cross, as its plot showed it. Everyone may read this, so it has no genes.
+pub data Parent { plant: Int, variety: Variety, packet: Int, traits: List<Trait> }
+
+pub data Parents { mother: Parent, father: Parent }
+pub Parents is Json
+
 pub data Packet {
   number: Int,
   variety: Variety,  // The label, which is its mothers' whatever the pollen was.
@@ -28,6 +35,7 @@ pub data Packet {
   // saved without these starts from 0, as if it had been harvested with the seeds that it has.
   sown: Size = 0,
   lent: Size = 0,
+  parents: Parents? = none,  // Only a hand cross's packet names them.
 }
 
 pub fn Packet.is_open_to(self, plot: PlotNumber) -> Bool { not @is_held_back or @keeper == plot }
@@ -79,6 +87,7 @@ pub spec fn Packet.has_label_of(self, other: Packet) -> Bool {
     and @variety == other.variety
     and @harvested_in == other.harvested_in
     and @keeper == other.keeper
+    and @parents == other.parents
 }
 
 pub spec fn Packet.has_counts_of(self, other: Packet) -> Bool {
