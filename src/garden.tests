@@ -1,3 +1,5 @@
+import ./genes { Gene }
+
 // Sows from a packet, and lets everything in the plot flower.
 fn Garden.grow(edit self, plot: PlotNumber, packet: Int, count: PlantCount, net: Bool = false) {
   @sow(plot, packet, count)
@@ -31,6 +33,35 @@ test "a neighbor's pollen gets into the seed, unless either plot is netted" {
   expect (crossed > 0) == (netted == 0)
   expect harvest.fathered_by_other_plots == crossed
   expect harvest.fathered_by_other_varieties == crossed
+}
+
+test "a cross's report counts the seeds that hide a trait, and not those of other packets" {
+  var rng = random.new(each(0..20)), garden = Garden(edit rng)
+  garden.grow(1, 1, 24)
+  for edit plant in garden.plants {
+    plant.genome.from_mother[Int(Gene.flavor)] = Trait.nutty.form
+    plant.genome.from_father[Int(Gene.flavor)] = Trait.nutty.form
+  }
+
+  // Plant 1 shows honeyed, and plant 2 hides it.
+  garden.plants[0].genome.from_mother[Int(Gene.flavor)] = Trait.honeyed.form
+  for at in 0..2 {
+    garden.plants[at].genome.from_father[Int(Gene.flavor)] = Trait.honeyed.form
+  }
+
+  garden.choose_crosses(1, [(3, 1), (4, 2), (5, 6)].map(((mother, father)) => HandCross {
+    mother,
+    father,
+  }))
+
+  harvests = garden.close_season(edit rng).harvests
+
+  honeyed =
+    harvests.map(made => made.heirlooms?.first_where(each => each.name == :honeyed)?.carriers)
+  hiding = garden.packet(7).seeds
+    .count(seed => seed.genome.from_father[Int(Gene.flavor)] == Trait.honeyed.form)
+  expect honeyed == [none, 6, hiding, 0]
+  expect garden.packet(6).seeds.all(seed => seed.genome.shows(:flavor) == :nutty)
 }
 
 test "a plant that isn't let flower stands for one more season" {

@@ -149,6 +149,16 @@ fn expect_parents(reply: Reply, path: Str, plot: Reply, mother: Int, father: Int
   }
 }
 
+// Checks that the latest report's harvest at `at` counts Roxa's heirlooms, in their order.
+fn expect_roxa_heirlooms(report: Reply, at: Int) {
+  (counted, roxas) = ("seasons.0.harvests.{at}.heirlooms", "seasons.0.varieties.0.heirlooms")
+  expect report.int_at("{counted}.size") == 11
+  for i in 0..11 {
+    expect report.text_at("{counted}.{i}.name") == report.text_at("{roxas}.{i}.name")
+    expect 0 <= report.int_at("{counted}.{i}.carriers") <= 6
+  }
+}
+
 test "a bagged plant sets six seeds in a labeled packet, with or without a net" {
   net = each(false, true)
   with_server(() => {
@@ -162,6 +172,13 @@ test "a bagged plant sets six seeds in a labeled packet, with or without a net" 
     shelf = ann.get("{circle}/packets")
     expect shelf.json_at("packets.4.parents") == "null"
     expect_parents(shelf, "packets.5.parents", plot, mother: 1, father: 2)
+
+    report = ann.get("{circle}/seasons")
+    expect report.json_at("seasons.0.harvests.0.parents") == "null"
+    expect report.json_at("seasons.0.harvests.0.heirlooms") == "null"
+    expect_parents(report, "seasons.0.harvests.1.parents", plot, mother: 1, father: 2)
+    expect report.int_at("seasons.0.harvests.1.fathered_by_other_varieties") == 0
+    expect_roxa_heirlooms(report, 1)
   })
 }
 
@@ -218,6 +235,7 @@ test "a cross with another variety is filed under its mother's, and every seed s
     expect report.int_at("seasons.0.harvests.2.packet") == 7
     expect report.text_at("seasons.0.harvests.2.variety") == "roxa"
     expect report.int_at("seasons.0.harvests.2.fathered_by_other_varieties") == 6
+    expect_roxa_heirlooms(report, 2)
     expect_parents(ann.get("{circle}/packets"), "packets.6.parents", plot, 1, father: frisada)
 
     _ = pull_all(ann, circle)
@@ -250,7 +268,12 @@ test "a cross ends with its season, and its packet is lent like any other harves
     expect sow(bo, circle, 5, 3).int_at("may_borrow") == 45
     expect sow(ann, circle, 5, 3).status() == 200
 
+    // The report keeps the pedigree after the packet is gone.
+    harvest = ann.get("{circle}/seasons").json_at("seasons.0.harvests.0")
     pass_week()
     expect ann.get("{circle}/packets").int_at("packets.size") == 4
+    reports = bo.get("{circle}/seasons")
+    expect reports.json_at("seasons.1.harvests.0") == harvest
+    expect_parents(reports, "seasons.1.harvests.0.parents", plot, mother: 1, father: 2)
   })
 }

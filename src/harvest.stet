@@ -3,6 +3,7 @@ import json { Json }
 import random { Rng }
 import ./plants { Plant, PlotNumber, plot_count }
 import ./pollen { Cross, seeds_picked }
+import ./score { Carriers }
 import ./seeds { Packet, Parents, Seed }
 import ./varieties { Variety }
 
@@ -132,7 +133,8 @@ pub fn fill_packets(
   packets
 }
 
-// What the circle is told of a new packet. It doesn't learn which seeds are the crossed ones.
+// What the circle is told of a new packet. It doesn't learn which seeds are the crossed ones, or
+// which are the carriers.
 pub data Harvest {
   packet: Int,
   plot: PlotNumber?,
@@ -141,9 +143,12 @@ pub data Harvest {
   mothers: Int,
   fathered_by_other_plots: Int,
   fathered_by_other_varieties: Int,
+  // Only a hand cross has these.
+  parents: Parents? = none,
+  heirlooms: List<Carriers>? = none,
 }
 
-pub Harvest is Json
+pub Harvest is Json { writes_null = true }
 
 // `crosses` is the seed that the bees set.
 pub fn describe(packet: Packet, crosses: [Cross]) -> Harvest {
@@ -171,5 +176,7 @@ fn describe_hand_cross(packet: Packet, parents: Parents) -> Harvest {
     mothers: 1,
     fathered_by_other_plots: 0,
     fathered_by_other_varieties: if is_hybrid { packet.seeds.size } else { 0 },
+    parents,
+    heirlooms: score.count_carriers(packet.variety, packet.seeds.map(seed => seed.genome)),
   }
 }

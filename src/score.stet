@@ -39,12 +39,16 @@ fn percent(part: Int, whole: Int) -> Int {
   if whole == 0 { 0 } else { 100 * part / whole }
 }
 
-fn score_variety(variety: Variety, population: [Genome]) -> VarietyScore {
-  heirlooms = variety.heirlooms().map(heirloom => Carriers {
+// How many of the population carry each of the variety's heirlooms, shown or hidden.
+pub fn count_carriers(variety: Variety, population: [Genome]) -> List<Carriers> {
+  variety.heirlooms().map(heirloom => Carriers {
     name: heirloom.kind,
     carriers: population.count(genome => genome.carries(heirloom.kind)),
   })
+}
 
+fn score_variety(variety: Variety, population: [Genome]) -> VarietyScore {
+  heirlooms = count_carriers(variety, population)
   distinct = percent(population.count(genome => is_true_to(genome, variety)), population.size)
   safety = heirlooms.sum(heirloom => min(heirloom.carriers, safe_carriers))
   diverse = percent(safety, safe_carriers * heirlooms.size)

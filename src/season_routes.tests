@@ -20,7 +20,7 @@ test "a season ends after a week, and its seed can be sown in the next" {
     expect ann.get(circle).text_at("season_ends_at").starts_with("2027-03-15T09:00")
 
     expect ann.get("{circle}/seasons").json_at("seasons.0.harvests")
-      == `[{"packet":5,"plot":1,"variety":"roxa","seeds":18,"mothers":6,"fathered_by_other_plots":0,"fathered_by_other_varieties":0}]`
+      == `[{"packet":5,"plot":1,"variety":"roxa","seeds":18,"mothers":6,"fathered_by_other_plots":0,"fathered_by_other_varieties":0,"parents":null,"heirlooms":null}]`
     expect ann.get("{circle}/packets").text_at("packets.4.keeper") == "ann"
     expect sow(ann, circle, 5, 18).int_at("plants.size") == 4 + 18
   })
