@@ -3,7 +3,7 @@ import tasks
 import time
 import server/scenarios { Reply, TestClient, checkpoint, stored_rows, wait }
 import ./main
-import ./players { found_circle, invite, let_flower, race, sign_up, sow }
+import ./players { cross, found_circle, invite, let_flower, race, sign_up, sow }
 
 with scenarios
 
@@ -59,6 +59,28 @@ test "a net and a choice of flowers count just if they were in time" (delays: [u
       expect reports.int_at("seasons.0.harvests.0.fathered_by_other_plots") == 0
       expect bo.get("{circle}/plot").body == replies[1].body
     }
+  })
+}
+
+test "a cross gets its packet just if it was in time" (delay: u8) {
+  with_short_seasons(() => {
+    ann = sign_up("ann")
+    circle = found_circle(ann)
+    _ = sow(ann, circle, 1, 2)
+    _ = let_flower(ann, circle, [1, 2], net: false)
+    crossed = race_the_end(ann, circle, [delay], _ => cross(ann, circle, [(1, 2)]))[0]
+
+    shelf = ann.get("{circle}/packets")
+    expect shelf.int_at("packets.size") == 5
+    if crossed.status() == 200 {
+      expect crossed.int_at("season") == 1 and shelf.int_at("packets.4.seeds") == 6
+      expect shelf.int_at("packets.4.parents.father.plant") == 2
+    } else {
+      expect crossed.text_at("error") == "no_such_plant" and shelf.int_at("packets.4.seeds") == 8
+      expect shelf.json_at("packets.4.parents") == "null"
+    }
+
+    expect ann.get("{circle}/plot").json_at("crosses") == "[]"
   })
 }
 

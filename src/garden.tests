@@ -122,6 +122,7 @@ type Move =
   | sow(Plot, u8, PlantCount)
   | flower(Plot, u8, Bool)
   | pull(Plot, u8)
+  | cross(Plot, List<(u8, u8)>)
   | hold_back(Plot, u8, Bool)
   | give_up(Plot)
   | close
@@ -135,11 +136,28 @@ fn Garden.last_plants(self, plot: Plot, count: u8) -> List<Int> {
   @plants_in(plot).last_items(count).map(plant => plant.number)
 }
 
+// Leaves out the pairs that would make it a bad request. Place 0 is a plant that doesn't exist.
+fn Garden.crosses_at(self, plot: Plot, places: [(u8, u8)]) -> HandCrosses {
+  numbers = [0] + @last_plants(plot, 24)
+  var crosses: HandCrosses = []
+  for (first, second) in places {
+    cross = HandCross {
+      mother: numbers[first % numbers.size],
+      father: numbers[second % numbers.size],
+    }
+
+    if HandCrosses.of(crosses + [cross]) is some(longer) { crosses = longer }
+  }
+
+  crosses
+}
+
 fn Garden.make(edit self, move: Move, edit rng: Rng) {
   match move {
     :sow(plot, place, count) => @sow(plot, @packet_at(place), count)
     :flower(plot, count, is_netted) => @choose_flowering(plot, @last_plants(plot, count), is_netted)
     :pull(plot, count) => @pull(plot, @last_plants(plot, count))
+    :cross(plot, places) => @choose_crosses(plot, @crosses_at(plot, places))
     :hold_back(plot, place, is_held_back) => @hold_back(plot, @packet_at(place), is_held_back)
     :give_up(plot) => @give_up(plot)
     :close => {
@@ -261,6 +279,98 @@ test "in any run of moves, a plot can borrow just what the season's limits allow
       :plain(:sow(plot, place, count)) => ledger.try_sowing(edit garden, plot, place, count)
       :plain(:close) => ledger = Ledger { harvests: garden.close_season(edit rng).harvests }
       :plain(move) => garden.make(move, edit rng) catch _ {}
+    }
+  }
+}
+
+fn Garden.plant(self, number: Int) -> Plant? {
+  @plants.first_where(plant => plant.number == number)
+}
+
+fn could_come_from(seed: Seed, mother: Plant, father: Plant) -> Bool {
+  [0, 1, 2, 3, 4, 5, 6, 7].all(at => {
+    [mother.genome.from_mother[at], mother.genome.from_father[at]].has(seed.genome.from_mother[at])
+      and [father.genome.from_mother[at], father.genome.from_father[at]].has(
+        seed.genome.from_father[at]
+      )
+  })
+}
+
+// The code that a list of crosses should be refused with, if any.
+fn crossing_refusal(garden: Garden, plot: Plot, crosses: [HandCross]) -> Text? {
+  parents = crosses.flat_map(cross => [cross.mother, cross.father])
+  if parents.any(number => garden.plant(number)?.plot != plot) { return "no_such_plant" }
+  if parents.any(number => garden.plant(number)?.is_flowering != true) { return "not_flowering" }
+
+  opens = parents.filter_map(number => garden.plant(number)).map(plant => plant.bloom().first_day)
+  if opens.chunks(2).any(pair => (pair[0] - pair[1]).abs() >= 10) { return "no_overlap" }
+  none
+}
+
+// Ends the season, and checks its harvests against the crosses that should stand, in their order.
+fn Garden.expect_harvest(edit self, crosses: [HandCross], edit rng: Rng) {
+  before = copy self
+  harvests = @close_season(edit rng).harvests
+  ordinary = harvests.size - crosses.size
+
+  in_the_open = before.plants.filter(
+    plant => plant.is_flowering and crosses.all(cross => cross.mother != plant.number)
+  )
+  for made in harvests[..ordinary] {
+    expect made.parents is none and made.heirlooms is none
+    mothers = in_the_open.filter(plant => made.plot == plant.plot and made.variety == plant.variety)
+    expect @packet(made.packet).seeds.all(seed => {
+      mothers.any(mother => in_the_open.any(father => could_come_from(seed, mother, father)))
+    })
+  }
+
+  for at, cross in crosses {
+    (made, packet) = (harvests[ordinary + at], @packet(harvests[ordinary + at].packet))
+    mother = before.plant(cross.mother) else panic("the mother is there")
+    father = before.plant(cross.father) else panic("the father is there")
+    expect made.parents == packet.parents
+    expect made.parents?.mother.plant == cross.mother and made.parents?.father.plant == cross.father
+    expect packet.keeper == mother.plot and packet.variety == mother.variety
+    expect packet.seeds.size == 6
+      and packet.seeds.all(seed => could_come_from(seed, mother, father))
+    expect made.heirlooms?.map(counted => (counted.name, Int(counted.carriers)))
+      == mother.variety.heirlooms().map(heirloom => {
+        (heirloom.kind, Int(packet.seeds.count(seed => seed.genome.carries(heirloom.kind))))
+      })
+  }
+}
+
+test "in any run of moves, crosses stand while both parents flower, and fill their packets" (
+  seed: u8,
+  moves: List<Move>,
+) {
+  var rng = random.new(seed)
+  var garden = Garden(edit rng)
+  var standing: [List<HandCross>; 3] = [[], [], []]
+  for plot in [3, 1, 2] {
+    for _ in 0..2 { garden.grow(plot, rng.between(1, 4), 3) }
+  }
+
+  for move in moves + [:close] {
+    match move {
+      :cross(plot, places) => {
+        asked = garden.crosses_at(plot, places)
+        expected = crossing_refusal(garden, plot, asked)
+        var refused: Text? = none
+        garden.choose_crosses(plot, asked) catch refusal { refused = "{refusal}" }
+        expect refused == expected
+        if expected is none { standing[plot - 1] = asked.sorted_by(cross => cross.mother) }
+      }
+      :close => garden.expect_harvest(standing[0] + standing[1] + standing[2], edit rng)
+      else => garden.make(move, edit rng) catch _ {}
+    }
+
+    for plot in 1..=3 {
+      standing[plot - 1].retain(cross => {
+        [cross.mother, cross.father].all(number => garden.plant(number)?.is_flowering == true)
+      })
+
+      expect garden.crosses_in(plot) == standing[plot - 1]
     }
   }
 }

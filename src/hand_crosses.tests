@@ -1,7 +1,7 @@
 // Crossing chosen plants by hand.
 import server/scenarios { Reply, TestClient }
 import ./players {
-  cross, find_plant, found_circle, invite, let_flower, pass_week, pull_all, sign_up, sow,
+  cross, find_plant, found_circle, invite, let_flower, pass_week, pull_all, race, sign_up, sow,
   with_server,
 }
 
@@ -109,6 +109,30 @@ test "a mother who is left out or pulled up takes only her own cross with her" {
     expect ann.post("{circle}/plot/pull", `{"plants":[4,3]}`).status() == 404
     expect let_flower(ann, circle, [1, 3], net: false).status() == 404
     expect crosses_in(ann.get("{circle}/plot")) == [(2, 4)]
+  })
+}
+
+test "a cross that races the pulling up of its father is refused or dropped" (delays: [u8; 3]) {
+  with_server(() => {
+    (ann, bo, circle) = circle_of_two()
+    for member in [ann, bo] { _ = sow(member, circle, 1, 2) }
+    _ = let_flower(ann, circle, [1, 2], net: false)
+    _ = let_flower(bo, circle, [3, 4], net: false)
+    replies = race(delays, i => match i {
+      0 => cross(ann, circle, [(1, 2)])
+      1 => ann.post("{circle}/plot/pull", `{"plants":[2]}`)
+      else => cross(bo, circle, [(3, 4)])
+    })
+
+    if replies[0].status() == 200 {
+      expect crosses_in(replies[0]) == [(1, 2)]
+    } else {
+      expect replies[0].text_at("error") == "no_such_plant"
+    }
+
+    expect crosses_in(replies[1]).is_empty()
+    expect ann.get("{circle}/plot").body == replies[1].body
+    expect crosses_in(bo.get("{circle}/plot")) == [(3, 4)]
   })
 }
 
