@@ -24,11 +24,13 @@ sleep 62
 api $circle/seasons
 ```
 
-Before you run it for others, know its three limits:
+Before you run it for others, know its four limits:
 - **Nobody can remove a member.** One who does harm stays until they choose to leave.
 - **Nobody can reset a password.** A member who's locked out keeps their plot and held-back seed.
 - **Moves have no rate limit.** One account can have 100,000 replies stored for its idempotency keys
   in a day, which takes about 500 MB of disk.
+- **One person may take several plots,** with an account for each, since a circle trusts whoever has
+  its invitation. Each plot may borrow, so nine of them can use up all the founding seed at once.
 
 ## A season
 1. **Sow** from any packet on the shelf that isn't held back: a founding packet, your own, or a
@@ -43,7 +45,7 @@ Before you run it for others, know its three limits:
    A plant flowers for ten days, from day 1, 8, 15 or 22, as the earlier of its bloom genes says.
    For each shared day, a father has 20 chances in the same plot, 3 from next door and 1 from two
    plots away. A plant with no partner sets no seed. Each plot gets a packet for each variety that
-   set seed, labeled as its mothers were.
+   set seed, labeled as its mothers were. The mother of a hand cross is apart from all this.
 5. **Time passes.** Nets come off, and plants that flowered die. The others stand for one more
    season. Each seed can be sown for the 2 to 5 seasons after its harvest. A trait that nothing
    carries any more is declared lost, and the game ends when no plant or seed is left.
@@ -55,6 +57,46 @@ Each variety then scores up to 100 points, over its living plants and viable see
 
 The season's report counts the carriers of those other traits in each variety, and the seeds that
 stray pollen fathered, but doesn't say which they are.
+
+## Crossing by hand
+Once you've chosen what flowers, you may name up to three crosses among those plants. The parents of
+each must share a day of bloom, and may be of different varieties. A father may serve several
+mothers, and may be a mother himself. Each reply that shows your plot lists its `crosses`.
+- **The mother is bagged.** She sets 6 seeds, all by that father, with or without a net. Her pollen
+  reaches only the mothers that name her, so a plant whose only partners are bagged sets no seed, and
+  the circle's `flowering` leaves her out. She still counts toward a net's 8. A plant that's only a
+  father flowers as usual.
+- **A cross lasts one season.** It's dropped if you pull up a parent, or leave one out of a new
+  choice of what flowers.
+- **Each cross gets its own packet,** of the mother's variety, which is like any other harvest but
+  for its label. Its `parents` has the `plant`, `variety`, `packet` and `traits` of the `mother` and
+  the `father`. It's on the shelf, and stays in the report's `harvests` after the packet is gone.
+- **The report counts its carriers.** The harvest's `heirlooms` says how many of the six seeds carry
+  each of that variety's heirloom traits, shown or hidden, but not which seeds they are.
+
+Other packets and harvests have null for these fields.
+
+### Rescuing a hidden trait
+Say that the reports show Roxa's `honeyed` dwindling, and no plant shows it.
+1. **Find it.** Sow six Roxa, from the oldest packet unless you know a better one, and cross them in
+   three pairs. In a new circle, with the shell functions above:
+   ```sh
+   api $circle/plot/sow --json '{"packet": 1, "count": 6}'
+   api $circle/plot/flowering -X PUT --json '{"plants": [1, 2, 3, 4, 5, 6], "net": true}'
+   api $circle/plot/crosses -X PUT --json '{"crosses": [{"mother": 1, "father": 2},
+     {"mother": 3, "father": 4}, {"mother": 5, "father": 6}]}'
+   ```
+   When the season ends, look in each harvest's `heirlooms` for something like
+   `{"name": "honeyed", "carriers": 3}`. If none has a carrier, try six more plants.
+2. **Bring it out.** Hold back the packet with the most carriers, sow all six seeds, and cross them
+   with each other. Where both parents are carriers, about one seed in four will show the trait.
+3. **Keep it.** Each season, sow the family with the most carriers, and cross first any plant that
+   shows the trait. It passes it to all six seeds, whatever its partner is.
+
+Fill the rest of the plot from ordinary packets meanwhile, since one small family loses other traits.
+In twenty simulated games of 16 seasons, careful circles lost 66 of their 80 hidden rare traits, and
+circles that also did this every season lost 1. They ended with about a fifth fewer points a season,
+so spend your crosses on a trait that's in danger.
 
 ## Borrowing
 A plot borrows when it sows from a packet that it doesn't keep: a founding packet, a neighbor's, or
@@ -84,10 +126,11 @@ All but the first two rows need the token from `/join` or `/login`. A refusal is
 | `DELETE /circles/:id/members/me` | | Leaves |
 | `GET /circles/:id/packets` | | The shelf |
 | `PUT /circles/:id/packets/:packet` | `held_back` | Keeps your packet from borrowers, or offers it again |
-| `GET /circles/:id/plot` | | Your plants and their traits, and what you may still borrow |
+| `GET /circles/:id/plot` | | Your plants and their traits, your crosses, and what you may still borrow |
 | `POST /circles/:id/plot/sow` | `packet`, `count` | Sows |
 | `POST /circles/:id/plot/pull` | `plants` | Pulls plants up |
 | `PUT /circles/:id/plot/flowering` | `plants`, `net` | Replaces your choice for this season |
+| `PUT /circles/:id/plot/crosses` | `crosses`, each a `mother` and a `father` | Replaces your hand crosses for this season |
 | `GET /circles/:id/seasons` | | Past reports, from the latest. `?limit=` is 1 to 100, and `?from=` takes a page's `next` |
 
 ## What's proved, and what isn't

@@ -1,6 +1,9 @@
 // Whole games, which show that the numbers in the rules still reward careful seed saving.
 import random
 import ./garden { Garden }
+import ./genes { Trait }
+import ./hand_crosses { HandCross, HandCrosses }
+import ./harvest { Harvest }
 import ./plants { PlotNumber, net_room, plot_room }
 import ./score
 import ./varieties { Variety }
@@ -19,7 +22,8 @@ fn Strategy.tend(self, edit garden: Garden, plot: PlotNumber, variety: Variety) 
     :never_net | :take_turns => plot_room
   }
 
-  for packet in garden.packets.filter(packet => packet.variety == variety).reversed() {
+  ordinary = garden.packets.filter(packet => packet.variety == variety and packet.parents is none)
+  for packet in ordinary.reversed() {
     count = min(wanted - garden.plants_in(plot).size, packet.seeds.size)
     if count > 0 { garden.sow(plot, packet.number, count) }
   }
@@ -67,4 +71,63 @@ test "drift ruins open plots, small harvests lose traits, and taking turns does 
   (eight, turns) = (play(:net_eight_plants), play(:take_turns))
   expect open.points < three.points < eight.points < turns.points
   expect three.traits_lost > eight.traits_lost > turns.traits_lost
+}
+
+// The rare trait that each variety hides.
+const hidden_traits: [Trait; 4] = [:honeyed, :branching, :apricot_petals, :drought_hardy]
+
+fn carriers_in(harvest: Harvest, wanted: Trait) -> Int {
+  harvest.heirlooms?.first_where(counted => counted.name == wanted)?.carriers else 0
+}
+
+// Takes turns, and follows README.md's way to rescue a trait. It goes only by what a member sees.
+fn rescue(
+  edit garden: Garden,
+  plot: PlotNumber,
+  variety: Variety,
+  wanted: Trait,
+  harvests: [Harvest],
+) {
+  families = harvests.filter(harvest => harvest.plot == plot and carriers_in(harvest, wanted) > 0)
+  oldest =
+    garden.packets.first_where(packet => packet.variety == variety and packet.seeds.size >= 6)
+  best = families.max_by(harvest => carriers_in(harvest, wanted))?.packet else oldest?.number
+  if best is some(packet) { garden.sow(plot, packet, 6) }
+  Strategy.take_turns.tend(edit garden, plot, variety)
+
+  // Plants that show the trait come first, and then those six, since they were sown first.
+  parents = garden.plants_in(plot).sorted_by(plant => not plant.traits().has(wanted))
+  crosses = parents.first_items(6)
+    .chunks(2)
+    .filter(pair => pair.size == 2 and pair[0].bloom().days_shared(pair[1].bloom()) > 0)
+    .map(pair => HandCross { mother: pair[0].number, father: pair[1].number })
+  garden.choose_crosses(plot, HandCrosses.of(crosses) else panic("the pairs are distinct"))
+}
+
+// Returns how many hidden traits were lost in twenty games of sixteen seasons, out of 80.
+fn hidden_traits_lost(crosses_by_hand: Bool) -> Int {
+  var lost = 0
+  for seed in 0..20 {
+    var rng = random.new(seed), garden = Garden(edit rng), harvests = List<Harvest>()
+    for _ in 0..16 {
+      for at, variety in Variety.all {
+        if crosses_by_hand {
+          rescue(edit garden, at + 1, variety, hidden_traits[at], harvests)
+        } else {
+          Strategy.take_turns.tend(edit garden, at + 1, variety)
+        }
+      }
+
+      harvests = garden.close_season(edit rng).harvests
+    }
+
+    lost += hidden_traits.count(hidden => garden.lost.has(hidden))
+  }
+
+  lost
+}
+
+test "following the carriers by hand saves hidden traits that careful circles lose" {
+  expect hidden_traits_lost(crosses_by_hand: false) > 40
+  expect hidden_traits_lost(crosses_by_hand: true) < 8
 }
