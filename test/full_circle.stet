@@ -1,5 +1,6 @@
-// Plays the largest circle on the built server: twelve plots, all full and in flower, for as many
-// seasons as seed can keep. Then it kills the server, and looks for the game on the disk.
+// Plays the largest circle on the built server: twelve plots, all full and in flower and with three
+// hand crosses each, for as many seasons as seed can keep. Then it kills the server, and looks for
+// the game on the disk.
 import exec
 import json { Json }
 import settings
@@ -8,6 +9,7 @@ import web
 
 const plots = 12
 const plants = 24
+const crosses = 3
 const seasons = 5
 
 fn start() -> exec.Child {
@@ -25,9 +27,11 @@ fn start() -> exec.Child {
 
 data Session is Json { token: Text }
 data Circle is Json { id: Text, invitation: Text, season: Int, points: Int }
-data Plant is Json { plant: Int }
+data Bloom is Json { first_day: Int }
+data Plant is Json { plant: Int, bloom: Bloom }
+data Cross is Json { mother: Int, father: Int }
 data Plot is Json { plants: List<Plant> }
-data Harvest is Json { packet: Int, seeds: Int }
+data Harvest is Json { packet: Int, seeds: Int, parents: json.Tree, heirlooms: json.Tree }
 data Report is Json { season: Int, points: Int, harvests: List<Harvest> }
 data Reports is Json { seasons: List<Report> }
 
@@ -38,12 +42,21 @@ fn sign_up(url: Url, name: Str) -> web.Client {
   client
 }
 
+fn put(member: web.Client, id: Str, part: Str, body: Str) {
+  _ = member.request("/circles/{id}/plot/{part}", web.Request { method: "PUT", body: :json(body) })
+}
+
 fn fill_plot(member: web.Client, id: Str, packet: Int) {
   sowing = json.object().put("packet", packet).put("count", plants).finish()
-  numbers = member.post_json<Plot>("/circles/{id}/plot/sow", sowing).plants.map(sown => sown.plant)
-  choice = json.object().put("plants", numbers).put("net", false).finish()
-  request = web.Request { method: "PUT", body: :json(choice) }
-  _ = member.request("/circles/{id}/plot/flowering", request)
+  sown = member.post_json<Plot>("/circles/{id}/plot/sow", sowing).plants
+  choice = json.object().put("plants", sown.map(each => each.plant)).put("net", false).finish()
+  put(member, id, "flowering", choice)
+
+  // In the middle of the plot's bloom, each plant flowers with the next.
+  middle = sown.sorted_by(each => each.bloom.first_day)[plants / 2..]
+  pairs =
+    List.filled_by(crosses, i => Cross { mother: middle[i].plant, father: middle[i + 1].plant })
+  put(member, id, "crosses", json.object().put("crosses", pairs).finish())
 }
 
 fn report_of(member: web.Client, id: Str, season: Int) -> Report {
@@ -70,7 +83,8 @@ fn main() {
   for season in 1..=seasons {
     for i, member in members { fill_plot(member, circle.id, packets[i]) }
     report = report_of(members[0], circle.id, season)
-    if report.harvests.map(harvest => harvest.seeds) != List.filled(plots, 4 * plants) {
+    full = List.filled(plots, 4 * (plants - crosses)) + List.filled(plots * crosses, 6)
+    if report.harvests.map(harvest => harvest.seeds) != full {
       panic("a plot didn't get a full harvest")
     }
 
