@@ -2,6 +2,7 @@
 // has it proved of every route and job, including any that's added later.
 import ./garden { Garden, Outcome, is_carried }
 import ./genes { Trait }
+import ./hand_crosses
 import ./harvest
 import ./seeds
 import ./plants { Plant, PlotNumber }
@@ -25,8 +26,8 @@ pub spec fn is_move(was: Garden, now: Garden) -> Bool {
     and (is_tending(was, now) or is_sowing(was, now))
 }
 
-// Every seed stays where it is. A plant may be pulled up or let flower, and none is added or
-// altered.
+// Every seed stays where it is. A plant may be pulled up, let flower or crossed, and none is added
+// or altered.
 spec fn is_tending(was: Garden, now: Garden) -> Bool {
   now.packets.map(packet => packet.seeds) == was.packets.map(packet => packet.seeds)
     and now.borrowed == was.borrowed
@@ -34,7 +35,8 @@ spec fn is_tending(was: Garden, now: Garden) -> Bool {
     and now.plants.size <= was.plants.size
     and every plant in now.plants {
       any earlier in was.plants {
-        plant == Plant { ..earlier, is_flowering: plant.is_flowering }
+        plant
+          == Plant { ..earlier, is_flowering: plant.is_flowering, crossed_with: plant.crossed_with }
       }
     }
 }
@@ -82,7 +84,7 @@ spec fn is_within_limits(was: Garden, now: Garden, at: Int, seedlings: [Plant]) 
     and if is_fresh and lent > 0 { 2 * after.lent <= after.seeds.size + after.sown }
 }
 
-// The other plots' plants, nets and held-back packets are just as they were.
+// The other plots' plants, crosses, nets and held-back packets are just as they were.
 pub spec fn is_confined_to(own: PlotNumber, was: Garden, now: Garden) -> Bool {
   was.plants.filter(plant => plant.plot != own) == now.plants.filter(plant => plant.plot != own)
     and was.nets.filter(plot => plot != own) == now.nets.filter(plot => plot != own)
@@ -90,14 +92,20 @@ pub spec fn is_confined_to(own: PlotNumber, was: Garden, now: Garden) -> Bool {
       == now.packets.filter(packet => packet.is_held_back and packet.keeper != own)
 }
 
-// `outcome` is what the circle is told in the season's report. The shelf has the old packets, and
-// then the new.
+// `outcome` is what the circle is told in the season's report. The shelf has the old packets, then
+// the new ordinary ones, and then those of the hand crosses.
 pub spec fn is_end_of_season(was: Garden, now: Garden, outcome: Outcome) -> Bool {
   kept = now.packets.size - outcome.harvests.size
+  by_hand = now.packets.size - was.plants.count(plant => plant.crossed_with is not none)
   now.season == was.season + 1
-    and kept >= 0
+    and 0 <= kept <= by_hand
     and seeds.is_aged(was.packets, now.packets[..kept], now.season)
-    and harvest.is_harvest_of(now.packets[kept..], was.plants, was.nets, was.season)
+    and harvest.is_harvest_of(now.packets[kept..by_hand], was.plants, was.nets, was.season)
+    and hand_crosses.is_harvest_of(now.packets[by_hand..], was.plants, was.season)
+    and (every at, made in outcome.harvests {
+      made.packet == now.packets[kept + at].number
+        and made.parents == now.packets[kept + at].parents
+    })
     and (every count in now.borrowed { count == 0 })
     and leaves_standing(was, now)
     and declares_losses(was, now, outcome)
@@ -156,5 +164,37 @@ pub proof fn no_trait_is_lost_while_it_could_be_saved(
     }
   } by {
     prove seeds.copies_of(seed, packet.number, was.packets) > 0
+  }
+}
+
+// A gardener who picks a family by its label gets no trait from any other plant.
+pub proof fn no_stray_trait_gets_into_a_cross(
+  was: Garden,
+  now: Garden,
+  outcome: Outcome,
+  stray: Trait,
+) {
+  require is_end_of_season(was, now, outcome)
+  claim every packet in now.packets.last_items(outcome.harvests.size) {
+    if packet.parents is some(parents) and any seed in packet.seeds { seed.genome.carries(stray) } {
+      any plant in was.plants {
+        plant.genome.carries(stray)
+          and (plant.number == parents.mother.plant or plant.number == parents.father.plant)
+      }
+    }
+  }
+}
+
+// A trait that only bagged plants carry never turns up in anyone's ordinary seed.
+pub proof fn no_trait_escapes_a_bag(was: Garden, now: Garden, outcome: Outcome, bagged: Trait) {
+  require is_end_of_season(was, now, outcome)
+  require every plant in was.plants {
+    plant.crossed_with is not none or not plant.genome.carries(bagged)
+  }
+
+  claim every packet in now.packets.last_items(outcome.harvests.size) {
+    if packet.parents is none {
+      every seed in packet.seeds { not seed.genome.carries(bagged) }
+    }
   }
 }

@@ -40,6 +40,9 @@ pub type Garden {
     plant.number <= @plants_made
       and every earlier in 0..at { @plants[earlier].number < plant.number }
   }
+  // A hand cross stands only while both of its parents are there, and are to flower together.
+  // allow(slow-guard): only 36 plants can be bagged.
+  claim hand_crosses.have_their_fathers(@plants)
   claim every method except [close_season] { fair_play.is_move(old self, self) }
 
 pub Garden is store.Row
@@ -79,10 +82,7 @@ pub fn Garden.plants_in(self, plot: PlotNumber) -> List<Plant> {
 
 // They're in the order of their mothers' numbers.
 pub fn Garden.crosses_in(self, plot: PlotNumber) -> List<HandCross> {
-  @plants_in(plot).filter_map(plant => plant.crossed_with.map(father => HandCross {
-    mother: plant.number,
-    father,
-  }))
+  hand_crosses.among(@plants_in(plot))
 }
 
 pub fn Garden.may_borrow(self, plot: PlotNumber) -> Int { max_borrowed - @borrowed[plot - 1] }
@@ -130,7 +130,10 @@ pub fn Garden.sow(edit self, plot: PlotNumber, packet_number: Int, count: PlantC
   claim (old @plants).is_prefix_of(@plants)
   claim every at in (old @plants).size..@plants.size {
     plant = @plants[at]
-    plant.plot == plot and plant.sown_in == @season and not plant.is_flowering
+    plant.plot == plot
+      and plant.sown_in == @season
+      and not plant.is_flowering
+      and plant.crossed_with is none
   }
 
   // Seed that's held back is only sown in its keeper's plot, and stays held back afterward.
@@ -232,25 +235,34 @@ pub fn Garden.pull(edit self, plot: PlotNumber, numbers: [Int]) {
   claim succeeds == (old self).has_plants(plot, numbers)
   claim if fails { identical(self, old self) }
 
-  // It takes the plants that were named, and leaves every other as it was.
+  // It takes the plants that were named, and leaves every other as it was, but for a cross whose
+  // father is gone.
   claim if succeeds {
-    every plant: Plant {
-      is_named = plant.plot == plot and numbers.has(plant.number)
-      @plants.count_of(plant) == if is_named { 0 } else { (old @plants).count_of(plant) }
+    left = (old @plants).filter(plant => not (plant.plot == plot and numbers.has(plant.number)))
+    @plants.size == left.size and every at, plant in left {
+      has_lost_father = plant.crossed_with is some(father) and numbers.has(father)
+      @plants[at]
+        == Plant { ..plant, crossed_with: if has_lost_father { none } else { plant.crossed_with } }
     }
   }
 
   @check_plants(plot, numbers)
   proof pulling_spares_other_plots(@plants, plot, numbers)
-  @plants = @plants
-    .filter(plant => not (plant.plot == plot and numbers.has(plant.number)))
-    .map(plant => {
-      if plant.plot == plot and plant.crossed_with is some(father) and numbers.has(father) {
-        Plant { ..plant, crossed_with: none }
-      } else {
-        plant
-      }
-    })
+  @plants.retain(plant => not (plant.plot == plot and numbers.has(plant.number)))
+  spec staying = @plants
+  prove every mother in staying {
+    if mother.crossed_with is some(number) and not (mother.plot == plot and numbers.has(number)) {
+      any father in staying { hand_crosses.are_crossed(mother, father) }
+    }
+  }
+
+  @plants = @plants.map(plant => {
+    if plant.plot == plot and plant.crossed_with is some(father) and numbers.has(father) {
+      Plant { ..plant, crossed_with: none }
+    } else {
+      plant
+    }
+  })
 }
 
 proof fn pulling_spares_other_plots(plants: [Plant], plot: PlotNumber, numbers: [Int]) {
@@ -269,12 +281,20 @@ pub fn Garden.choose_flowering(edit self, plot: PlotNumber, numbers: [Int], is_n
     == ((old self).has_plants(plot, numbers) and (not is_netted or Set.of(numbers).size <= 8))
   claim if fails { identical(self, old self) }
 
-  // Every plant stays, with its genes. All that changes is whether this plot's plants flower.
+  // Every plant stays, with its genes. All that changes is whether this plot's plants flower, and
+  // that a cross is dropped if a parent won't.
   claim @plants.size == (old @plants).size
   claim if succeeds {
     every at, plant in old @plants {
       is_flowering = if plant.plot == plot { numbers.has(plant.number) } else { plant.is_flowering }
-      @plants[at] == Plant { ..plant, is_flowering }
+      is_dropped = plant.plot == plot
+        and plant.crossed_with is some(father)
+        and not (numbers.has(plant.number) and numbers.has(father))
+      @plants[at] == Plant {
+        ..plant,
+        is_flowering,
+        crossed_with: if is_dropped { none } else { plant.crossed_with },
+      }
     }
   }
 
@@ -307,8 +327,37 @@ fn Garden.plant_in(self, plot: PlotNumber, number: Int) -> Plant {
     else fail Refusal.no_such_plant
 }
 
+// Whether each cross's parents are in the plot, and pass `test`.
+pub spec fn Garden.has_pairs(
+  self,
+  plot: PlotNumber,
+  crosses: [HandCross],
+  test: fn(Plant, Plant) -> Bool,
+) -> Bool {
+  every cross in crosses {
+    any mother in @plants {
+      mother.plot == plot and mother.number == cross.mother and any father in @plants {
+        father.plot == plot and father.number == cross.father and test(mother, father)
+      }
+    }
+  }
+}
+
+// The first refusal that any of the crosses earns.
+pub spec fn Garden.refusal_for(self, plot: PlotNumber, crosses: [HandCross]) -> Refusal? {
+  if not @has_pairs(plot, crosses, (_, _) => true) { return :no_such_plant }
+  if not @has_pairs(plot, crosses, (a, b) => a.is_flowering and b.is_flowering) {
+    return :not_flowering
+  }
+
+  if not @has_pairs(plot, crosses, (a, b) => pollen.flower_together(a, b)) { return :no_overlap }
+  none
+}
+
 // Each check covers the whole list before the next begins, so the list's order doesn't matter.
 fn Garden.check_crosses(self, plot: PlotNumber, crosses: [HandCross]) {
+  claim if @refusal_for(plot, crosses) is some(refusal) { fails refusal } else { succeeds }
+
   pairs = crosses.map(cross => (@plant_in(plot, cross.mother), @plant_in(plot, cross.father)))
   if pairs.any(((mother, father)) => not (mother.is_flowering and father.is_flowering)) {
     fail Refusal.not_flowering
@@ -321,6 +370,32 @@ fn Garden.check_crosses(self, plot: PlotNumber, crosses: [HandCross]) {
 
 // Replaces the plot's earlier hand crosses.
 pub fn Garden.choose_crosses(edit self, plot: PlotNumber, crosses: HandCrosses) {
+  claim fair_play.is_confined_to(plot, old self, self)
+  claim @packets == old @packets and @nets == old @nets
+  claim if (old self).refusal_for(plot, crosses) is some(refusal) {
+    fails refusal
+  } else {
+    succeeds
+  }
+
+  claim if fails { identical(self, old self) }
+
+  // Every plant stays as it was, except that this plot has just the crosses that were asked for.
+  claim @plants.size == (old @plants).size
+  claim every at, plant in old @plants {
+    @plants[at] == Plant { ..plant, crossed_with: @plants[at].crossed_with }
+  }
+
+  claim if succeeds {
+    every plant in @plants {
+      if plant.plot == plot {
+        every father: Int {
+          (plant.crossed_with == father) == crosses.has(HandCross { mother: plant.number, father })
+        }
+      }
+    }
+  }
+
   @check_crosses(plot, crosses)
   @plants = @plants.map(plant => {
     if plant.plot == plot {
@@ -379,11 +454,17 @@ pub fn Garden.close_season(edit self, edit rng: Rng) -> Outcome {
   by_bees = harvest.fill_packets(crosses, @season, @packets_made + 1, edit rng)
   proof harvest.fair_crosses_fill_fair_packets(by_bees, crosses, @plants, @nets, @season)
   by_hand = hand_crosses.fill_packets(@plants, @season, @packets_made + by_bees.size + 1, edit rng)
+  prove harvest.is_harvest_of(by_bees, @plants, @nets, @season)
+  prove hand_crosses.is_harvest_of(by_hand, @plants, @season)
+  proof hand_crosses.families_have_fair_parents(by_hand, @plants, @nets, @season)
+  spec ordinary = by_bees
+  spec labeled = by_hand
   new_packets = by_bees + by_hand
-  prove harvest.is_harvest_of(new_packets, @plants, @nets, @season)
   old_packets = seeds.aged(@packets, @season + 1)
   packets = old_packets + new_packets
   prove packets[old_packets.size..] == new_packets and packets[..old_packets.size] == old_packets
+  prove packets[old_packets.size..old_packets.size + ordinary.size] == ordinary
+  prove packets[old_packets.size + ordinary.size..] == labeled
 
   prove every gone in @lost {
     every packet in new_packets {

@@ -1,8 +1,9 @@
 // The crosses that a gardener makes by hand, and the packets that they fill.
 import json { Json }
 import random { Rng }
-import ./genes
-import ./plants { Plant }
+import ./genes { gene_count }
+import ./plants { Plant, PlotNumber }
+import ./pollen { Cross }
 import ./seeds { Packet, Parent, Parents, Seed }
 
 const max_crosses = 3
@@ -23,7 +24,109 @@ fn is_well_formed(crosses: [HandCross]) -> Bool {
   })
 }
 
+// The cross of each of these plants that's bagged.
+pub fn among(plants: [Plant]) -> List<HandCross> {
+  plants.filter_map(plant => plant.crossed_with.map(father => HandCross {
+    mother: plant.number,
+    father,
+  }))
+}
+
+// The gardener has named this father for this mother, and they flower together in one plot.
+pub spec fn are_crossed(mother: Plant, father: Plant) -> Bool {
+  mother.crossed_with == father.number
+    and mother.number != father.number
+    and mother.plot == father.plot
+    and pollen.flower_together(mother, father)
+}
+
+pub spec fn have_their_fathers(plants: [Plant]) -> Bool {
+  every mother in plants {
+    mother.crossed_with is none or any father in plants { are_crossed(mother, father) }
+  }
+}
+
+spec fn have_own_numbers(plants: [Plant]) -> Bool {
+  every at, plant in plants {
+    every earlier in 0..at { plants[earlier].number != plant.number }
+  }
+}
+
+// This reads the genes itself, so a label that told of a hidden one wouldn't pass.
+spec fn is_label_of(parent: Parent, plant: Plant) -> Bool {
+  parent.plant == plant.number
+    and parent.variety == plant.variety
+    and parent.packet == plant.packet
+    and parent.traits.size == gene_count
+    and every at in 0..gene_count {
+      Int(parent.traits[at])
+        == 4 * at + min(plant.genome.from_mother[at], plant.genome.from_father[at])
+    }
+}
+
+// The packet names these two plants, and has six of their children.
+pub spec fn is_family_of(packet: Packet, mother: Plant, father: Plant) -> Bool {
+  packet.parents is some(parents)
+    and is_label_of(parents.mother, mother)
+    and is_label_of(parents.father, father)
+    and packet.keeper == mother.plot
+    and packet.variety == mother.variety
+    and packet.seeds.size == 6
+    and every seed in packet.seeds { seed.genome.is_child_of(mother.genome, father.genome) }
+}
+
+spec fn is_new(packet: Packet, season: Int) -> Bool {
+  packet.harvested_in == season
+    and not packet.is_held_back
+    and packet.sown == 0
+    and packet.lent == 0
+    and every seed in packet.seeds { season + 2 <= seed.last_season <= season + 5 }
+}
+
+// These packets are the season's hand crosses among these plants, with one for each bagged plant.
+pub spec fn is_harvest_of(packets: [Packet], plants: [Plant], season: Int) -> Bool {
+  packets.size == plants.count(plant => plant.crossed_with is not none)
+    and (every mother in plants {
+      mother.crossed_with is none
+        or any packet in packets { packet.parents?.mother.plant == mother.number }
+    })
+    and every packet in packets {
+      is_new(packet, season) and any mother in plants {
+        any father in plants {
+          are_crossed(mother, father) and is_family_of(packet, mother, father)
+        }
+      }
+    }
+}
+
+// A hand cross follows the same rules of descent as any other.
+pub proof fn families_have_fair_parents(
+  packets: [Packet],
+  plants: [Plant],
+  nets: [PlotNumber],
+  season: Int,
+) {
+  require is_harvest_of(packets, plants, season)
+  claim every packet in packets {
+    every seed in packet.seeds { pollen.has_fair_parents(seed.genome, plants, nets) }
+  }
+
+  prove every packet in packets {
+    every mother in plants {
+      every father in plants {
+        if are_crossed(mother, father) and is_family_of(packet, mother, father) {
+          every seed in packet.seeds {
+            pollen.is_fair(Cross { mother, father, genome: seed.genome }, plants, nets)
+          }
+        }
+      }
+    }
+  }
+}
+
 fn as_parent(plant: Plant) -> Parent {
+  claim is_label_of(result, plant)
+
   Parent {
     plant: plant.number,
     variety: plant.variety,
@@ -33,6 +136,8 @@ fn as_parent(plant: Plant) -> Parent {
 }
 
 fn fill_packet(mother: Plant, father: Plant, season: Int, number: Int, edit rng: Rng) -> Packet {
+  claim result.number == number and is_new(result, season) and is_family_of(result, mother, father)
+
   var seeds = List<Seed>()
   for _ in 0..seeds_in_a_bag {
     genome = genes.cross(mother.genome, father.genome, edit rng)
@@ -56,6 +161,11 @@ pub fn fill_packets(
   first_number: Int,
   edit rng: Rng,
 ) -> List<Packet> {
+  claim every at, packet in result { packet.number == first_number + at }
+  claim if have_their_fathers(plants) and have_own_numbers(plants) {
+    is_harvest_of(result, plants, season)
+  }
+
   mothers = plants.filter(plant => plant.is_bagged()).sorted_by(plant => (plant.plot, plant.number))
   var packets = List<Packet>()
   for at, mother in mothers {

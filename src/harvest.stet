@@ -17,6 +17,7 @@ pub spec fn is_filled_from(packet: Packet, crosses: [Cross], season: Int) -> Boo
     and not packet.is_held_back
     and packet.sown == 0
     and packet.lent == 0
+    and packet.parents is none
     and picked.size > 0
     and packet.seeds.map(seed => seed.genome) == picked.map(cross => cross.genome)
     and every seed in packet.seeds { season + 2 <= seed.last_season <= season + 5 }
@@ -30,8 +31,9 @@ pub spec fn seeds_filed(packets: [Packet], plot: PlotNumber, variety: Variety) -
   })
 }
 
-// These packets are the season's seed from these plants. Each seed has fair parents, and is filed
-// under its mother's plot and variety. Each of those has as many seeds as its plants were to set.
+// These packets are the season's ordinary seed from these plants. Each seed has fair parents,
+// neither of them bagged, and is filed under its mother's plot and variety. Each of those has as
+// many seeds as its plants were to set.
 pub spec fn is_harvest_of(
   packets: [Packet],
   plants: [Plant],
@@ -43,6 +45,7 @@ pub spec fn is_harvest_of(
       and not packet.is_held_back
       and packet.sown == 0
       and packet.lent == 0
+      and packet.parents is none
       and every seed in packet.seeds {
         season + 2 <= seed.last_season <= season + 5 and is_set_in(packet, seed, plants, nets)
       }
@@ -58,7 +61,7 @@ spec fn is_set_in(packet: Packet, seed: Seed, plants: [Plant], nets: [PlotNumber
   any cross: Cross {
     cross.genome == seed.genome
       and cross.mother.is_of(packet.keeper, packet.variety)
-      and pollen.is_fair(cross, plants, nets)
+      and pollen.is_set_by_bees(cross, plants, nets)
   }
 }
 
@@ -70,7 +73,7 @@ pub proof fn fair_crosses_fill_fair_packets(
   nets: [PlotNumber],
   season: Int,
 ) {
-  require every cross in crosses { pollen.is_fair(cross, plants, nets) }
+  require every cross in crosses { pollen.is_set_by_bees(cross, plants, nets) }
   require every packet in packets { is_filled_from(packet, crosses, season) }
   claim every packet in packets {
     every seed in packet.seeds {

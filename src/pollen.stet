@@ -20,11 +20,14 @@ pub spec fn flowers_on(plant: Plant, day: Int) -> Bool {
   plant.is_flowering and plant.could_flower_on(day)
 }
 
+pub spec fn flower_together(a: Plant, b: Plant) -> Bool {
+  any day in 1..=31 { flowers_on(a, day) and flowers_on(b, day) }
+}
+
 // The rule in the spec's words: their flowering overlaps, and no net separates them. A net covers
 // one whole plot.
 pub spec fn may_cross(a: Plant, b: Plant, nets: [PlotNumber]) -> Bool {
-  (any day in 1..=31 { flowers_on(a, day) and flowers_on(b, day) })
-    and (a.plot == b.plot or not (nets.has(a.plot) or nets.has(b.plot)))
+  flower_together(a, b) and (a.plot == b.plot or not (nets.has(a.plot) or nets.has(b.plot)))
 }
 
 // Pollen drifts two plots at most, and never into or out of a bag. A cabbage rejects its own.
@@ -85,6 +88,13 @@ pub spec fn is_fair(cross: Cross, plants: [Plant], nets: [PlotNumber]) -> Bool {
     and cross.genome.is_child_of(cross.mother.genome, cross.father.genome)
 }
 
+// The bees can't get into a bag.
+pub spec fn is_set_by_bees(cross: Cross, plants: [Plant], nets: [PlotNumber]) -> Bool {
+  is_fair(cross, plants, nets)
+    and cross.mother.crossed_with is none
+    and cross.father.crossed_with is none
+}
+
 pub spec fn has_fair_parents(genome: Genome, plants: [Plant], nets: [PlotNumber]) -> Bool {
   any cross: Cross { cross.genome == genome and is_fair(cross, plants, nets) }
 }
@@ -106,10 +116,10 @@ pub spec fn harvest_due(
   })
 }
 
-// Returns the season's seed. Each seed has a father of its own, and a plant that no pollen reaches
-// sets none.
+// Returns the seed that the bees set. Each seed has a father of its own, and a plant that no pollen
+// reaches sets none.
 pub fn pollinate(plants: [Plant], nets: [PlotNumber], edit rng: Rng) -> List<Cross> {
-  claim every cross in result { is_fair(cross, plants, nets) }
+  claim every cross in result { is_set_by_bees(cross, plants, nets) }
 
   // Every plant that has a partner sets its share of seed.
   claim every plot: PlotNumber {

@@ -4,6 +4,7 @@ import ./circle { Circle }
 import ./circle_routes { circle_view }
 import ./garden { Garden, Refusal }
 import ./genes { Genome, gene_count }
+import ./hand_crosses { HandCrosses }
 import ./plants { Plant, PlantCount, PlotNumber }
 import ./plot_routes { plot_view }
 import ./seed_routes { shelf_view }
@@ -59,13 +60,27 @@ pub proof fn views_keep_secrets(id: Str, circle: Circle, other: Garden, plot: Pl
     lookalikes_have_one_view(plant, other.plants_in(plot)[at])
   }
 
-  filters_keep_lookalikes(circle.garden.plants, other.plants, plant => plant.is_flowering)
+  lookalikes_have_one_list_of_crosses(circle.garden.plants_in(plot), other.plants_in(plot))
+  filters_keep_lookalikes(
+    circle.garden.plants,
+    other.plants,
+    plant => plant.is_flowering and not plant.is_bagged(),
+  )
   prove circle_routes.seen_in_flower(circle.garden) == circle_routes.seen_in_flower(other)
 }
 
 proof fn lookalikes_have_one_view(a: Plant, b: Plant) {
   require is_lookalike(a, b)
   claim plot_routes.plant_view(a) == plot_routes.plant_view(b)
+}
+
+proof fn lookalikes_have_one_list_of_crosses(a: [Plant], b: [Plant]) {
+  require are_lookalikes(a, b)
+  claim hand_crosses.among(a) == hand_crosses.among(b)
+
+  if a.size > 0 {
+    lookalikes_have_one_list_of_crosses(a[..a.size - 1], b[..b.size - 1])
+  }
 }
 
 proof fn filters_keep_lookalikes(a: [Plant], b: [Plant], keep: fn(Plant) -> Bool) {
@@ -139,6 +154,20 @@ pub fn choosing_keeps_secrets(
   prove a.has_plants(plot, numbers) == b.has_plants(plot, numbers)
   refusal_of(() => a.choose_flowering(plot, numbers, is_netted))
     == refusal_of(() => b.choose_flowering(plot, numbers, is_netted))
+}
+
+pub fn crossing_keeps_secrets(
+  edit a: Garden,
+  edit b: Garden,
+  plot: PlotNumber,
+  crosses: HandCrosses,
+) -> Bool fails nothing {
+  proved require look_alike(a, b)
+  claim result and look_alike(a, b)
+
+  prove a.refusal_for(plot, crosses) == b.refusal_for(plot, crosses)
+  refusal_of(() => a.choose_crosses(plot, crosses))
+    == refusal_of(() => b.choose_crosses(plot, crosses))
 }
 
 pub fn holding_back_keeps_secrets(
