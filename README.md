@@ -95,8 +95,8 @@ Say that the reports show Roxa's `honeyed` dwindling, and no plant shows it.
 
 Fill the rest of the plot from ordinary packets meanwhile, since one small family loses other traits.
 In twenty simulated games of 16 seasons, careful circles lost 66 of their 80 hidden rare traits, and
-circles that also did this every season lost 1. They ended with about a fifth fewer points a season,
-so spend your crosses on a trait that's in danger.
+circles that also did this every season lost 1. But they scored about a fifth less in their last
+season, so spend your crosses on a trait that's in danger.
 
 ## Borrowing
 A plot borrows when it sows from a packet that it doesn't keep: a founding packet, a neighbor's, or
@@ -131,7 +131,7 @@ All but the first two rows need the token from `/join` or `/login`. A refusal is
 | `POST /circles/:id/plot/pull` | `plants` | Pulls plants up |
 | `PUT /circles/:id/plot/flowering` | `plants`, `net` | Replaces your choice for this season |
 | `PUT /circles/:id/plot/crosses` | `crosses`, each a `mother` and a `father` | Replaces your hand crosses for this season |
-| `GET /circles/:id/seasons` | | Past reports, from the latest. `?limit=` is 1 to 100, and `?from=` takes a page's `next` |
+| `GET /circles/:id/seasons` | | Past reports, from the latest. `?limit=` is 1 to 100, though large reports end a page sooner, and `?from=` takes a page's `next` |
 
 ## What's proved, and what isn't
 **Proved of the saved circle, after every route and job** (src/fair_play.stet and `State.rules`):
@@ -139,8 +139,13 @@ All but the first two rows need the token from `/join` or `/login`. A refusal is
   different parents among its plants, and of each pair of its genes, one is from each.
 - Those parents were both in flower on some day, by the days above. If either was under a net, they
   were in the same plot.
-- Each new seed is filed under its mother's plot and variety. Each plot gets, of each variety, 4
-  seeds for every plant that had a partner, or 3 under a net.
+- Each new seed is filed under its mother's plot and variety. Each plot's ordinary packets get, of
+  each variety, 4 seeds for every plant that had a partner, or 3 under a net. No seed in them has a
+  bagged parent.
+- Each bagged plant gets one packet of 6 seeds, all of them children of her and the father that was
+  named for her. Its label gives those two plants, with just the traits that they showed. The report
+  has the same label, and a label never changes.
+- A cross stands only while both of its parents are in one plot, and are to flower on some same day.
 - A trait is declared lost only at the end of a season, and then exactly if no living plant or
   viable seed carries it and it wasn't lost already. Nothing ever carries a lost trait.
 - A seed stays in its packet until it's sown, and becomes a plant with the same genes, or until it's
@@ -150,9 +155,9 @@ All but the first two rows need the token from `/join` or `/login`. A refusal is
 - However many moves a season has, no plot borrows more than 48 seeds, and the other plots take at
   most half of a packet that was harvested as it began (src/borrowing.stet). Both limits are about
   plots, and not about people.
-- Within a season, only its members change a circle, and none changes another's plants, net or
-  held-back seed. Nobody takes a plot that's in use or removes another member, so only its last
-  member can delete a circle.
+- Within a season, only its members change a circle, and none changes another's plants, crosses,
+  net or held-back seed. Nobody takes a plot that's in use or removes another member, so only its
+  last member can delete a circle.
 - A season's end is never moved. A report is written only as its season ends, and never changes.
 
 These proofs compare a circle before and after each change, so they don't vouch for data that an
@@ -161,9 +166,11 @@ earlier version saved. They take the store's library at its word, and sign-in fo
 **Proved of each move:** sowing, pulling up, choosing what flowers and holding back each do what's
 asked. They're refused exactly when the seed or plants aren't there, aren't the member's to use, don't
 fit the plot or the net, or would pass a limit on borrowing. Choosing what flowers keeps every plant,
-and pulling up takes only those that are named. No move takes off a net, or offers held-back seed,
-unless that's what was asked. Joining takes the invitation. That a route passes on what the member
-sent, and saves the result, is only tested.
+pulling up takes only those that are named, and each drops just the crosses that lose a parent. A
+well-formed list of crosses either becomes the plot's, or changes nothing and gets the first refusal
+that any of them earns. No move takes off a net, or offers held-back seed, unless that's what was
+asked. Joining takes the invitation. That a route passes on what the member sent, and saves the
+result, is only tested.
 
 **Proved of the secrets** (src/secrecy.stet): the views of a circle, a plot and the shelf, and
 whether and why a move is refused, don't depend on hidden genes or on how long a seed will keep.
@@ -181,4 +188,7 @@ which includes that strangers can't see a circle, that a crash or a retry doesn'
 sowing or a season, and that members who race each other or the end of a season get what their
 replies say. So is that leaving, or deleting an account, frees the plot and its seed and ends the
 invitation, all at once. So are which refusal a sowing gets, the `may_borrow` and `to_lend` that
-members see, and how the limits apply to a circle that was saved before there were any.
+members see, and how the limits apply to a circle that was saved before there were any. Of hand
+crosses, so are which lists are bad requests, the order of their packets, the counts in `heirlooms`,
+that replies show the saved crosses and labels and leave bagged plants out of `flowering`, and that a
+circle from before them carries on.
