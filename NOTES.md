@@ -1,7 +1,9 @@
 # Notes
 
 ## Open questions
-None.
+- Should a sown seed leave the shelf's counts at once, even for a trait that it hides? The ticket for
+  those counts can be read that way, but a member could then sow one seed at a time and read each
+  plant's hidden genes off the shelf, against rule 7. So those traits wait for the season's end.
 
 ## Rules that must always hold
 1. Every gene in a seed comes from one of its two parents. Only the founding seed has none.
@@ -18,6 +20,7 @@ None.
 10. Others never take more than half of my harvest in the season that follows it.
 11. Every seed in a hand cross's packet is a child of the two plants on its label.
 12. A bagged plant takes and gives no pollen except by hand.
+13. The shelf never gives 0 carriers of a trait while a seed in that packet carries it.
 
 ## Other rules
 - The service keeps any number of circles, each entered by invitation.
@@ -39,6 +42,14 @@ None.
 - Hand crosses' packets are numbered after all of the season's ordinary ones, by plot and then by
   mother.
 - What was harvested before there were hand crosses has null for `parents` and `heirlooms`.
+- As a season begins, the shelf's `heirlooms` count just the seeds that each hand cross has left.
+  Within it, a sown seed leaves the counts of the traits that its plant shows, and no count is above
+  the packet's `seeds`. Pulling the plant up changes no count.
+- A member who compares the shelf's counts across a season's end may work out what a sown plant
+  hides, or what an expired seed carried. Rule 7 allows that.
+- In a circle that was saved before the shelf had counts, the same holds from the upgrade on. But if
+  a plant was pulled up earlier in the season that's open, the hand crosses of its variety start from
+  their reports' counts of all six seeds, until that season ends.
 - A net covers only its own plot, so pollen drifts over it.
 - A plant that stands for a second season counts as a carrier of its traits.
 - A trait is lost from the circle, and not from a variety. One that survives only in another variety
