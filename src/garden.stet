@@ -5,10 +5,12 @@ import ./genes { Genome, Trait }
 import ./hand_crosses { HandCross, HandCrosses }
 import ./harvest { Harvest }
 import ./plants { Plant, PlantCount, PlotNumber, net_room, plot_count, plot_room }
+import ./score { Carriers }
 import ./seeds { Packet, Seed }
 import ./varieties { Variety }
 import ./fair_play
 import ./pollen
+import ./shelf_counts
 
 // The most seeds that a plot may sow in a season from packets that it doesn't keep.
 pub const max_borrowed = 48
@@ -24,6 +26,8 @@ pub type Garden {
   pub readonly borrowed: [Borrowed; plot_count] = [0; plot_count],  // By each plot, this season.
   plants_made: Int = 0,
   packets_made: Int = 0,
+  // The shelf's counts for each hand cross that's been sown from this season, by packet number.
+  counts_since_sowing: Map<Int, List<Carriers>> = Map(),
 }
   // Nothing carries a trait that has been declared lost, so it can never turn up again.
   // allow(slow-guard): there are only 32 traits.
@@ -86,6 +90,12 @@ pub fn Garden.crosses_in(self, plot: PlotNumber) -> List<HandCross> {
 }
 
 pub fn Garden.may_borrow(self, plot: PlotNumber) -> Int { max_borrowed - @borrowed[plot - 1] }
+
+// The carriers that the shelf gives one of its packets. Only a hand cross has them.
+pub fn Garden.heirlooms_of(self, packet: Packet) -> List<Carriers>? {
+  if packet.parents is none { return none }
+  @counts_since_sowing.get(packet.number) else shelf_counts.count_seeds(packet)
+}
 
 fn Garden.place_of_packet(self, number: Int) -> Int {
   @packets.find_where(packet => packet.number == number) else fail Refusal.no_such_packet
@@ -155,6 +165,7 @@ pub fn Garden.sow(edit self, plot: PlotNumber, packet_number: Int, count: PlantC
     @packets[at].lent += count
   }
 
+  heirlooms = @heirlooms_of(packet)
   seedlings = List.filled_by(count, i => Plant {
     number: @plants_made + i + 1,
     plot,
@@ -168,6 +179,10 @@ pub fn Garden.sow(edit self, plot: PlotNumber, packet_number: Int, count: PlantC
   @plants_made += count
   @packets[at].seeds = copy packet.seeds[count..]
   @packets[at].sown += count
+  if heirlooms is some(counts) {
+    @counts_since_sowing[packet.number] =
+      shelf_counts.after_sowing(counts, seedlings, packet.seeds.size - count)
+  }
 }
 
 // Only its keeper can sow from a packet that's held back.
@@ -496,6 +511,7 @@ pub fn Garden.close_season(edit self, edit rng: Rng) -> Outcome {
     borrowed: [0; plot_count],
     plants_made: @plants_made,
     packets_made: @packets_made + new_packets.size,
+    counts_since_sowing: Map(),
   }
 
   outcome

@@ -375,6 +375,59 @@ test "in any run of moves, crosses stand while both parents flower, and fill the
   }
 }
 
+// Season 2 has begun, and the shelf has only crosses besides its founding packets.
+fn garden_with_crosses(edit rng: Rng) -> Garden {
+  var garden = Garden(edit rng)
+  for plot in 1..=3 {
+    garden.grow(plot, rng.between(1, 4), 2)
+    [a, b] = garden.last_plants(plot, 2) else panic("two plants came up")
+    garden.choose_crosses(plot, [(a, b), (b, a)].map(((mother, father)) => HandCross {
+      mother,
+      father,
+    }))
+  }
+
+  _ = garden.close_season(edit rng)
+  garden
+}
+
+// What the shelf should give a packet in `now`, from the packet as the season began.
+fn expected_counts(began: Packet, now: Packet) -> List<Carriers>? {
+  if began.parents is none { return none }
+  sown = began.seeds[..began.seeds.size - now.seeds.size]
+  began.variety.heirlooms().map(heirloom => {
+    carried = began.seeds.count(seed => seed.genome.carries(heirloom.kind))
+    shown = sown.count(seed => Gene.all.any(gene => seed.genome.shows(gene) == heirloom.kind))
+    Carriers { name: heirloom.kind, carriers: min(carried - shown, now.seeds.size) }
+  })
+}
+
+// Plain moves seldom sow so few seeds that a cross has them.
+type Pinch = Int where 1 <= it <= 3
+type Step = other(Move) | pinch(Plot, u8, Pinch)
+
+fn Garden.take_step(edit self, step: Step, edit rng: Rng) {
+  match step {
+    :other(move) => @make(move, edit rng) catch _ {}
+    :pinch(plot, place, count) => @make(:sow(plot, place, count), edit rng) catch _ {}
+  }
+}
+
+test "in any run of moves, the shelf has the season's first counts, less what has been seen" (
+  seed: u8,
+  steps: List<Step>,
+) {
+  var rng = random.new(seed), garden = garden_with_crosses(edit rng)
+  var began = copy garden.packets
+  for step in steps {
+    garden.take_step(step, edit rng)
+    if step is :other(:close) { began = copy garden.packets }
+    for at, packet in garden.packets {
+      expect garden.heirlooms_of(packet) == expected_counts(began[at], packet)
+    }
+  }
+}
+
 // Returns a garden that no member should be able to tell from this one. Every seed, and every plant
 // in `plot`, hides other genes behind the same traits, and each seed keeps for another time.
 pub fn with_other_secrets(garden: Garden, plot: PlotNumber, edit rng: Rng) -> Garden {

@@ -11,6 +11,11 @@ pub fn sign_up(name: Str) -> TestClient {
   as_user(name).with_login(anonymous().post("/join", "name={name}&password={name}+password", :form))
 }
 
+pub fn log_in(name: Str) -> TestClient {
+  as_user(name)
+    .with_login(anonymous().post("/login", "name={name}&password={name}+password", :form))
+}
+
 // Returns the new circle's path.
 pub fn found_circle(founder: TestClient) -> Text {
   "/circles/{founder.post("/circles", `{"name":"Horta"}`).text_at("id")}"
@@ -58,6 +63,20 @@ pub fn find_plant(plot: Reply, variety: Str, first_day: Int) -> Int {
 pub fn cross(member: TestClient, circle: Str, pairs: [(Int, Int)]) -> Reply {
   crosses = pairs.map(((mother, father)) => HandCross { mother, father })
   member.put("{circle}/plot/crosses", json.object().put("crosses", crosses).finish())
+}
+
+// Returns each trait's name and carriers, from the `heirlooms` of the packet or harvest at `path`.
+pub fn heirlooms_at(reply: Reply, path: Str) -> List<(Text, Int)> {
+  List.filled_by(reply.int_at("{path}.heirlooms.size"), i => {
+    (reply.text_at("{path}.heirlooms.{i}.name"), reply.int_at("{path}.heirlooms.{i}.carriers"))
+  })
+}
+
+// How many of the plot's plants show the trait.
+pub fn showing(plot: Reply, name: Str) -> Int {
+  List
+    .filled_by(plot.int_at("plants.size"), i => plot.json_at("plants.{i}.traits"))
+    .count(traits => traits.contains("\"{name}\""))
 }
 
 // Moves the clock on by a week, and gives the server time to end the season.

@@ -4,6 +4,7 @@ import server/http { Anyone, Request, Response, SignedIn }
 import server/verbs { Verbs }
 import ./circle { Circle }
 import ./genes { Trait }
+import ./score { Carriers }
 import ./seeds { Packet, Parents }
 import ./state { database }
 import ./varieties { Variety }
@@ -48,6 +49,7 @@ pub data PacketView {
   seeds: Int,
   to_lend: Int,
   parents: Parents?,
+  heirlooms: List<Carriers>?,
 }
 
 PacketView is Json { writes_null = true }
@@ -63,6 +65,7 @@ fn packet_view(circle: Circle, packet: Packet) -> PacketView {
     seeds: packet.seeds.size,
     to_lend: packet.to_lend(circle.garden.season),
     parents: packet.parents,
+    heirlooms: circle.garden.heirlooms_of(packet),
   }
 }
 

@@ -17,7 +17,7 @@ test "a new circle has a packet of each variety" {
     shelf = ann.get("{found_circle(ann)}/packets")
     expect shelf.int_at("packets.size") == 4
     expect shelf.json_at("packets.3")
-      == `{"packet":4,"variety":"dourada","harvested_in":0,"plot":null,"keeper":null,"held_back":false,"seeds":100,"to_lend":100,"parents":null}`
+      == `{"packet":4,"variety":"dourada","harvested_in":0,"plot":null,"keeper":null,"held_back":false,"seeds":100,"to_lend":100,"parents":null,"heirlooms":null}`
   })
 }
 

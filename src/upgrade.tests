@@ -1,7 +1,7 @@
 // Starts the server on data that an earlier version saved.
-import server/scenarios { TestClient, anonymous, as_user, day, kill, move_clock, start, write_file }
+import server/scenarios { day, kill, move_clock, start, write_file }
 import ./main
-import ./players { cross, invite, let_flower, pass_week, sign_up, sow }
+import ./players { cross, invite, let_flower, log_in, pass_week, sign_up, sow }
 
 with scenarios
 
@@ -12,11 +12,6 @@ const before_limits = embed "before_limits/"
 // The same, from the last version with no hand crosses. Ann has harvested 16 seeds as packet 5, and
 // in season 2 Bo has sown plants 5 and 6, which are Roxa.
 const before_crosses = embed "before_crosses/"
-
-fn log_in(name: Str) -> TestClient {
-  as_user(name)
-    .with_login(anonymous().post("/login", "name={name}&password={name}+password", :form))
-}
 
 test "in the season that's open at the upgrade, nothing counts as borrowed yet" {
   scenarios.run(main.main, autostart: false, () => {

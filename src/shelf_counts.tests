@@ -1,0 +1,154 @@
+// The carriers that the shelf gives a hand cross.
+import server/scenarios { Reply, TestClient, kill, start }
+import ./players {
+  cross, find_plant, found_circle, heirlooms_at, invite, let_flower, log_in, pass_week, pull_all,
+  race, showing, sign_up, sow, with_server,
+}
+
+with scenarios
+
+// Ann and Bo have plots 1 and 2. Season 2 has begun, with her ordinary packet 5 and her cross's 6.
+fn after_a_cross() -> (TestClient, TestClient, Text) {
+  (ann, bo) = (sign_up("ann"), sign_up("bo"))
+  circle = found_circle(ann)
+  invite(ann, circle, bo)
+  _ = sow(ann, circle, 1, 4)
+  _ = let_flower(ann, circle, [1, 2, 3, 4], net: false)
+  _ = cross(ann, circle, [(1, 2)])
+  pass_week()
+  (ann, bo, circle)
+}
+
+// Packet 6, while no packet has left the shelf.
+fn on_shelf(member: TestClient, circle: Str) -> List<(Text, Int)> {
+  heirlooms_at(member.get("{circle}/packets"), "packets.5")
+}
+
+// Packet 6, while season 1's is the latest report.
+fn in_report(member: TestClient, circle: Str) -> List<(Text, Int)> {
+  heirlooms_at(member.get("{circle}/seasons"), "seasons.0.harvests.1")
+}
+
+test "a new cross has its report's counts on the shelf, and other packets have none" {
+  with_server(() => {
+    (ann, bo, circle) = after_a_cross()
+    shelf = ann.get("{circle}/packets")
+    for i in 0..5 { expect shelf.json_at("packets.{i}.heirlooms") == "null" }
+    expect shelf.int_at("packets.5.heirlooms.size") == 11
+    expect shelf.json_at("packets.5.heirlooms")
+      == ann.get("{circle}/seasons").json_at("seasons.0.harvests.1.heirlooms")
+    expect bo.get("{circle}/packets").body == shelf.body
+  })
+}
+
+test "everyone sees the counts of a packet that's held back, or whose keeper has left" {
+  with_server(() => {
+    (ann, bo, circle) = after_a_cross()
+    reported = in_report(ann, circle)
+    expect ann.put("{circle}/packets/6", `{"held_back":true}`).status() == 204
+    expect on_shelf(ann, circle) == reported and on_shelf(bo, circle) == reported
+    expect ann.delete("{circle}/members/me").status() == 204
+    expect on_shelf(bo, circle) == reported
+  })
+}
+
+test "sown seed is out of the counts as the next season begins, and the report stays" {
+  with_server(() => {
+    (ann, bo, circle) = after_a_cross()
+    (report, reported) = (ann.get("{circle}/seasons").json_at("seasons.0"), in_report(ann, circle))
+    plots = [sow(ann, circle, 6, 2), sow(bo, circle, 6, 3)]
+    pass_week()
+
+    expect ann.get("{circle}/packets").int_at("packets.5.seeds") == 1
+    left = on_shelf(ann, circle)
+    expect left.size == 11 and left.all(((_, carriers)) => 0 <= carriers <= 1)
+    for at, (name, carriers) in reported {
+      if ["blooms_earliest", "mild", "stout", "frost_hardy"].has(name) {
+        expect left[at] == (name, carriers - plots.sum(plot => showing(plot, name)))
+      }
+    }
+
+    expect ann.get("{circle}/seasons").json_at("seasons.1") == report
+  })
+}
+
+test "seed that grows too old drops out of the counts" {
+  with_server(() => {
+    (ann, _, circle) = after_a_cross()
+    var counts = in_report(ann, circle), seeds = 6
+    pass_week()
+    expect on_shelf(ann, circle) == counts
+
+    for _ in 4..=6 {
+      pass_week()
+      shelf = log_in("ann").get("{circle}/packets")  // A session lasts only 30 days.
+      last = "packets.{shelf.int_at("packets.size") - 1}"
+      if shelf.int_at("{last}.packet") != 6 { break }
+
+      (counts_left, seeds_left) = (heirlooms_at(shelf, last), shelf.int_at("{last}.seeds"))
+      expect counts_left.size == 11
+      for at, (_, carriers) in counts_left {
+        expect carriers <= seeds_left and 0 <= counts[at].1 - carriers <= seeds - seeds_left
+      }
+
+      (counts, seeds) = (counts_left, seeds_left)
+    }
+
+    expect seeds < 6  // Otherwise this scene has shown nothing.
+  })
+}
+
+test "a cross with another variety has the counts of its mother's heirlooms" {
+  with_server(() => {
+    ann = sign_up("ann")
+    circle = found_circle(ann)
+    _ = sow(ann, circle, 1, 1)
+    frisada = find_plant(sow(ann, circle, 2, 16), "frisada", first_day: 8)
+    _ = let_flower(ann, circle, [1, frisada], net: false)
+    _ = cross(ann, circle, [(1, frisada)])
+    pass_week()
+
+    (shelf, report) = (ann.get("{circle}/packets"), ann.get("{circle}/seasons"))
+    expect shelf.int_at("packets.size") == 5
+    counts = heirlooms_at(shelf, "packets.4")
+    expect counts == heirlooms_at(report, "seasons.0.harvests.0")
+    expect counts.map(count => count.0)
+      == heirlooms_at(report, "seasons.0.varieties.0").map(count => count.0)
+  })
+}
+
+// What a member who saw all these plots could work out, once their plants are sown from packet 6.
+fn less_shown(counts: [(Text, Int)], plots: [Reply]) -> List<(Text, Int)> {
+  seeds_left = 6 - plots.sum(plot => plot.int_at("plants.size"))
+  counts.map(((name, carriers)) => {
+    (name, min(carriers - plots.sum(plot => showing(plot, name)), seeds_left))
+  })
+}
+
+test "sowing one seed at a time, and pulling it up, tells nothing of what it hides" {
+  with_server(() => {
+    (ann, bo, circle) = after_a_cross()
+    reported = in_report(ann, circle)
+    var plots = List<Reply>()
+    for member in [bo, ann, bo, ann, ann, bo] {
+      plots.push(sow(member, circle, 6, 1))
+      expect on_shelf(ann, circle) == less_shown(reported, plots)
+      _ = pull_all(member, circle)
+      expect on_shelf(bo, circle) == less_shown(reported, plots)
+    }
+
+    expect on_shelf(ann, circle).all(((_, carriers)) => carriers == 0)
+  })
+}
+
+test "sowings that race each other all leave the counts, which outlast a restart" (
+  delays: [u8; 2],
+) {
+  with_server(() => {
+    (ann, bo, circle) = after_a_cross()
+    plots = race(delays, i => if i == 0 { sow(ann, circle, 6, 1) } else { sow(bo, circle, 6, 2) })
+    kill()
+    start([])
+    expect on_shelf(ann, circle) == less_shown(in_report(ann, circle), plots)
+  })
+}
