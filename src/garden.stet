@@ -1,6 +1,7 @@
 // One circle's game: all that it grows and stores.
 import random { Rng }
 import server/store
+import ./circle { Report }
 import ./genes { Genome, Trait }
 import ./hand_crosses { HandCross, HandCrosses }
 import ./harvest { Harvest }
@@ -28,6 +29,8 @@ pub type Garden {
   packets_made: Int = 0,
   // The shelf's counts for each hand cross that's been sown from this season, by packet number.
   counts_since_sowing: Map<Int, List<Carriers>> = Map(),
+  // It's false in a garden that was saved before the shelf had counts, until they're recovered.
+  pub readonly keeps_counts: Bool = false,
 }
   // Nothing carries a trait that has been declared lost, so it can never turn up again.
   // allow(slow-guard): there are only 32 traits.
@@ -75,7 +78,7 @@ pub fn Garden.new(edit rng: Rng) -> Garden {
     packets.push(Packet { number: at + 1, variety, harvested_in: 0, keeper: none, seeds })
   }
 
-  Garden { packets, packets_made: packets.size }
+  Garden { packets, packets_made: packets.size, keeps_counts: true }
 }
 
 pub spec fn Garden.plants_sown(self) -> Int { @plants_made }
@@ -95,6 +98,11 @@ pub fn Garden.may_borrow(self, plot: PlotNumber) -> Int { max_borrowed - @borrow
 pub fn Garden.heirlooms_of(self, packet: Packet) -> List<Carriers>? {
   if packet.parents is none { return none }
   @counts_since_sowing.get(packet.number) else shelf_counts.count_seeds(packet)
+}
+
+pub fn Garden.recover_counts(edit self, reports: [Report]) {
+  @counts_since_sowing = shelf_counts.recover(self, reports)
+  @keeps_counts = true
 }
 
 fn Garden.place_of_packet(self, number: Int) -> Int {
@@ -512,6 +520,7 @@ pub fn Garden.close_season(edit self, edit rng: Rng) -> Outcome {
     plants_made: @plants_made,
     packets_made: @packets_made + new_packets.size,
     counts_since_sowing: Map(),
+    keeps_counts: true,
   }
 
   outcome

@@ -1,4 +1,5 @@
 import ./genes { Gene }
+import ./score
 
 // Sows from a packet, and lets everything in the plot flower.
 fn Garden.grow(edit self, plot: PlotNumber, packet: Int, count: PlantCount, net: Bool = false) {
@@ -375,20 +376,20 @@ test "in any run of moves, crosses stand while both parents flower, and fill the
   }
 }
 
-// Season 2 has begun, and the shelf has only crosses besides its founding packets.
-fn garden_with_crosses(edit rng: Rng) -> Garden {
-  var garden = Garden(edit rng)
+fn Garden.report_season(edit self, edit rng: Rng) -> Report {
+  outcome = @close_season(edit rng)
+  Report { ended_at: Moment.from_ms(0), outcome, scores: score.score_garden(self) }
+}
+
+// Plays a season whose only harvests are six hand crosses.
+fn Garden.harvest_crosses(edit self, edit rng: Rng) -> Report {
   for plot in 1..=3 {
-    garden.grow(plot, rng.between(1, 4), 2)
-    [a, b] = garden.last_plants(plot, 2) else panic("two plants came up")
-    garden.choose_crosses(plot, [(a, b), (b, a)].map(((mother, father)) => HandCross {
-      mother,
-      father,
-    }))
+    @grow(plot, rng.between(1, 4), 2)
+    [a, b] = @last_plants(plot, 2) else panic("two plants came up")
+    @choose_crosses(plot, [(a, b), (b, a)].map(((mother, father)) => HandCross { mother, father }))
   }
 
-  _ = garden.close_season(edit rng)
-  garden
+  @report_season(edit rng)
 }
 
 // What the shelf should give a packet in `now`, from the packet as the season began.
@@ -417,13 +418,59 @@ test "in any run of moves, the shelf has the season's first counts, less what ha
   seed: u8,
   steps: List<Step>,
 ) {
-  var rng = random.new(seed), garden = garden_with_crosses(edit rng)
+  var rng = random.new(seed), garden = Garden(edit rng)
+  _ = garden.harvest_crosses(edit rng)
   var began = copy garden.packets
   for step in steps {
     garden.take_step(step, edit rng)
     if step is :other(:close) { began = copy garden.packets }
     for at, packet in garden.packets {
       expect garden.heirlooms_of(packet) == expected_counts(began[at], packet)
+    }
+  }
+}
+
+// What the shelf should give a cross, going by its report and by this season's standing plants.
+fn reported_counts(garden: Garden, packet: Packet, reports: [Report]) -> List<Carriers>? {
+  harvests = reports.flat_map(report => report.outcome.harvests)
+  seen = garden.plants
+    .filter(plant => plant.packet == packet.number and plant.sown_in == garden.season)
+    .flat_map(plant => plant.traits())
+  harvests.first_where(made => made.packet == packet.number)?.heirlooms?.map(counted => {
+    unseen = counted.carriers - seen.count(shown => shown == counted.name)
+    Carriers { name: counted.name, carriers: min(unseen, packet.seeds.size) }
+  })
+}
+
+test "a garden that's saved without counts gets them back, or its reports' if a plant was pulled" (
+  seed: u8,
+  steps: List<Step>,
+) {
+  var rng = random.new(seed), garden = Garden(edit rng)
+  var reports: List<Report> = [garden.harvest_crosses(edit rng)]
+  var began = copy garden.packets, pulled = List<Variety>()
+  for step in steps {
+    if step is :other(:close) {
+      reports.insert(0, garden.report_season(edit rng))
+      began = copy garden.packets
+      pulled.clear()
+    } else {
+      standing = copy garden.plants
+      garden.take_step(step, edit rng)
+      for plant in standing {
+        if garden.plant(plant.number) is none { pulled.push(plant.variety) }
+      }
+    }
+
+    var saved = Garden { ..garden, counts_since_sowing: Map(), keeps_counts: false }
+    saved.recover_counts(reports.first_items(seeds.longest_life))
+    for at, packet in saved.packets {
+      expect saved.heirlooms_of(packet)
+        == if pulled.has(packet.variety) {
+          reported_counts(saved, packet, reports)
+        } else {
+          expected_counts(began[at], packet)
+        }
     }
   }
 }

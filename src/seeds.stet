@@ -7,7 +7,7 @@ import ./varieties { Variety }
 
 // Each seed can be sown for a number of seasons in this range, which no gardener can tell.
 const shortest_life = 2
-const longest_life = 5
+pub const longest_life = 5
 
 pub data Seed { genome: Genome, last_season: Int }
 

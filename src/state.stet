@@ -14,6 +14,7 @@ import ./plants { PlotNumber }
 import ./fair_play
 import ./refusals
 import ./score
+import ./seeds
 
 const max_circles_per_member = 10
 
@@ -50,7 +51,20 @@ fn State.seat_of(self, member_id: Str, id: Str) -> Seat {
   Seat { circle, plot }
 }
 
-pub fn State.seat(self, caller: SignedIn<Text>, id: Str) -> Seat { @seat_of(caller.id, id) }
+// A circle that was saved before the shelf had counts gets them here, and its next move saves them.
+fn State.seat_with_counts(self, member_id: Str, id: Str) -> Seat {
+  var seat = @seat_of(member_id, id)
+  if not seat.circle.garden.keeps_counts {
+    latest = @reports.all().under(id).reversed().limit(seeds.longest_life).values()
+    seat.circle.garden.recover_counts(latest)
+  }
+
+  seat
+}
+
+pub fn State.seat(self, caller: SignedIn<Text>, id: Str) -> Seat {
+  @seat_with_counts(caller.id, id)
+}
 
 // The caller's circles, each with its id.
 pub fn State.circles_of(self, caller: SignedIn<Text>) -> List<(Text, Circle)> {
@@ -146,7 +160,7 @@ pub fn State.tend(
   id: Str,
   move: fn(edit Garden, PlotNumber) fails Refusal,
 ) -> Seat {
-  var seat = @seat_of(tx.user_id, id)
+  var seat = @seat_with_counts(tx.user_id, id)
   spec was = seat.circle
   move(edit seat.circle.garden, seat.plot) catch refusal { fail refusals.to_error(refusal) }
   proof confined_move_spares_neighbors(was, seat.circle, tx.user_id, seat.plot)

@@ -1,7 +1,9 @@
 // Starts the server on data that an earlier version saved.
-import server/scenarios { day, kill, move_clock, start, write_file }
+import server/scenarios { TestClient, day, kill, move_clock, start, write_file }
 import ./main
-import ./players { cross, invite, let_flower, log_in, pass_week, sign_up, sow }
+import ./players {
+  cross, heirlooms_at, invite, let_flower, log_in, pass_week, pull_all, sign_up, sow,
+}
 
 with scenarios
 
@@ -12,6 +14,10 @@ const before_limits = embed "before_limits/"
 // The same, from the last version with no hand crosses. Ann has harvested 16 seeds as packet 5, and
 // in season 2 Bo has sown plants 5 and 6, which are Roxa.
 const before_crosses = embed "before_crosses/"
+
+// The same, from the last version with no counts on the shelf. Ann and Bo share three circles, each
+// in season 3, with a cross of Roxa from season 1 as packet 6. The tests say what's been sown.
+const before_counts = embed "before_counts/"
 
 test "in the season that's open at the upgrade, nothing counts as borrowed yet" {
   scenarios.run(main.main, autostart: false, () => {
@@ -68,5 +74,61 @@ test "a circle from before hand crosses has none, and a new one outlasts its mem
     later = cy.get("{circle}/packets")
     expect later.int_at("packets.size") == 6
     expect later.int_at("packets.5.plot") == 2 and later.int_at("packets.5.seeds") == 6
+  })
+}
+
+// Gives the scene Bo, and the path of one of the three circles.
+fn after_adding_counts(place: Int, scene: fn(TestClient, Str)) {
+  scenarios.run(main.main, autostart: false, () => {
+    for (name, contents) in before_counts { write_file("data/{name}", contents) }
+    move_clock(day * 17)
+    start([])
+
+    bo = log_in("bo")
+    scene(bo, "/circles/{bo.get("/circles").text_at("circles.{place}.id")}")
+  })
+}
+
+fn carriers_in_packet_6(member: TestClient, circle: Str) -> List<Int> {
+  heirlooms_at(member.get("{circle}/packets"), "packets.5").map(count => count.1)
+}
+
+// Five seeds were sown in season 2, and nothing since. These are the last seed's traits.
+test "a cross that's on the shelf at the upgrade gets the counts of the seed that's left" {
+  after_adding_counts(0, (bo, circle) => {
+    shelf = bo.get("{circle}/packets")
+    expect shelf.int_at("packets.size") == 6 and shelf.int_at("packets.5.seeds") == 1
+    for i in 0..5 { expect shelf.json_at("packets.{i}.heirlooms") == "null" }
+    expect carriers_in_packet_6(bo, circle) == [1, 1, 0, 1, 0, 1, 0, 1, 1, 1, 1]
+
+    kill()
+    start([])
+    expect bo.get("{circle}/packets").body == shelf.body
+
+    expect pull_all(bo, circle).status() == 200
+    kill()
+    start([])
+    expect bo.get("{circle}/packets").body == shelf.body
+  })
+}
+
+// Season 3 began with five seeds, of which two carried nutty, the fourth trait. Bo has sown two,
+// and one of his plants hides it.
+test "the upgrade doesn't tell what the open season's seedlings hide" {
+  after_adding_counts(1, (bo, circle) => {
+    counts: List<Int> = [2, 3, 3, 2, 0, 3, 0, 2, 3, 0, 3]
+    expect carriers_in_packet_6(bo, circle) == counts
+    expect pull_all(bo, circle).status() == 200
+    expect carriers_in_packet_6(bo, circle) == counts
+  })
+}
+
+// In season 3, Bo has sown two seeds and pulled them up, and then sown a third. The report gives 4
+// for slender and 1 for frost_hardy, and the three seeds that are left have 2 and 0.
+test "the upgrade doesn't tell what was hidden by plants that the open season has pulled up" {
+  after_adding_counts(2, (bo, circle) => {
+    expect carriers_in_packet_6(bo, circle) == [3, 3, 3, 3, 0, 3, 3, 1, 3, 0, 3]
+    pass_week()
+    expect heirlooms_at(bo.get("{circle}/packets"), "packets.5").has(("frost_hardy", 0))
   })
 }
