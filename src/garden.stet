@@ -28,7 +28,7 @@ pub type Garden {
   plants_made: Int = 0,
   packets_made: Int = 0,
   // The shelf's counts for each hand cross that's been sown from this season, by packet number.
-  counts_since_sowing: Map<Int, List<Carriers>> = Map(),
+  pub readonly counts_since_sowing: Map<Int, List<Carriers>> = Map(),
   // It's false in a garden that was saved before the shelf had counts, until they're recovered.
   pub readonly keeps_counts: Bool = false,
 }
@@ -50,6 +50,9 @@ pub type Garden {
   // A hand cross stands only while both of its parents are there, and are to flower together.
   // allow(slow-guard): only 36 plants can be bagged.
   claim hand_crosses.have_their_fathers(@plants)
+  // The shelf's counts leave out no carrier.
+  // allow(slow-guard): a cross has six seeds, and its variety has eleven heirlooms.
+  claim shelf_counts.cover_shelf(@counts_since_sowing, @packets)
   claim every method except [close_season] { fair_play.is_move(old self, self) }
 
 pub Garden is store.Row
@@ -96,6 +99,16 @@ pub fn Garden.may_borrow(self, plot: PlotNumber) -> Int { max_borrowed - @borrow
 
 // The carriers that the shelf gives one of its packets. Only a hand cross has them.
 pub fn Garden.heirlooms_of(self, packet: Packet) -> List<Carriers>? {
+  claim (result is none) == (packet.parents is none)
+  claim if result is some(counts) and @packets.has(packet) { shelf_counts.cover(counts, packet) }
+
+  // They're exact until it's sown from, as every packet's are when a season begins.
+  claim if result is some(counts) and not @counts_since_sowing.has(packet.number) {
+    every counted in counts {
+      counted.carriers == shelf_counts.carriers_in(packet, counted.name)
+    }
+  }
+
   if packet.parents is none { return none }
   @counts_since_sowing.get(packet.number) else shelf_counts.count_seeds(packet)
 }
@@ -161,6 +174,8 @@ pub fn Garden.sow(edit self, plot: PlotNumber, packet_number: Int, count: PlantC
 
   claim every at, packet in old @packets { @packets[at].is_held_back == packet.is_held_back }
 
+  claim if succeeds { shelf_counts.follows_sowing(old self, self, packet_number) }
+
   at = @place_of_packet(packet_number)
   packet = copy @packets[at]
   if not packet.is_open_to(plot) { fail Refusal.held_back }
@@ -188,8 +203,15 @@ pub fn Garden.sow(edit self, plot: PlotNumber, packet_number: Int, count: PlantC
   @packets[at].seeds = copy packet.seeds[count..]
   @packets[at].sown += count
   if heirlooms is some(counts) {
-    @counts_since_sowing[packet.number] =
-      shelf_counts.after_sowing(counts, seedlings, packet.seeds.size - count)
+    left = shelf_counts.after_sowing(counts, seedlings, packet.seeds.size - count)
+    prove every i, counted in counts {
+      shelf_counts.carriers_in(@packets[at], counted.name) <= left[i].carriers
+    } by {
+      shelf_counts.shown_were_carried(packet.seeds, seedlings, counted.name)
+    }
+
+    prove shelf_counts.cover(left, @packets[at])
+    @counts_since_sowing[packet.number] = left
   }
 }
 

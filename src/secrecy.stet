@@ -3,11 +3,12 @@
 import ./circle { Circle }
 import ./circle_routes { circle_view }
 import ./garden { Garden, Refusal }
-import ./genes { Genome, gene_count }
+import ./genes { Genome, Trait, gene_count }
 import ./hand_crosses { HandCrosses }
 import ./plants { Plant, PlantCount, PlotNumber }
 import ./plot_routes { plot_view }
 import ./seed_routes { shelf_view }
+import ./shelf_counts { carriers_in, follows_sowing, plants_showing }
 import ./state { Seat }
 
 // This doesn't call `shows`, or a `shows` that told too much would change the rule too.
@@ -25,8 +26,21 @@ spec fn are_lookalikes(a: [Plant], b: [Plant]) -> Bool {
   a.size == b.size and every at, plant in a { is_lookalike(plant, b[at]) }
 }
 
+// Each hand cross is as the last season's end counted it, or else has been sown from since.
+spec fn were_counted_alike(a: Garden, b: Garden) -> Bool {
+  a.packets.size == b.packets.size and every at, packet in a.packets {
+    a.counts_since_sowing.get(packet.number) == b.counts_since_sowing.get(packet.number)
+      and if packet.parents is not none and not a.counts_since_sowing.has(packet.number) {
+        every heirloom in packet.variety.heirlooms() {
+          carriers_in(packet, heirloom.kind) == carriers_in(b.packets[at], heirloom.kind)
+        }
+      }
+  }
+}
+
 // The gardens may differ in the genes that their plants hide, and in everything about their seeds
-// but how many each packet has, and has had sown.
+// but how many each packet has, and has had sown, and the carriers that each hand cross had as the
+// season began.
 pub spec fn look_alike(a: Garden, b: Garden) -> Bool {
   a.season == b.season
     and a.nets == b.nets
@@ -34,6 +48,7 @@ pub spec fn look_alike(a: Garden, b: Garden) -> Bool {
     and a.borrowed == b.borrowed
     and a.plants_sown() == b.plants_sown()
     and are_lookalikes(a.plants, b.plants)
+    and were_counted_alike(a, b)
     and a.packets.size == b.packets.size
     and every at, packet in a.packets {
       other = b.packets[at]
@@ -121,7 +136,43 @@ pub fn sowing_keeps_secrets(
   claim if would_come_up_alike(old a, old b) { look_alike(a, b) and would_come_up_alike(a, b) }
 
   proof filters_keep_lookalikes(a.plants, b.plants, plant => plant.plot == plot)
-  refusal_of(() => a.sow(plot, packet, count)) == refusal_of(() => b.sow(plot, packet, count))
+  spec was_a = a
+  spec was_b = b
+  is_same =
+    refusal_of(() => a.sow(plot, packet, count)) == refusal_of(() => b.sow(plot, packet, count))
+
+  prove is_same
+  prove a.plants.size == b.plants.size and a.borrowed == b.borrowed
+  prove if would_come_up_alike(was_a, was_b) { are_lookalikes(a.plants, b.plants) }
+  prove if a.plants.size > was_a.plants.size and would_come_up_alike(was_a, was_b) {
+    were_counted_alike(a, b)
+  } by {
+    sowings_are_counted_alike(was_a, was_b, a, b, packet)
+  }
+
+  is_same
+}
+
+proof fn sowings_are_counted_alike(
+  was_a: Garden,
+  was_b: Garden,
+  a: Garden,
+  b: Garden,
+  number: Int,
+) {
+  require look_alike(was_a, was_b), are_lookalikes(a.plants, b.plants)
+  require follows_sowing(was_a, a, number), follows_sowing(was_b, b, number)
+  claim were_counted_alike(a, b)
+
+  spec sown_from = was_a.plants.size
+  lookalikes_show_alike(a.plants[sown_from..], b.plants[sown_from..])
+}
+
+proof fn lookalikes_show_alike(a: [Plant], b: [Plant]) {
+  require are_lookalikes(a, b)
+  claim every wanted: Trait { plants_showing(a, wanted) == plants_showing(b, wanted) }
+
+  if a.size > 0 { lookalikes_show_alike(a[..a.size - 1], b[..b.size - 1]) }
 }
 
 pub fn pulling_keeps_secrets(

@@ -72,6 +72,24 @@ fn packet_view(circle: Circle, packet: Packet) -> PacketView {
 pub data PacketList is Json { packets: List<PacketView> }
 
 pub fn shelf_view(circle: Circle) -> PacketList {
+  spec packets = circle.garden.packets
+  claim result.packets.size == packets.size
+  claim every at, shown in result.packets {
+    shown.packet == packets[at].number
+      and (shown.heirlooms is none) == (packets[at].parents is none)
+  }
+
+  // A gardener who passes over a packet for its 0 never misses a carrier.
+  claim every at, shown in result.packets {
+    if shown.heirlooms is some(counts) {
+      every counted in counts {
+        if counted.carriers == 0 {
+          every seed in packets[at].seeds { not seed.genome.carries(counted.name) }
+        }
+      }
+    }
+  }
+
   PacketList { packets: circle.garden.packets.map(packet => packet_view(circle, packet)) }
 }
 
