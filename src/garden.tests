@@ -476,7 +476,8 @@ test "a garden that's saved without counts gets them back, or its reports' if a 
 }
 
 // Returns a garden that no member should be able to tell from this one. Every seed, and every plant
-// in `plot`, hides other genes behind the same traits, and each seed keeps for another time.
+// in `plot`, hides other genes behind the same traits, and each seed keeps for another time. A
+// hand cross's carriers are known, so its seeds only trade the genes that they hide.
 pub fn with_other_secrets(garden: Garden, plot: PlotNumber, edit rng: Rng) -> Garden {
   var plants = copy garden.plants, packets = copy garden.packets
   for edit plant in plants {
@@ -485,15 +486,35 @@ pub fn with_other_secrets(garden: Garden, plot: PlotNumber, edit rng: Rng) -> Ga
 
   for edit packet in packets {
     if not packet.is_open_to(plot) { continue }
-    for edit seed in packet.seeds {
+    traded = with_hidden_genes_traded(packet.seeds.map(seed => seed.genome), edit rng)
+    is_cross = packet.parents is not none
+    for at, edit seed in packet.seeds {
       seed = Seed {
-        genome: lookalike_of(seed.genome, edit rng),
+        genome: if is_cross { traded[at] } else { lookalike_of(seed.genome, edit rng) },
         last_season: garden.season + rng.below(5),
       }
     }
   }
 
   Garden { ..garden, plants, packets }
+}
+
+// For each gene, the genomes that show the same trait have their pairs shuffled among them.
+fn with_hidden_genes_traded(genomes: [Genome], edit rng: Rng) -> List<Genome> {
+  var traded = copy genomes
+  for shown in Trait.all {
+    places = List.filled_by(genomes.size, i => i).filter(i => genomes[i].shows(shown.gene) == shown)
+    var sources = copy places
+    rng.shuffle(edit sources)
+    at = Int(shown.gene)
+    for i, place in places {
+      other = genomes[sources[i]]
+      traded[place].from_mother[at] = other.from_mother[at]
+      traded[place].from_father[at] = other.from_father[at]
+    }
+  }
+
+  traded
 }
 
 fn lookalike_of(genome: Genome, edit rng: Rng) -> Genome {

@@ -79,6 +79,7 @@ test "no reply or refusal in a season depends on hidden genes or a seed's life" 
       _ = let_flower(ann, circle, [1, 2, 3, 4, 5, 6], net: false)
       _ = sow(breeder, circle, 1, 2)
       _ = let_flower(breeder, circle, [17, 18], net: true)
+      expect cross(breeder, circle, [(17, 18)]).status() == 200
       pass_week()
       expect ann.put("{circle}/packets/5", `{"held_back":true}`).status() == 204
       expect let_flower(bo, circle, [11, 12, 13], net: true).status() == 200
@@ -117,6 +118,12 @@ test "no reply or refusal in a season depends on hidden genes or a seed's life" 
 
       expect refusals.map(reply => reply.text_at("error"))
         == Refusal.all.map(refusal => "{refusal}")
+
+      // The shelf counts this cross's carriers.
+      for _ in 0..5 {
+        expect sow(breeder, circle, 6, 1).status() == 200
+        expect ann.get("{circle}/packets").status() == 200
+      }
     },
     except: ["PUT /laboratory/:id"],
   )
