@@ -34,6 +34,8 @@ data Plot is Json { plants: List<Plant> }
 data Harvest is Json { packet: Int, seeds: Int, parents: json.Tree, heirlooms: json.Tree }
 data Report is Json { season: Int, points: Int, harvests: List<Harvest> }
 data Reports is Json { seasons: List<Report> }
+data Packet is Json { packet: Int, heirlooms: json.Tree }
+data Shelf is Json { packets: List<Packet> }
 
 fn sign_up(url: Url, name: Str) -> web.Client {
   var client = web.Client { site: web.site(url) }
@@ -87,6 +89,10 @@ fn main() {
     if report.harvests.map(harvest => harvest.seeds) != full {
       panic("a plot didn't get a full harvest")
     }
+
+    shelf = members[0].get_json<Shelf>("/circles/{circle.id}/packets").packets
+    fresh = report.harvests.map(made => Packet { packet: made.packet, heirlooms: made.heirlooms })
+    if shelf.last_items(fresh.size) != fresh { panic("the shelf's counts aren't the report's") }
 
     packets = report.harvests.map(harvest => harvest.packet)
     reports.push(report)
