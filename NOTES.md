@@ -1,9 +1,10 @@
 # Notes
 
 ## Open questions
-- Should a sown seed leave the shelf's counts at once, even for a trait that it hides? The ticket for
-  those counts can be read that way, but a member could then sow one seed at a time and read each
-  plant's hidden genes off the shelf, against rule 7. So those traits wait for the season's end.
+- Should a sown seed leave the shelf's counts at once, even for a trait that it hides? The ticket
+  for those counts says that sown seed drops out, but a member could then sow one seed at a time and
+  read each plant's hidden genes off the shelf. That breaks rule 7, so those traits wait for the
+  season's end.
 
 ## Rules that must always hold
 1. Every gene in a seed comes from one of its two parents. Only the founding seed has none.
@@ -48,8 +49,8 @@
 - A member who compares the shelf's counts across a season's end may work out what a sown plant
   hides, or what an expired seed carried. Rule 7 allows that.
 - In a circle that was saved before the shelf had counts, the same holds from the upgrade on. But if
-  a plant was pulled up earlier in the season that's open, the hand crosses of its variety start from
-  their reports' counts of all six seeds, until that season ends.
+  a plant was pulled up earlier in the season that's open, the hand crosses of its variety start
+  from their reports' counts of all six seeds, until that season ends.
 - A net covers only its own plot, so pollen drifts over it.
 - A plant that stands for a second season counts as a carrier of its traits.
 - A trait is lost from the circle, and not from a variety. One that survives only in another variety

@@ -73,6 +73,11 @@ mothers, and may be a mother himself. Each reply that shows your plot lists its 
   the `father`. It's on the shelf, and stays in the report's `harvests` after the packet is gone.
 - **The report counts its carriers.** The harvest's `heirlooms` says how many of the six seeds carry
   each of that variety's heirloom traits, shown or hidden, but not which seeds they are.
+- **The shelf counts the carriers that are left.** The packet's `heirlooms` is the same list, for
+  whoever looks, and as each season begins it counts just the seeds in the packet. A seed that's
+  sown leaves the counts at once for the traits that its plant shows, but for those that it hides
+  only when the season ends, or the shelf would give them away. So after a sowing a count may be too
+  high, though never above the packet's `seeds`. It's never too low, so 0 means none.
 
 Other packets and harvests have null for these fields.
 
@@ -86,16 +91,17 @@ Say that the reports show Roxa's `honeyed` dwindling, and no plant shows it.
    api $circle/plot/crosses -X PUT --json '{"crosses": [{"mother": 1, "father": 2},
      {"mother": 3, "father": 4}, {"mother": 5, "father": 6}]}'
    ```
-   When the season ends, look in each harvest's `heirlooms` for something like
-   `{"name": "honeyed", "carriers": 3}`. If none has a carrier, try six more plants.
+   When the season ends, run `api $circle/packets`, and look in each packet's `heirlooms` for
+   something like `{"name": "honeyed", "carriers": 3}`. If none has a carrier, try six more
+   plants.
 2. **Bring it out.** Hold back the packet with the most carriers, sow all six seeds, and cross them
    with each other. Where both parents are carriers, about one seed in four will show the trait.
-3. **Keep it.** Each season, sow the family with the most carriers, and cross first any plant that
-   shows the trait. It passes it to all six seeds, whatever its partner is.
+3. **Keep it.** As each season begins, sow the family that has the most carriers on the shelf, and
+   cross first any plant that shows the trait. It passes it to all six seeds, whatever its partner.
 
 Fill the rest of the plot from ordinary packets meanwhile, since one small family loses other traits.
 In twenty simulated games of 16 seasons, careful circles lost 66 of their 80 hidden rare traits, and
-circles that also did this every season lost 1. But they scored about a fifth less in their last
+circles that also did this every season lost 1. But they scored about an eighth less in their last
 season, so spend your crosses on a trait that's in danger.
 
 ## Borrowing
@@ -124,7 +130,7 @@ All but the first two rows need the token from `/join` or `/login`. A refusal is
 | `GET /circles/:id` | | Its invitation, members, points and losses, and what will flower where |
 | `POST /circles/:id/members` | `invitation` | Joins, in the first free plot |
 | `DELETE /circles/:id/members/me` | | Leaves |
-| `GET /circles/:id/packets` | | The shelf |
+| `GET /circles/:id/packets` | | The shelf, with the carriers that each hand cross has left |
 | `PUT /circles/:id/packets/:packet` | `held_back` | Keeps your packet from borrowers, or offers it again |
 | `GET /circles/:id/plot` | | Your plants and their traits, your crosses, and what you may still borrow |
 | `POST /circles/:id/plot/sow` | `packet`, `count` | Sows |
@@ -172,12 +178,18 @@ that any of them earns. No move takes off a net, or offers held-back seed, unles
 asked. Joining takes the invitation. That a route passes on what the member sent, and saves the
 result, is only tested.
 
+**Proved of the shelf** (src/shelf_counts.stet and `shelf_view`): just the hand crosses have
+`heirlooms`, and it never gives 0 carriers of a trait that a seed in the packet carries. No count is
+below the packet's carriers or above its seeds, and each is exact as a season begins. A sowing takes
+off the traits that its plants show. When a circle from before these counts first gets them, that
+none is too low is checked and not proved.
+
 **Proved of the secrets** (src/secrecy.stet): the views of a circle, a plot and the shelf, and
 whether and why a move is refused, don't depend on hidden genes or on how long a seed will keep.
 The proof covers the views and moves that it lists, and not the handlers around them. Those are
 tested, by comparing each route's replies in two worlds that differ only in these secrets. Neither
-covers timing, or what the end of a season reveals: its report, the losses and points, and how many
-seeds are left in each packet.
+covers timing, or what the end of a season reveals: its report, the losses and points, how many
+seeds are left in each packet, and how many carriers in each hand cross.
 
 **Checked on every change, before it's saved:** a season ends only once it's due, and a new one
 isn't due yet. The last two points of the first list are checked then too.
@@ -189,6 +201,7 @@ sowing or a season, and that members who race each other or the end of a season 
 replies say. So is that leaving, or deleting an account, frees the plot and its seed and ends the
 invitation, all at once. So are which refusal a sowing gets, the `may_borrow` and `to_lend` that
 members see, and how the limits apply to a circle that was saved before there were any. Of hand
-crosses, so are which lists are bad requests, the order of their packets, the counts in `heirlooms`,
-that replies show the saved crosses and labels and leave bagged plants out of `flowering`, and that a
-circle from before them carries on.
+crosses, so are which lists are bad requests, the order of their packets, a report's counts in
+`heirlooms`, which traits the shelf lists, that replies show the saved crosses and labels and leave
+bagged plants out of `flowering`, and that a circle from before them carries on. So are the counts
+that an older circle gets at the upgrade, and that those give no hidden gene away.

@@ -76,6 +76,7 @@ pub fn shelf_view(circle: Circle) -> PacketList {
   claim result.packets.size == packets.size
   claim every at, shown in result.packets {
     shown.packet == packets[at].number
+      and shown.heirlooms == circle.garden.heirlooms_of(packets[at])
       and (shown.heirlooms is none) == (packets[at].parents is none)
   }
 

@@ -3,9 +3,9 @@ import random
 import ./garden { Garden }
 import ./genes { Trait }
 import ./hand_crosses { HandCross, HandCrosses }
-import ./harvest { Harvest }
 import ./plants { PlotNumber, net_room, plot_room }
 import ./score
+import ./seeds { Packet }
 import ./varieties { Variety }
 
 type Strategy =
@@ -76,26 +76,22 @@ test "drift ruins open plots, small harvests lose traits, and taking turns does 
 // The rare trait that each variety hides.
 const hidden_traits: [Trait; 4] = [:honeyed, :branching, :apricot_petals, :drought_hardy]
 
-fn carriers_in(harvest: Harvest, wanted: Trait) -> Int {
-  harvest.heirlooms?.first_where(counted => counted.name == wanted)?.carriers else 0
+fn carriers_on_shelf(garden: Garden, packet: Packet, wanted: Trait) -> Int {
+  garden.heirlooms_of(packet)?.first_where(counted => counted.name == wanted)?.carriers else 0
 }
 
 // Takes turns, and follows README.md's way to rescue a trait. It goes only by what a member sees.
-fn rescue(
-  edit garden: Garden,
-  plot: PlotNumber,
-  variety: Variety,
-  wanted: Trait,
-  harvests: [Harvest],
-) {
-  families = harvests.filter(harvest => harvest.plot == plot and carriers_in(harvest, wanted) > 0)
+fn rescue(edit garden: Garden, plot: PlotNumber, variety: Variety, wanted: Trait) {
+  families = garden.packets.filter(
+    packet => packet.keeper == plot and carriers_on_shelf(garden, packet, wanted) > 0
+  )
   oldest =
     garden.packets.first_where(packet => packet.variety == variety and packet.seeds.size >= 6)
-  best = families.max_by(harvest => carriers_in(harvest, wanted))?.packet else oldest?.number
-  if best is some(packet) { garden.sow(plot, packet, 6) }
+  best = families.max_by(packet => carriers_on_shelf(garden, packet, wanted)) else oldest
+  if best is some(packet) { garden.sow(plot, packet.number, min(packet.seeds.size, 6)) }
   Strategy.take_turns.tend(edit garden, plot, variety)
 
-  // Plants that show the trait come first, and then those six, since they were sown first.
+  // Plants that show the trait come first, and then that family, since they were sown first.
   parents = garden.plants_in(plot).sorted_by(plant => not plant.traits().has(wanted))
   crosses = parents.first_items(6)
     .chunks(2)
@@ -108,17 +104,17 @@ fn rescue(
 fn hidden_traits_lost(crosses_by_hand: Bool) -> Int {
   var lost = 0
   for seed in 0..20 {
-    var rng = random.new(seed), garden = Garden(edit rng), harvests = List<Harvest>()
+    var rng = random.new(seed), garden = Garden(edit rng)
     for _ in 0..16 {
       for at, variety in Variety.all {
         if crosses_by_hand {
-          rescue(edit garden, at + 1, variety, hidden_traits[at], harvests)
+          rescue(edit garden, at + 1, variety, hidden_traits[at])
         } else {
           Strategy.take_turns.tend(edit garden, at + 1, variety)
         }
       }
 
-      harvests = garden.close_season(edit rng).harvests
+      _ = garden.close_season(edit rng)
     }
 
     lost += hidden_traits.count(hidden => garden.lost.has(hidden))
