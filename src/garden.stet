@@ -29,7 +29,8 @@ pub type Garden {
   packets_made: Int = 0,
   // The shelf's counts for each hand cross that's been sown from this season, by packet number.
   pub readonly counts_since_sowing: Map<Int, List<Carriers>> = Map(),
-  // It's false in a garden that was saved before the shelf had counts, until they're recovered.
+  // It's false in a garden that was saved before the shelf had counts, until `recover_counts` puts
+  // every cross in the map above.
   pub readonly keeps_counts: Bool = false,
 }
   // Nothing carries a trait that has been declared lost, so it can never turn up again.
