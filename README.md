@@ -169,39 +169,53 @@ All but the first two rows need the token from `/join` or `/login`. A refusal is
 These proofs compare a circle before and after each change, so they don't vouch for data that an
 earlier version saved. They take the store's library at its word, and sign-in for who is calling.
 
-**Proved of each move:** sowing, pulling up, choosing what flowers and holding back each do what's
-asked. They're refused exactly when the seed or plants aren't there, aren't the member's to use, don't
-fit the plot or the net, or would pass a limit on borrowing. Choosing what flowers keeps every plant,
-pulling up takes only those that are named, and each drops just the crosses that lose a parent. A
-well-formed list of crosses either becomes the plot's, or changes nothing and gets the first refusal
-that any of them earns. No move takes off a net, or offers held-back seed, unless that's what was
-asked. Joining takes the invitation. That a route passes on what the member sent, and saves the
-result, is only tested.
+**Proved of each move:**
+- Sowing, pulling up, choosing what flowers and holding back each do what's asked. They're refused
+  exactly when the seed or plants aren't there, aren't the member's to use, don't fit the plot or
+  the net, or would pass a limit on borrowing.
+- Choosing what flowers keeps every plant, and pulling up takes only those that are named. Each
+  drops just the crosses that lose a parent.
+- A well-formed list of crosses either becomes the plot's, or changes nothing and gets the first
+  refusal that any of them earns.
+- A move takes off a net only when asked to. Held-back seed is offered again only when its keeper
+  asks, or leaves.
+- Joining a circle needs its invitation.
 
-**Proved of the shelf** (src/shelf_counts.stet and `shelf_view`): just the hand crosses have
-`heirlooms`, and it never gives 0 carriers of a trait that a seed in the packet carries. No count is
-below the packet's carriers or above its seeds, and each is exact as a season begins. A sowing takes
-off the traits that its plants show. When a circle from before these counts first gets them, that
-none is too low is checked and not proved.
+**Proved of the shelf** (src/shelf_counts.stet and `shelf_view`):
+- Hand crosses have `heirlooms`, and no other packet does.
+- A count is never below the carriers in the packet, so 0 means none. Nor is it above the packet's
+  seeds.
+- When a season ends, every count is made exact.
+- A sowing takes each new plant off the counts of the traits that it shows. A count may then be too
+  high until the season ends, so one above 0 doesn't promise a carrier.
 
-**Proved of the secrets** (src/secrecy.stet): the views of a circle, a plot and the shelf, and
-whether and why a move is refused, don't depend on hidden genes or on how long a seed will keep.
-The proof covers the views and moves that it lists, and not the handlers around them. Those are
-tested, by comparing each route's replies in two worlds that differ only in these secrets. Neither
-covers timing, or what the end of a season reveals: its report, the losses and points, how many
-seeds are left in each packet, and how many carriers in each hand cross.
+A circle that was saved before the shelf had counts is an exception until its open season ends. Its
+counts are worked out from what was saved, and may be too high even for a packet that nobody has sown
+from in that season. That none is too low is checked each time they're worked out.
 
-**Checked on every change, before it's saved:** a season ends only once it's due, and a new one
-isn't due yet. The last two points of the first list are checked then too.
+**Proved of the secrets** (src/secrecy.stet): the end of a season reveals its report, the losses and
+points, how many seeds each packet has left, and how many carriers each hand cross has left. Beyond
+that, the views of a circle, a plot and the shelf tell nothing of hidden genes, or of how long a seed
+will keep. Nor does whether or why a move is refused. The proof covers just the views and moves that
+it lists. The routes around them are tested, by comparing their replies in two worlds that differ
+only in these secrets. Neither the proof nor the test covers how long a reply takes.
 
-**Only tested:** the odds of each father and each gene, the founding seed, that nets come off, the
-scores and the other counts in a report, the calendar, and when the game ends. So are the routes,
-which includes that strangers can't see a circle, that a crash or a retry doesn't lose or repeat a
-sowing or a season, and that members who race each other or the end of a season get what their
-replies say. So is that leaving, or deleting an account, frees the plot and its seed and ends the
-invitation, all at once. So are which refusal a sowing gets, the `may_borrow` and `to_lend` that
-members see, and how the limits apply to a circle that was saved before there were any. Of hand
-crosses, so are which lists are bad requests, the order of their packets, a report's counts in
-`heirlooms`, which traits the shelf lists, that replies show the saved crosses and labels and leave
-bagged plants out of `flowering`, and that a circle from before them carries on. So are the counts
-that an older circle gets at the upgrade, and that those give no hidden gene away.
+**Checked on every change, before it's saved:** a season ends only once it's due, and the next one's
+end is still to come. The last two points of the first list are checked then too.
+
+**Only tested:**
+- **The game:** the odds of each father and each gene, the founding seed, that nets come off, the
+  scores and the other counts in a report, the calendar, and when the game ends.
+- **The routes:** that each passes on what the member sent, saves the result and shows what's saved,
+  and that strangers can't see a circle.
+- **Crashes and races:** that a crash or a retry doesn't lose or repeat a sowing or a season, and
+  that members who race each other or the end of a season get what their replies say.
+- **Leaving, or deleting an account:** that it frees the plot and its seed and ends the invitation,
+  all at once.
+- **Borrowing:** which refusal a sowing gets, and the `may_borrow` and `to_lend` that members see.
+- **Hand crosses:** which lists are bad requests, the order of their packets, a report's counts in
+  `heirlooms`, and that the circle's `flowering` leaves out bagged plants.
+- **The shelf:** which traits it lists, and that pulling up, holding back and leaving change no
+  count.
+- **Circles that an earlier version saved:** that they carry on, how the limits on borrowing apply to
+  them, the counts that their crosses get, and that those give no hidden gene away.
