@@ -46,3 +46,43 @@ Its claims hold what it says, with these corrections, which it now has. A count 
 promise a carrier in mid-season, and an upgraded circle's counts may be too high with no sowing. That
 other moves leave the counts alone, and that a route shows what's saved, are only tested. Leaving
 also offers held-back seed.
+
+## 2027-01-09: where the review above didn't look, at 8911ec9
+**No bug found.** The seven points above still stand, since no code has changed.
+
+### What I tried, on the built server
+- **The odds,** against README.md: stray fathers among 24,355 seeds in 160 circles, how long seed
+  keeps, and the traits of 4,000 founding seeds. Also `diverse`, and that a game that's left to die
+  declares each of the 32 traits lost once.
+- **A long game:** 219 seasons with 12 members, four varieties in each plot and over 360 packets. No
+  move took over 70 ms. Its reports, in pages of three sizes, added up to its points and losses.
+- **4,000 circles due at once,** with eight kills while the server ended their seasons. Each got one
+  report and its full harvest.
+- **The data folder:** reached through a link, opened by a second server, replaced while in use, and
+  refusing writes over a season's end. No write was confirmed that couldn't be saved.
+- **Other versions:** an upgrade straight from the first (4f46425), killed just after an account was
+  deleted, and one with crosses in their fifth and last season. Three older builds each refused the
+  newer data, and left it whole.
+- **A stranger who floods it:** 300,000 keyed moves with 1 GB of memory, and enough to get 507 with
+  256 MB. Another circle still played, and its season ended. With 64 MB, 3,270 new circles made
+  sign-ups get 503.
+- **Accounts and text:** Portuguese names and passwords in both Unicode forms, a deleted member's
+  name and idempotency key taken by a newcomer, a logout and then a kill, another circle's cursor,
+  and repeated or unknown JSON fields.
+
+### For the owner to decide
+Each follows from a rule as it's written, but could hurt a member.
+1. **A clock that's wrong for a moment can stall every circle.** I set the clock a year ahead for five
+   seconds, and then put it right. The open season had ended early, and the next was due a year
+   later. Three weeks on, it still was. A season's end never moves, and no route or setting repairs
+   it. I saw this in a scene with a simulated clock, and not on the built server.
+2. **README.md's trial setting also applies to saved circles.** `SEASON=1m tmp/main` uses the same
+   data/ as a real run, and each circle there goes at that pace once its open season ends. With
+   `SEASON=1s`, a circle that was founded under a longer setting lost all 32 traits and ended within
+   12 seconds, for good. Giving the trial its own `DATA` avoids it.
+3. **`/healthz` says `ok` while nothing can be saved.** It did so while every sowing got 503 or 507
+   and a season was overdue. README.md promises only that the server is up, but a monitor wouldn't
+   notice, and members would lose the rest of that season's moves.
+4. **Members can't always tell names apart.** `Maria da Conceição` and the same name with two spaces
+   are two accounts, and so are `João` and the same with a Cyrillic о. A circle's name may hold a NUL,
+   a terminal's escape code or a right-to-left override, which is given back as it came.
