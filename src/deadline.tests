@@ -1,9 +1,8 @@
 // Moves that meet the end of a season. Each has to fall wholly in the season that its reply names.
 import tasks
-import time
 import server/scenarios { Reply, TestClient, checkpoint, stored_rows, wait }
 import ./main
-import ./players { cross, found_circle, invite, let_flower, race, sign_up, sow }
+import ./players { cross, due_at, found_circle, invite, let_flower, race, sign_up, sow }
 
 with scenarios
 
@@ -16,8 +15,7 @@ fn race_the_end(
   delays: [u8],
   request: concurrent fn(Int) -> Reply,
 ) -> List<Reply> {
-  due = time.parse(member.get(circle).text_at("season_ends_at")) else panic("it isn't a time")
-  _ = tasks.sleep(due - Clock.now() - 2_500us)
+  _ = tasks.sleep(due_at(member, circle) - Clock.now() - 2_500us)
   replies = race(delays, request)
   wait(1s)
   replies

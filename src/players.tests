@@ -1,6 +1,7 @@
 // Steps that the scenes share.
 import json
 import tasks
+import time
 import server/scenarios { Reply, TestClient, anonymous, as_user, day, move_clock, wait }
 import ./hand_crosses { HandCross }
 import ./main
@@ -77,6 +78,11 @@ pub fn showing(plot: Reply, name: Str) -> Int {
   List
     .filled_by(plot.int_at("plants.size"), i => plot.json_at("plants.{i}.traits"))
     .count(traits => traits.contains("\"{name}\""))
+}
+
+// When the circle's open season is to end.
+pub fn due_at(member: TestClient, circle: Str) -> Moment {
+  time.parse(member.get(circle).text_at("season_ends_at")) else panic("it isn't a time")
 }
 
 // Moves the clock on by a week, and gives the server time to end the season.

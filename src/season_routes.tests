@@ -1,6 +1,6 @@
 import server/scenarios { becomes_true, day, kill, move_clock, start, stored_rows, wait }
 import ./main
-import ./players { found_circle, let_flower, pass_week, sign_up, sow, with_server }
+import ./players { due_at, found_circle, let_flower, pass_week, sign_up, sow, with_server }
 
 with scenarios
 
@@ -49,6 +49,37 @@ test "a server that was down for three weeks plays only the season that was open
     wait(1m)
     expect ann.get(circle).int_at("season") == 2
     expect ann.get(circle).text_at("season_ends_at").starts_with("2027-03-29T09:00")
+  })
+}
+
+test "a trial's pace is only for the circles that are founded under it" {
+  scenarios.run(main.main, settings: ["SEASON=6s"], () => {
+    ann = sign_up("ann")
+    circle = found_circle(ann)
+    founded_at = due_at(ann, circle) - 6s
+    start(["SEASON=1s"])
+    wait(founded_at + 14s - Clock.now())
+    expect ann.get(circle).int_at("season") == 3
+    expect due_at(ann, circle) == founded_at + 18s
+    expect 900ms < due_at(ann, found_circle(ann)) - Clock.now() <= 1s
+  })
+}
+
+test "a circle keeps its pace after an outage" {
+  scenarios.run(main.main, settings: ["SEASON=1m"], () => {
+    ann = sign_up("ann")
+    circle = found_circle(ann)
+    kill()
+    move_clock(220s)
+    start(["SEASON="])
+    wait(5s)
+    expect ann.get("{circle}/seasons")
+      .text_at("seasons.0.ended_at")
+      .starts_with("2027-03-01T09:03:4")
+    expect ann.get(circle).text_at("season_ends_at").starts_with("2027-03-01T09:05:00")
+    wait(80s)
+    expect ann.get(circle).int_at("season") == 3
+    expect ann.get(circle).text_at("season_ends_at").starts_with("2027-03-01T09:06:00")
   })
 }
 

@@ -1,8 +1,8 @@
 // Starts the server on data that an earlier version saved.
-import server/scenarios { TestClient, day, kill, move_clock, start, write_file }
+import server/scenarios { TestClient, day, kill, move_clock, start, wait, write_file }
 import ./main
 import ./players {
-  cross, heirlooms_at, invite, let_flower, log_in, pass_week, pull_all, sign_up, sow,
+  cross, due_at, heirlooms_at, invite, let_flower, log_in, pass_week, pull_all, sign_up, sow,
 }
 
 with scenarios
@@ -18,6 +18,10 @@ const before_crosses = embed "before_crosses/"
 // The same, from the last version with no counts on the shelf. Ann and Bo share three circles, each
 // in season 3, with a cross of Roxa from season 1 as packet 6. The tests say what's been sown.
 const before_counts = embed "before_counts/"
+
+// The same, from the last version whose circles kept no season length. Under SEASON=1m, Ann has
+// just founded a circle, with a newline in its name.
+const before_calendars = embed "before_calendars/"
 
 test "in the season that's open at the upgrade, nothing counts as borrowed yet" {
   scenarios.run(main.main, autostart: false, () => {
@@ -130,5 +134,24 @@ test "the upgrade doesn't tell what was hidden by plants that the open season ha
     expect carriers_in_packet_6(bo, circle) == [3, 3, 3, 3, 0, 3, 3, 1, 3, 0, 3]
     pass_week()
     expect heirlooms_at(bo.get("{circle}/packets"), "packets.5").has(("frost_hardy", 0))
+  })
+}
+
+test "a circle that kept no season length ends its open season when it's due, and is then weekly" {
+  scenarios.run(main.main, autostart: false, () => {
+    for (name, contents) in before_calendars { write_file("data/{name}", contents) }
+    move_clock(30s)
+    start(["SEASON=1s"])
+
+    ann = log_in("ann")
+    circle = "/circles/{ann.get("/circles").text_at("circles.0.id")}"
+    due = due_at(ann, circle)
+    expect "{due}".starts_with("2027-03-01T09:01:00")
+    wait(28s)
+    expect ann.get(circle).int_at("season") == 1
+    wait(1m)
+    expect ann.get(circle).int_at("season") == 2 and due_at(ann, circle) == due + day * 7
+    expect ann.get(circle).text_at("name") == "a\nb"
+    expect sow(ann, circle, 1, 4).status() == 200
   })
 }
