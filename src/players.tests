@@ -80,9 +80,13 @@ pub fn showing(plot: Reply, name: Str) -> Int {
     .count(traits => traits.contains("\"{name}\""))
 }
 
+pub fn time_at(reply: Reply, path: Str) -> Moment {
+  time.parse(reply.text_at(path)) else panic("it isn't a time")
+}
+
 // When the circle's open season is to end.
 pub fn due_at(member: TestClient, circle: Str) -> Moment {
-  time.parse(member.get(circle).text_at("season_ends_at")) else panic("it isn't a time")
+  time_at(member.get(circle), "season_ends_at")
 }
 
 // Moves the clock on by a week, and gives the server time to end the season.

@@ -1,6 +1,6 @@
 import server/scenarios { becomes_true, day, kill, move_clock, start, stored_rows, wait }
 import ./main
-import ./players { due_at, found_circle, let_flower, pass_week, sign_up, sow, with_server }
+import ./players { due_at, found_circle, let_flower, pass_week, sign_up, sow, time_at, with_server }
 
 with scenarios
 
@@ -80,6 +80,39 @@ test "a circle keeps its pace after an outage" {
     wait(80s)
     expect ann.get(circle).int_at("season") == 3
     expect ann.get(circle).text_at("season_ends_at").starts_with("2027-03-01T09:06:00")
+  })
+}
+
+type Seconds = Int where 1 <= it <= 604_800
+data Restart { season: Seconds?, outage: Seconds }
+
+test "however the server is restarted, a circle's seasons have the length it was founded with" (
+  founding: Seconds,
+  restarts: [Restart; 3],
+) {
+  scenarios.run(main.main, settings: ["SEASON={founding}s"], () => {
+    ann = sign_up("ann")
+    circle = found_circle(ann)
+    (length, first_end) = (1s * founding, due_at(ann, circle))
+    for restart in restarts {
+      kill()
+      move_clock(1s * restart.outage)
+      start([if restart.season is some(seconds) { "SEASON={seconds}s" } else { "SEASON=" }])
+      wait(100ms)
+
+      shown = ann.get(circle)
+      due = time_at(shown, "season_ends_at")
+      if shown.int_at("season") == 1 {
+        expect due == first_end
+        continue
+      }
+
+      reports = ann.get("{circle}/seasons")
+      previous = reports.int_at("seasons.0.season") - (shown.int_at("season") - 1)
+      began = time_at(reports, "seasons.{previous}.ended_at")
+      expect (due - first_end).ms() % length.ms() == 0
+      expect length / 2 <= due - began < length * 3 / 2
+    }
   })
 }
 
