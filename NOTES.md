@@ -22,6 +22,7 @@
 11. Every seed in a hand cross's packet is a child of the two plants on its label.
 12. A bagged plant takes and gives no pollen except by hand.
 13. The shelf never gives 0 carriers of a trait while a seed in that packet carries it.
+14. A circle keeps the season length that it was founded with, however the server is started.
 
 ## Other rules
 - The service keeps any number of circles, each entered by invitation.
@@ -56,9 +57,9 @@
 - A trait is lost from the circle, and not from a variety. One that survives only in another variety
   isn't declared lost, but its own variety scores less.
 - The shelf may show how many of a packet's seeds expired, to a member who compares its counts.
-- A circle's first season starts when it's founded, and each ends at that time of the week, in UTC.
-  So the end moves by an hour with Portugal's summer time.
+- A circle's first season starts when it's founded, and its usual times are whole seasons from then.
+  They're in UTC, so a weekly circle's end moves by an hour with Portugal's summer time.
 - An outage doesn't extend a season. If the open one came due, it ends at the restart, and the missed
-  ones aren't played. The next ends at the first usual time that's at least half a week away.
+  ones aren't played. The next ends at the first usual time that's at least half a season away.
 - A move belongs to the season that's open when it's saved. A season stays open until the server has
   played it, which can be a moment after it's due.

@@ -10,7 +10,12 @@ away. Leave them open, and the neighbors' pollen blurs the varieties together.
     tmp/main
 
 It listens on 127.0.0.1:8080 and saves to data/. `HOST`, `PORT` and `DATA` change those, and `HOSTS`
-lists the names that it answers to. To try it without waiting a week, run `SEASON=1m tmp/main`. Then:
+lists the names that it answers to. `SEASON` sets the length of a season, from 1s to a week, for new
+circles only. A circle keeps the length that it was founded with, however the server is started. One
+that was saved before circles kept a length ends its open season when that's due, and is then weekly.
+
+To try it without waiting a week, run `SEASON=1m DATA=tmp/trial tmp/main`, which keeps the trial's
+circles out of your real data. Then:
 
 ```sh
 field() { python3 -c "import json, sys; print(json.load(sys.stdin)['$1'])"; }
@@ -164,6 +169,7 @@ All but the first two rows need the token from `/join` or `/login`. A refusal is
 - Within a season, only its members change a circle, and none changes another's plants, crosses,
   net or held-back seed. Nobody takes a plot that's in use or removes another member, so only its
   last member can delete a circle.
+- A circle's saved season length never changes.
 - A season's end is never moved. A report is written only as its season ends, and never changes.
 
 These proofs compare a circle before and after each change, so they don't vouch for data that an
@@ -201,7 +207,7 @@ it lists. The routes around them are tested, by comparing their replies in two w
 only in these secrets. Neither the proof nor the test covers how long a reply takes.
 
 **Checked on every change, before it's saved:** a season ends only once it's due, and the next one's
-end is still to come. The last two points of the first list are checked then too.
+end is still to come. The last three points of the first list are checked then too.
 
 **Only tested:**
 - **The game:** the odds of each father and each gene, the founding seed, that nets come off, the

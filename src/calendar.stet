@@ -1,6 +1,6 @@
 // When seasons end.
 
-// The server's setting, which is a week unless it's being tried out.
+// A circle's pace, which is a week unless it was founded in a trial.
 pub data Calendar { season_length: Duration = 168h } where 1s <= season_length <= 168h
 
 // Returns the end of the season that follows the one that was `due` to end. It keeps to the same

@@ -1,4 +1,5 @@
 // A seed circle and its members.
+import ./calendar { Calendar }
 import ./garden { Garden, Outcome }
 import ./plants { PlotNumber, plot_count }
 import ./score { VarietyScore }
@@ -14,8 +15,9 @@ pub data Circle {
   invitation: Text,  // Whoever has this code may join.
   members: List<Member>,
   garden: Garden,
-  season_ends_at: Moment?,  // It's none once the game is over.
-  points: Int = 0,          // The total of all its seasons.
+  season_ends_at: Moment?,           // It's none once the game is over.
+  points: Int = 0,                   // The total of all its seasons.
+  calendar: Calendar = Calendar {},  // A circle that was saved without one is weekly.
 }
 
 // The record of a past season.

@@ -30,6 +30,7 @@ fn sign_in(request: http.SignInRequest) -> auth.SignIn<Text> {
   members.identify_caller(request, database.members())
 }
 
+// This is only for the circles that are founded from now on.
 fn read_calendar() -> Calendar {
   season_length = settings.duration("SEASON") else return Calendar {}
   if not (1s <= season_length <= 168h) { fail settings.invalid("SEASON", "it must be 1s to 168h") }

@@ -1,11 +1,9 @@
 // The job that ends each season, and the route for the reports of past ones.
 import json { Json }
-import settings
 import server/http { Request, SignedIn }
 import server/jobs
 import server/saved_state { Tx }
 import server/verbs { Verbs }
-import ./calendar { Calendar }
 import ./circle { Report }
 import ./genes { Trait }
 import ./harvest { Harvest }
@@ -17,9 +15,7 @@ pub fn add_routes(edit router: http.Router<Text>) {
   router.background(() => jobs.when_due(database, state => state.season_ends(), end_season))
 }
 
-fn end_season(edit state: State, edit tx: Tx, id: Str) {
-  state.end_season(tx, id, settings.Given<Calendar>.get())
-}
+fn end_season(edit state: State, edit tx: Tx, id: Str) { state.end_season(tx, id) }
 
 data ReportView is Json {
   season: Int,

@@ -115,6 +115,7 @@ pub fn State.found_circle(
     members: [founder],
     garden: Garden(edit rng),
     season_ends_at: tx.now + calendar.season_length,
+    calendar,
   }
 
   @circles.insert(id, circle)
@@ -170,7 +171,7 @@ pub fn State.tend(
 
 pub fn State.season_ends(self) -> store.Times<Text> { @circles.times(it => it.season_ends) }
 
-pub fn State.end_season(edit self, tx: Tx, id: Str, calendar: Calendar) {
+pub fn State.end_season(edit self, tx: Tx, id: Str) {
   var circle = @circles.get(id) else panic("a circle that's due is there"), rng = new_rng()
   due = circle.season_ends_at else panic("a circle that's due has a time")
   season = circle.garden.season
@@ -180,7 +181,7 @@ pub fn State.end_season(edit self, tx: Tx, id: Str, calendar: Calendar) {
   circle.season_ends_at = if circle.garden.is_barren() {
     none
   } else {
-    calendar.next_end(due, tx.now)
+    circle.calendar.next_end(due, tx.now)
   }
 
   @reports.insert((id, season), Report { ended_at: tx.now, outcome, scores })
@@ -273,6 +274,14 @@ pub State is saved_state.Stored {
 
     kept_end_stands = tx.keeps_rule("a season's end never moves", end_stands)
     proved require kept_end_stands
+
+    pace_stands = circles.all_changes(before.circles, (_, was, now) => match (was, now) {
+      (some(earlier), some(later)) => later.calendar == earlier.calendar
+      else => true
+    })
+
+    kept_pace_stands = tx.keeps_rule("a circle keeps its season length", pace_stands)
+    proved require kept_pace_stands
 
     has_time = circles.all_changes(before.circles, (_, was, now) => match now?.season_ends_at {
       some(due) if was is none or is_new_season(was, now) => tx.now < due

@@ -20,7 +20,7 @@ fn rule_broken_at(now: Moment, user_id: Str, make_edit: fn(edit State, Tx) fails
     circle.garden.choose_flowering(2, [1, 2, 3, 4, 5, 6, 7, 8], is_netted: false)
   })
 
-  before.end_season(saved_state.fake_tx("", due - 168h), "c", Calendar {})
+  before.end_season(saved_state.fake_tx("", due - 168h), "c")
   var after = copy before
   make_edit(edit after, tx)
   saved_state.run_rules(before, after, edit tx)
@@ -63,9 +63,8 @@ test "a member tends only their own plot and seed" {
 
 test "a season ends once it's due, with a report" {
   rule = "a season ends once it's due, with a report"
-  expect rule_broken_at(due, "", (state, tx) => state.end_season(tx, "c", Calendar {})) is none
-  expect rule_broken_at(due - 1ms, "", (state, tx) => state.end_season(tx, "c", Calendar {}))
-    == rule
+  expect rule_broken_at(due, "", (state, tx) => state.end_season(tx, "c")) is none
+  expect rule_broken_at(due - 1ms, "", (state, tx) => state.end_season(tx, "c")) == rule
 
   var rng = random.new(1)
   expect broken_rule("ann", circle => { _ = circle.garden.close_season(edit rng) }) == rule
@@ -77,9 +76,18 @@ test "a season's end never moves" {
   expect broken_rule("ann", circle => circle.season_ends_at = none) == rule
 }
 
+test "a circle keeps its season length" {
+  rule = "a circle keeps its season length"
+  expect broken_rule("ann", circle => circle.calendar.season_length = 1s) == rule
+  expect rule_broken_at(due, "", (state, tx) => {
+    state.end_season(tx, "c")
+    _ = state.circles.update("c", circle => circle.calendar.season_length = 1s)
+  }) == rule
+}
+
 test "a new season isn't due yet" {
   expect rule_broken_at(due, "", (state, tx) => {
-    state.end_season(tx, "c", Calendar {})
+    state.end_season(tx, "c")
     _ = state.circles.update("c", circle => circle.season_ends_at = due)
   }) == "a new season isn't due yet"
 }
