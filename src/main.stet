@@ -17,6 +17,12 @@ import ./secrecy  // so that it's proved
 import ./seed_routes
 import ./state { database }
 
+// An account is deleted only by a request whose password was checked, with no grace for a new
+// session.
+claim before members.remove_account inside http.run_route {
+  members.confirm_caller(grace: 0s) returned _
+}
+
 fn add_routes(edit router: http.Router<Text>) {
   accounts.add_routes(edit router)
   circle_routes.add_routes(edit router)
