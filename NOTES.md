@@ -23,6 +23,7 @@
 12. A bagged plant takes and gives no pollen except by hand.
 13. The shelf never gives 0 carriers of a trait while a seed in that packet carries it.
 14. A circle keeps the season length that it was founded with, however the server is started.
+15. My account is deleted only by a request that has its password.
 
 ## Other rules
 - The service keeps any number of circles, each entered by invitation.

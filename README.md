@@ -130,7 +130,7 @@ All but the first two rows need the token from `/join` or `/login`. A refusal is
 |-|-|-|
 | `POST /join`, `POST /login` | `name`, `password` | Signs up, or logs in |
 | `GET /varieties`, `GET /healthz` | | Describes the cabbages, or says that the server is up |
-| `POST /logout`, `DELETE /me` | `password`, to delete | Logs out, or deletes your account |
+| `POST /logout`, `DELETE /me` | `password`, to delete | Logs out, or deletes your account. A wrong or missing password gets 403 |
 | `POST /circles`, `GET /circles` | `name`, to found | Founds a circle, or lists yours |
 | `GET /circles/:id` | | Its invitation, members, points and losses, and what will flower where |
 | `POST /circles/:id/members` | `invitation` | Joins, in the first free plot |
@@ -186,6 +186,8 @@ earlier version saved. They take the store's library at its word, and sign-in fo
 - A move takes off a net only when asked to. Held-back seed is offered again only when its keeper
   asks, or leaves.
 - Joining a circle needs its invitation.
+- An account is deleted only in a request that has passed the library's check of the password, with
+  no grace for a new session (src/main.stet). That the check refuses a wrong one is only tested.
 
 **Proved of the shelf** (src/shelf_counts.stet and `shelf_view`):
 - Hand crosses have `heirlooms`, and no other packet does.

@@ -33,10 +33,10 @@ fn log_out(caller: SignedIn<Text>, request: Request) -> Response {
   members.log_out(request, caller, database)
 }
 
-// Ten minutes after logging in, a member has to send their password to do this.
+// A member has to send their password to do this, however new their session is.
 fn leave(caller: SignedIn<Text>, request: Request) -> Response {
   password = account.password_if_sent(request)
-  members.confirm_caller(request, caller, password, database, grace: 600s)
+  members.confirm_caller(request, caller, password, database, grace: 0s)
   database.write(request, caller, (state, tx) => {
     state.delete_account(edit tx)
     http.empty(204)

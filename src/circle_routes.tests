@@ -1,5 +1,5 @@
 import server/scenarios { anonymous, becomes_true, stored_rows }
-import ./players { found_circle, invitation_to, invite, race, sign_up, with_server }
+import ./players { delete_account, found_circle, invitation_to, invite, race, sign_up, with_server }
 
 with scenarios
 
@@ -62,7 +62,7 @@ test "a deleted account leaves its circles, and the last to leave takes the circ
     (ann, bo) = (sign_up("ann"), sign_up("bo"))
     circle = found_circle(ann)
     invite(ann, circle, bo)
-    expect ann.delete("/me").status() == 204
+    expect delete_account(ann).status() == 204
     expect becomes_true(1m, () => bo.get(circle).int_at("members.size") == 1)
     expect bo.delete("{circle}/members/me").status() == 204
     expect stored_rows("circles").is_empty()
@@ -75,7 +75,7 @@ test "a deleted account's invitation doesn't let anyone take over its circle" {
     circle = found_circle(ann)
     old_invitation = invitation_to(circle, ann)
     simulate(only: [], () => {
-      expect ann.delete("/me").status() == 204
+      expect delete_account(ann).status() == 204
       expect eve.post("{circle}/members", old_invitation).status() == 404
     })
   })

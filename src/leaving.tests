@@ -1,5 +1,4 @@
 // However a member leaves, it takes effect for everyone by the time that they're told so.
-import json
 import server/scenarios { Reply, TestClient }
 import ./players
 import ./players { found_circle, invitation_to, invite, let_flower, pass_week, sign_up, sow }
@@ -9,10 +8,9 @@ with scenarios
 type Exit = leave_circle | delete_account
 
 fn leave(member: TestClient, circle: Str, exit: Exit) -> Reply {
-  password = json.object().put("password", "{member.name} password").finish()
   match exit {
     :leave_circle => member.delete("{circle}/members/me")
-    :delete_account => member.call("DELETE", "/me", password)
+    :delete_account => players.delete_account(member)
   }
 }
 

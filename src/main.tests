@@ -2,12 +2,13 @@
 import server/access_test { Customer }
 import server/request_search
 import server/scenarios { day, move_clock, wait }
-import ./players { cross, found_circle, invite, let_flower, pass_week, sign_up, sow, with_server }
+import ./players {
+  cross, delete_account, found_circle, invite, let_flower, pass_week, sign_up, sow, with_server,
+}
 
 with scenarios
 
-// With these, a set-up can pass a season while its sessions are still fresh enough to delete their
-// accounts, and a search meets the ends of many seasons.
+// With these, a search meets the ends of many seasons.
 fn with_short_seasons(scene: fn()) { scenarios.run(main, settings: ["SEASON=2m"], scene) }
 
 // These let a test start the server with some routes of its own.
@@ -27,6 +28,7 @@ fn set_up_customer(name: Str) -> Customer {
   wait(5s)
   expect sow(founder, circle, 2, 4).status() == 200
   expect founder.put("{circle}/packets/5", `{"held_back":true}`).status() == 204
+  expect delete_account(sign_up("{name}4")).status() == 204
   leave = spare.new_request("DELETE", "{circle}/members/me", "")
   Customer { people: [founder, neighbor, spare], leavers: [(spare, leave)] }
 }
@@ -39,6 +41,7 @@ test "each route keeps circles apart" {
 }
 
 test "no sequence of requests breaks a rule" (seed: request_search.Seed) {
+  set_time_limit(120s)
   request_search.run(with_short_seasons, seed, set_up_customer)
 }
 

@@ -17,6 +17,10 @@ pub fn log_in(name: Str) -> TestClient {
     .with_login(anonymous().post("/login", "name={name}&password={name}+password", :form))
 }
 
+pub fn delete_account(member: TestClient) -> Reply {
+  member.call("DELETE", "/me", json.object().put("password", "{member.name} password").finish())
+}
+
 // Returns the new circle's path.
 pub fn found_circle(founder: TestClient) -> Text {
   "/circles/{founder.post("/circles", `{"name":"Horta"}`).text_at("id")}"
