@@ -67,3 +67,40 @@ test "any other value of RESCHEDULE stops the server from starting" {
     expect since.exit_codes() == [2] and since.was_logged("RESCHEDULE: it must be 1")
   })
 }
+
+type Length = Int where 1 <= it <= 10_080
+type Halves = Int where 0 <= it <= 8
+
+// The clock's error and the wait for the repair are in halves of the first circle's season, so that
+// many draws fall on each side of the line.
+test "whatever the clock did, the repair leaves no circle stalled, and moves no other end" (
+  lengths: [Length; 3],
+  halves_ahead: Halves,
+  halves_later: Halves,
+) {
+  with_server(() => {
+    founder = sign_up("ann")
+    circles = lengths.map(minutes => {
+      start(["SEASON={minutes}m"])
+      found_circle(founder)
+    })
+
+    run_ahead(30s * lengths[0] * (2 + halves_ahead))
+    move_clock(30s * lengths[0] * halves_later)
+    wait(5s)
+    ann = log_in("ann")
+    before = circles.map(circle => (due_at(ann, circle), all_but_the_end(ann, circle)))
+    start(["RESCHEDULE=1"])
+
+    for i, (was_due, rest) in before {
+      (length, due, now) = (1m * lengths[i], due_at(ann, circles[i]), Clock.now())
+      expect all_but_the_end(ann, circles[i]) == rest
+      if was_due - now > length * 3 / 2 {
+        expect length / 2 <= due - now < length * 3 / 2
+        expect (was_due - due).ms() % length.ms() == 0
+      } else {
+        expect due == was_due
+      }
+    }
+  })
+}
