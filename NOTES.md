@@ -24,6 +24,7 @@
 13. The shelf never gives 0 carriers of a trait while a seed in that packet carries it.
 14. A circle keeps the season length that it was founded with, however the server is started.
 15. My account is deleted only by a request that has its password.
+16. Only the repair moves a season's end, and it leaves at least half a season to play.
 
 ## Other rules
 - The service keeps any number of circles, each entered by invitation.
@@ -62,5 +63,7 @@
   They're in UTC, so a weekly circle's end moves by an hour with Portugal's summer time.
 - An outage doesn't extend a season. If the open one came due, it ends at the restart, and the missed
   ones aren't played. The next ends at the first usual time that's at least half a season away.
+- The repair is made before the server answers anyone. If it can't be saved, the server doesn't start.
+- An empty `RESCHEDULE` counts as not set, as an empty `SEASON` does.
 - A move belongs to the season that's open when it's saved. A season stays open until the server has
   played it, which can be a moment after it's due.

@@ -37,6 +37,18 @@ Before you run it for others, know its four limits:
 - **One person may take several plots,** with an account for each, since a circle trusts whoever has
   its invitation. Each plot may borrow, so nine of them can use up all the founding seed at once.
 
+### After a wrong clock
+A clock that runs ahead looks like an outage. The open seasons end early, which can't be undone, and
+the next ones are due by the wrong date, perhaps a year away. To bring those back:
+1. **Put the clock right first.** The repair trusts it. If it's behind, sound seasons are moved too,
+   and they end early once it's right.
+2. Start the server once with `RESCHEDULE=1`. Each open season that's due more than one and a half of
+   its circle's seasons away then ends at the circle's first usual time that's at least half a season
+   away. That's saved, nothing else changes, and the log says how many were moved.
+3. Take the setting away again, so that a later start with a wrong clock doesn't use it.
+
+Any other value of `RESCHEDULE` stops the server from starting.
+
 ## A season
 1. **Sow** from any packet on the shelf that isn't held back: a founding packet, your own, or a
    neighbor's, within the limits on borrowing below. A plot has room for 24 plants, which come up
@@ -166,11 +178,13 @@ All but the first two rows need the token from `/join` or `/login`. A refusal is
 - However many moves a season has, no plot borrows more than 48 seeds, and the other plots take at
   most half of a packet that was harvested as it began (src/borrowing.stet). Both limits are about
   plots, and not about people.
-- Within a season, only its members change a circle, and none changes another's plants, crosses,
-  net or held-back seed. Nobody takes a plot that's in use or removes another member, so only its
-  last member can delete a circle.
+- Within a season, only its members and the repair change a circle, and no member changes another's
+  plants, crosses, net or held-back seed. Nobody takes a plot that's in use or removes another
+  member, so only its last member can delete a circle.
 - A circle's saved season length never changes.
-- A season's end is never moved. A report is written only as its season ends, and never changes.
+- An open season's end is moved only by a repair, which no member's change can be. It takes an end
+  that's over one and a half seasons away, leaves a half to one and a half, and changes nothing else.
+- A report is written only as its season ends, and never changes.
 
 These proofs compare a circle before and after each change, so they don't vouch for data that an
 earlier version saved. They take the store's library at its word, and sign-in for who is calling.
@@ -209,7 +223,7 @@ it lists. The routes around them are tested, by comparing their replies in two w
 only in these secrets. Neither the proof nor the test covers how long a reply takes.
 
 **Checked on every change, before it's saved:** a season ends only once it's due, and the next one's
-end is still to come. The last three points of the first list are checked then too.
+end is still to come. The last four points of the first list are checked then too.
 
 **Only tested:**
 - **The game:** the odds of each father and each gene, the founding seed, that nets come off, the
@@ -218,6 +232,8 @@ end is still to come. The last three points of the first list are checked then t
   and that strangers can't see a circle.
 - **Crashes and races:** that a crash or a retry doesn't lose or repeat a sowing or a season, and
   that members who race each other or the end of a season get what their replies say.
+- **The repair:** that it's made just with `RESCHEDULE=1`, finds every stalled season, and keeps to
+  the circle's usual times.
 - **Leaving, or deleting an account:** that it frees the plot and its seed and ends the invitation,
   all at once.
 - **Borrowing:** which refusal a sowing gets, and the `may_borrow` and `to_lend` that members see.

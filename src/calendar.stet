@@ -10,3 +10,11 @@ pub fn Calendar.next_end(self, due: Moment, now: Moment) -> Moment {
   lateness = now - due + @season_length / 2
   due + @season_length * max(lateness.ms().ceil_div(@season_length.ms()), 1)
 }
+
+// Returns a nearer end for a season that's `due` more than one and a half seasons from now, as only
+// a wrong clock can leave it. That's the first usual time that's at least half a season away.
+pub fn Calendar.repaired_end(self, due: Moment, now: Moment) -> Moment? {
+  if due - now <= @season_length * 3 / 2 { return none }
+  spare_seasons = (due - now - @season_length / 2) / @season_length
+  due - @season_length * spare_seasons
+}

@@ -12,3 +12,9 @@ test "however late a season ends, the next is on the beat and has time to be pla
   expect 84h <= next - now < 252h
   expect (next - due).ms() % 168h.ms() == 0
 }
+
+expect Calendar {}.repaired_end(due, due + 1h) is none
+expect Calendar {}.repaired_end(due, due - 252h) is none
+expect Calendar {}.repaired_end(due, due - 252h - 1ms) == due - 168h
+expect Calendar {}.repaired_end(due, due - 420h) == due - 336h
+expect Calendar {}.repaired_end(due, due - 420h + 1ms) == due - 168h

@@ -45,3 +45,8 @@ pub fn Circle.first_free_plot(self) -> PlotNumber? {
 
   none
 }
+
+// It's none if the open season needs no repair, or the game is over.
+pub fn Circle.repaired_end(self, now: Moment) -> Moment? {
+  @calendar.repaired_end(try @season_ends_at, now)
+}

@@ -1,5 +1,5 @@
 // What a wrong clock does to a circle, and the repair that RESCHEDULE=1 makes.
-import server/scenarios { TestClient, checkpoint, day, kill, move_clock, start, wait }
+import server/scenarios { TestClient, checkpoint, day, kill, move_clock, power_loss, start, wait }
 import ./players { due_at, found_circle, log_in, sign_up, sow, with_server }
 
 with scenarios
@@ -55,6 +55,21 @@ test "the repair leaves a season that an outage made ten days long" {
     expect "{due_at(ann, circle)}".starts_with("2027-03-22T09:00")
     start(["RESCHEDULE=1"])
     expect "{due_at(ann, circle)}".starts_with("2027-03-22T09:00")
+  })
+}
+
+test "whatever fails during the repair, it's done and saved by the time that the server answers" {
+  with_server(() => {
+    founder = sign_up("ann")
+    circles = [found_circle(founder), found_circle(founder)]
+    run_ahead(day * 21)
+    kill()
+    simulate(() => start(["RESCHEDULE=1"]))
+    power_loss()
+    start(["RESCHEDULE="])
+    for circle in circles {
+      expect "{due_at(founder, circle)}".starts_with("2027-03-08T09:00")
+    }
   })
 }
 

@@ -171,6 +171,22 @@ pub fn State.tend(
 
 pub fn State.season_ends(self) -> store.Times<Text> { @circles.times(it => it.season_ends) }
 
+// The circles whose open seasons a wrong clock has left too far away.
+pub fn State.stalled_circles(self, now: Moment) -> List<Text> {
+  var ids = List<Text>()
+  for row in @circles.all() {
+    if row.value().repaired_end(now) is not none { ids.push(row.key()) }
+  }
+
+  ids
+}
+
+pub fn State.repair_season(edit self, tx: Tx, id: Str) {
+  var circle = @circles.get(id) else panic("a circle that's stalled is there")
+  circle.season_ends_at = circle.repaired_end(tx.now) else return
+  @circles.put(id, circle)
+}
+
 pub fn State.end_season(edit self, tx: Tx, id: Str) {
   var circle = @circles.get(id) else panic("a circle that's due is there"), rng = new_rng()
   due = circle.season_ends_at else panic("a circle that's due has a time")
@@ -221,6 +237,7 @@ pub State is saved_state.Stored {
       was?.plot_of(tx.user_id) is not none
         or now?.plot_of(tx.user_id) is not none
         or is_new_season(was, now)
+        or is_repair(was, now, tx)
     })
 
     kept_by_member = tx.keeps_rule("within a season, only its members change a circle", by_member)
@@ -267,12 +284,13 @@ pub State is saved_state.Stored {
 
     // Otherwise a move could bring the end forward, and the rule above would call that on time.
     end_stands = circles.all_changes(before.circles, (_, was, now) => match (was, now) {
-      (some(earlier), some(later)) =>
-        is_new_season(was, now) or later.season_ends_at == earlier.season_ends_at
+      (some(earlier), some(later)) => is_new_season(was, now)
+        or later.season_ends_at == earlier.season_ends_at
+        or is_repair(was, now, tx)
       else => true
     })
 
-    kept_end_stands = tx.keeps_rule("a season's end never moves", end_stands)
+    kept_end_stands = tx.keeps_rule("only the repair moves a season's end", end_stands)
     proved require kept_end_stands
 
     pace_stands = circles.all_changes(before.circles, (_, was, now) => match (was, now) {
@@ -327,6 +345,17 @@ spec fn is_fairly_played(before: State, after: State, id: Text) -> Bool {
 
 fn is_new_season(was: Circle?, now: Circle?) -> Bool {
   was is some(earlier) and now is some(later) and earlier.garden.season != later.garden.season
+}
+
+// A repair is made for no member, and changes nothing but the end of a season that was over one and
+// a half seasons away. It brings that within the same distance, and leaves half a season to play.
+fn is_repair(was: Circle?, now: Circle?, tx: Tx) -> Bool {
+  (some(earlier), some(later)) = (was, now) else return false
+  (some(far), some(near)) = (earlier.season_ends_at, later.season_ends_at) else return false
+  length = earlier.calendar.season_length
+  tx.user_id == ""
+    and length / 2 <= near - tx.now <= length * 3 / 2 < far - tx.now
+    and later == Circle { ..earlier, season_ends_at: near }
 }
 
 fn other_members(circle: Circle?, user_id: Str) -> List<Member> {

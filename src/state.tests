@@ -70,10 +70,38 @@ test "a season ends once it's due, with a report" {
   expect broken_rule("ann", circle => { _ = circle.garden.close_season(edit rng) }) == rule
 }
 
-test "a season's end never moves" {
-  rule = "a season's end never moves"
+test "only the repair moves a season's end" {
+  rule = "only the repair moves a season's end"
   expect broken_rule("ann", circle => circle.season_ends_at = each(due - 1h, due + 1h)) == rule
   expect broken_rule("ann", circle => circle.season_ends_at = none) == rule
+}
+
+test "the repair moves only a far end, leaves half a season, and changes nothing else" {
+  early = due - 1000h
+  expect rule_broken_at(early, "", (state, tx) => state.repair_season(tx, "c")) is none
+  expect rule_broken_at(early, "ann", (state, tx) => state.repair_season(tx, "c"))
+    == "only the repair moves a season's end"
+
+  rule = "within a season, only its members change a circle"
+  expect rule_broken_at(early, "", (state, tx) => {
+    state.repair_season(tx, "c")
+    _ = state.circles.update("c", circle => circle.points += 1)
+  }) == rule
+
+  // Each is how far away the end was, how far away it's put, and whether that's allowed.
+  (was_away, away, is_allowed) = each(
+    (1000h, 84h, true),
+    (1000h, 84h - 1ms, false),
+    (1000h, 253h, false),
+    (252h + 1ms, 100h, true),
+    (252h, 100h, false),
+  )
+
+  broken = rule_broken_at(due - was_away, "", (state, tx) => {
+    _ = state.circles.update("c", circle => circle.season_ends_at = tx.now + away)
+  })
+
+  expect if is_allowed { broken is none } else { broken == rule }
 }
 
 test "a circle keeps its season length" {
