@@ -65,5 +65,8 @@
   ones aren't played. The next ends at the first usual time that's at least half a season away.
 - The repair is made before the server answers anyone. If it can't be saved, the server doesn't start.
 - An empty `RESCHEDULE` counts as not set, as an empty `SEASON` does.
+- For `/healthz`, a move is any change to a circle, including founding, joining, leaving and deleting
+  an account. Signing up, in or out isn't one. A move whose saving is in doubt counts as refused.
+- A restart forgets the moves that couldn't be saved before it.
 - A move belongs to the season that's open when it's saved. A season stays open until the server has
   played it, which can be a moment after it's due.

@@ -37,6 +37,12 @@ Before you run it for others, know its four limits:
 - **One person may take several plots,** with an account for each, since a circle trusts whoever has
   its invitation. Each plot may borrow, so nine of them can use up all the founding seed at once.
 
+### Watching it
+`GET /healthz` says `ok`, or gives 503 for a minute after a move is refused because the server
+couldn't save it, and while any season is over a minute overdue. Look at the log, the disk and the
+memory then. It says `ok` again by itself. A refusal by the game's rules, or by one account's own
+limits, doesn't count.
+
 ### After a wrong clock
 A clock that runs ahead looks like an outage. The open seasons end early, which can't be undone, and
 the next ones are due by the wrong date, perhaps a year away. To bring those back:
@@ -141,7 +147,7 @@ All but the first two rows need the token from `/join` or `/login`. A refusal is
 | Route | Body | What it does |
 |-|-|-|
 | `POST /join`, `POST /login` | `name`, `password` | Signs up, or logs in |
-| `GET /varieties`, `GET /healthz` | | Describes the cabbages, or says that the server is up |
+| `GET /varieties`, `GET /healthz` | | Describes the cabbages, or says whether the server is well |
 | `POST /logout`, `DELETE /me` | `password`, to delete | Logs out, or deletes your account. A wrong or missing password gets 403 |
 | `POST /circles`, `GET /circles` | `name`, to found | Founds a circle, or lists yours |
 | `GET /circles/:id` | | Its invitation, members, points and losses, and what will flower where |
@@ -234,6 +240,8 @@ end is still to come. The last four points of the first list are checked then to
   that members who race each other or the end of a season get what their replies say.
 - **The repair:** that it's made just with `RESCHEDULE=1`, finds every stalled season, and keeps to
   the circle's usual times.
+- **Health:** when `/healthz` gives 503, and that one account's limit on stored replies doesn't count
+  (slow/full_memory.stet).
 - **Leaving, or deleting an account:** that it frees the plot and its seed and ends the invitation,
   all at once.
 - **Borrowing:** which refusal a sowing gets, and the `may_borrow` and `to_lend` that members see.

@@ -10,3 +10,5 @@ limits src/main.stet
   // The library's way of deleting an account leaves its circles for later.
   nobody may use members.delete_account
   only src/state may use members.remove_account
+  // A move that went round it could fail to be saved while /healthz said ok.
+  only src/health may use saved_state.Database.write

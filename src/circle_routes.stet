@@ -6,6 +6,7 @@ import server/verbs { Verbs }
 import ./calendar { Calendar }
 import ./circle { Circle, CircleName }
 import ./genes { Trait }
+import ./health
 import ./plants { Bloom, PlotNumber }
 import ./state { database }
 import ./varieties { Variety }
@@ -73,7 +74,7 @@ pub fn circle_view(id: Str, circle: Circle) -> CircleView {
 data NewCircle is Json { name: CircleName }
 
 fn found(caller: SignedIn<Text>, request: Request, new: NewCircle) -> Response {
-  database.write(request, caller, (state, tx) => {
+  health.save_move(request, caller, (state, tx) => {
     (id, circle) = state.found_circle(edit tx, new.name, settings.Given<Calendar>.get())
     tx.mark_response_secret()  // It has the invitation.
     Created(circle_view(id, circle)).respond()
@@ -97,7 +98,7 @@ fn show(caller: SignedIn<Text>, request: Request, id: Str) -> CircleView {
 data Joining is Json { invitation: Text }
 
 fn join(caller: SignedIn<Text>, request: Request, id: Str, joining: Joining) -> Response {
-  database.write(request, caller, (state, tx) => {
+  health.save_move(request, caller, (state, tx) => {
     circle = state.join_circle(tx, id, joining.invitation)
     tx.mark_response_secret()  // It has the invitation.
     Created(circle_view(id, circle)).respond()
@@ -105,7 +106,7 @@ fn join(caller: SignedIn<Text>, request: Request, id: Str, joining: Joining) -> 
 }
 
 fn leave(caller: SignedIn<Text>, request: Request, id: Str) -> Response {
-  database.write(request, caller, (state, tx) => {
+  health.save_move(request, caller, (state, tx) => {
     state.leave_circle(tx, id)
     http.empty(204)
   })

@@ -137,3 +137,13 @@ test "no refusal that's the caller's own doing makes health bad" {
     expect health() == 200
   })
 }
+
+test "a member can't make health bad by sending a move slowly" {
+  with_server(() => {
+    ann = sign_up("ann")
+    circle = found_circle(ann)
+    slow = ann.with_timeout(5m).with_slow_body(each(29s, 31s, 2m))
+    expect sow(slow, circle, 1, 4).status() == 200
+    expect health() == 200
+  })
+}

@@ -12,6 +12,7 @@ import ./accounts
 import ./borrowing  // so that it's proved
 import ./calendar { Calendar }
 import ./circle_routes
+import ./health
 import ./plot_routes
 import ./season_routes
 import ./secrecy  // so that it's proved
@@ -33,7 +34,7 @@ fn add_routes(edit router: http.Router<Text>) {
   plot_routes.add_routes(edit router)
   season_routes.add_routes(edit router)
   seed_routes.add_routes(edit router)
-  router.health("/healthz", () => true)
+  router.health("/healthz", health.is_ok)
 }
 
 fn sign_in(request: http.SignInRequest) -> auth.SignIn<Text> {

@@ -4,6 +4,7 @@ import server/http { Request, Response, SignedIn }
 import server/verbs { Verbs }
 import ./genes { Trait }
 import ./hand_crosses { HandCross, HandCrosses }
+import ./health
 import ./plants { Bloom, Plant, PlantCount, plot_room }
 import ./state { Seat, database }
 import ./varieties { Variety }
@@ -68,7 +69,7 @@ fn show(caller: SignedIn<Text>, request: Request, id: Str) -> PlotView {
 data Sowing is Json { packet: Int, count: PlantCount }
 
 fn sow_seed(caller: SignedIn<Text>, request: Request, id: Str, sowing: Sowing) -> Response {
-  database.write(request, caller, (state, tx) => {
+  health.save_move(request, caller, (state, tx) => {
     seat = state.tend(tx, id, (garden, plot) => garden.sow(plot, sowing.packet, sowing.count))
     http.json_of(200, plot_view(seat))
   })
@@ -79,7 +80,7 @@ type PlantNumbers = List<Int> where it.size <= plot_room
 data Pulling is Json { plants: PlantNumbers }
 
 fn pull_plants(caller: SignedIn<Text>, request: Request, id: Str, pulling: Pulling) -> Response {
-  database.write(request, caller, (state, tx) => {
+  health.save_move(request, caller, (state, tx) => {
     seat = state.tend(tx, id, (garden, plot) => garden.pull(plot, pulling.plants))
     http.json_of(200, plot_view(seat))
   })
@@ -93,7 +94,7 @@ fn choose_flowering(
   id: Str,
   choice: Flowering,
 ) -> Response {
-  database.write(request, caller, (state, tx) => {
+  health.save_move(request, caller, (state, tx) => {
     seat =
       state.tend(tx, id, (garden, plot) => garden.choose_flowering(plot, choice.plants, choice.net))
     http.json_of(200, plot_view(seat))
@@ -103,7 +104,7 @@ fn choose_flowering(
 data Crossing is Json { crosses: HandCrosses }
 
 fn choose_crosses(caller: SignedIn<Text>, request: Request, id: Str, choice: Crossing) -> Response {
-  database.write(request, caller, (state, tx) => {
+  health.save_move(request, caller, (state, tx) => {
     seat = state.tend(tx, id, (garden, plot) => garden.choose_crosses(plot, choice.crosses))
     http.json_of(200, plot_view(seat))
   })

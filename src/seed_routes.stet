@@ -4,6 +4,7 @@ import server/http { Anyone, Request, Response, SignedIn }
 import server/verbs { Verbs }
 import ./circle { Circle }
 import ./genes { Trait }
+import ./health
 import ./score { Carriers }
 import ./seeds { Packet, Parents }
 import ./state { database }
@@ -107,7 +108,7 @@ fn hold_back(
   packet: Int,
   holding: Holding,
 ) -> Response {
-  database.write(request, caller, (state, tx) => {
+  health.save_move(request, caller, (state, tx) => {
     _ = state.tend(tx, id, (garden, plot) => garden.hold_back(plot, packet, holding.held_back))
     http.empty(204)
   })

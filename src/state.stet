@@ -171,6 +171,10 @@ pub fn State.tend(
 
 pub fn State.season_ends(self) -> store.Times<Text> { @circles.times(it => it.season_ends) }
 
+pub fn State.has_season_due_before(self, time: Moment) -> Bool {
+  @circles.all_by(it => it.season_ends.index).before(time).limit(1).count() > 0
+}
+
 // The circles whose open seasons a wrong clock has left too far away.
 pub fn State.stalled_circles(self, now: Moment) -> List<Text> {
   var ids = List<Text>()
