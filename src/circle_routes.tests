@@ -1,4 +1,5 @@
-import server/scenarios { anonymous, becomes_true, stored_rows }
+import json
+import server/scenarios { TestClient, anonymous, becomes_true, stored_rows }
 import ./players { delete_account, found_circle, invitation_to, invite, race, sign_up, with_server }
 
 with scenarios
@@ -11,6 +12,26 @@ test "a circle's founder gets its first plot" {
     expect founded.json_at("members") == `[{"name":"ann","plot":1}]`
     expect ann.post("/circles", `{"name":" "}`).status() == 400
     expect anonymous().post("/circles", `{"name":"Horta"}`).status() == 401
+  })
+}
+
+fn found_named(founder: TestClient, name: Str) -> scenarios.Reply {
+  founder.post("/circles", json.object().put("name", name).finish())
+}
+
+test "a name that could garble a terminal founds nothing" {
+  with_server(() => {
+    ann = sign_up("ann")
+    for code in ["0000", "0009", "000A", "001B", "007F", "009B", "2028", "202E", "2066"] {
+      refused = ann.post("/circles", `{"name":"a\u` + code + `b"}`)
+      expect refused.status() == 400 and refused.text_at("error") == "bad_request"
+    }
+
+    expect stored_rows("circles").is_empty()
+    for name in ["Horta do Côa 🥬", "\u{1F469}\u{200D}\u{1F33E}"] {
+      founded = found_named(ann, name)
+      expect founded.status() == 201 and founded.text_at("name") == name
+    }
   })
 }
 
