@@ -8,6 +8,15 @@ pub type CircleName = Text
   where 1 <= it.char_count() <= 80 and not it.is_blank(),
     "must have 1 to 80 characters, and not be blank"
 
+// This is a type apart, since a circle that's already saved may have any name of the one above.
+pub type NewCircleName = CircleName
+  where not it.chars.any(can_garble), "must have no control characters"
+
+// The controls, the line and paragraph separators, and the codes that reorder a run of text.
+fn can_garble(char: Char) -> Bool {
+  Int(char) is 0x00..=0x1F | 0x7F..=0x9F | 0x2028..=0x202E | 0x2066..=0x2069
+}
+
 pub data Member { id: Text, name: Text, plot: PlotNumber }
 
 pub data Circle {

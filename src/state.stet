@@ -8,7 +8,7 @@ import server/members
 import server/saved_state { Tx }
 import server/store
 import ./calendar { Calendar }
-import ./circle { Circle, CircleName, Member, Report }
+import ./circle { Circle, Member, NewCircleName, Report }
 import ./garden { Garden, Refusal }
 import ./plants { PlotNumber }
 import ./fair_play
@@ -102,7 +102,7 @@ fn name_of_caller(tx: Tx) -> Text { error.found(tx.members.get(tx.user_id)).name
 pub fn State.found_circle(
   edit self,
   edit tx: Tx,
-  name: CircleName,
+  name: NewCircleName,
   calendar: Calendar,
 ) -> (Text, Circle) {
   @check_quota(tx.user_id)
