@@ -162,6 +162,10 @@ All but the first two rows need the token from `/join` or `/login`. A refusal is
 | `PUT /circles/:id/plot/crosses` | `crosses`, each a `mother` and a `father` | Replaces your hand crosses for this season |
 | `GET /circles/:id/seasons` | | Past reports, from the latest. `?limit=` is 1 to 100, though large reports end a page sooner, and `?from=` takes a page's `next` |
 
+A new circle's name has 1 to 80 characters, and none in U+0000 to U+001F, U+007F to U+009F, U+2028 to
+U+202E or U+2066 to U+2069, which could garble a terminal. Others get 400 `bad_request`. A circle that
+was saved with such a name keeps it.
+
 ## What's proved, and what isn't
 **Proved of the saved circle, after every route and job** (src/fair_play.stet and `State.rules`):
 - After its founding, a circle gets seed only at the end of a season. Each new seed has two
@@ -235,7 +239,7 @@ end is still to come. The last four points of the first list are checked then to
 - **The game:** the odds of each father and each gene, the founding seed, that nets come off, the
   scores and the other counts in a report, the calendar, and when the game ends.
 - **The routes:** that each passes on what the member sent, saves the result and shows what's saved,
-  and that strangers can't see a circle.
+  which names a new circle may have, and that strangers can't see a circle.
 - **Crashes and races:** that a crash or a retry doesn't lose or repeat a sowing or a season, and
   that members who race each other or the end of a season get what their replies say.
 - **The repair:** that it's made just with `RESCHEDULE=1`, finds every stalled season, and keeps to

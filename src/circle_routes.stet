@@ -4,7 +4,7 @@ import settings
 import server/http { Created, Reply, Request, Response, SignedIn }
 import server/verbs { Verbs }
 import ./calendar { Calendar }
-import ./circle { Circle, CircleName }
+import ./circle { Circle, NewCircleName }
 import ./genes { Trait }
 import ./health
 import ./plants { Bloom, PlotNumber }
@@ -71,7 +71,7 @@ pub fn circle_view(id: Str, circle: Circle) -> CircleView {
   }
 }
 
-data NewCircle is Json { name: CircleName }
+data NewCircle is Json { name: NewCircleName }
 
 fn found(caller: SignedIn<Text>, request: Request, new: NewCircle) -> Response {
   health.save_move(request, caller, (state, tx) => {
