@@ -1,10 +1,7 @@
 # Notes
 
 ## Open questions
-- Should a sown seed leave the shelf's counts at once, even for a trait that it hides? The ticket
-  for those counts says that sown seed drops out, but a member could then sow one seed at a time and
-  read each plant's hidden genes off the shelf. That breaks rule 7, so those traits wait for the
-  season's end.
+There are none.
 
 ## Rules that must always hold
 1. Every gene in a seed comes from one of its two parents. Only the founding seed has none.
@@ -48,7 +45,8 @@
 - What was harvested before there were hand crosses has null for `parents` and `heirlooms`.
 - As a season begins, the shelf's `heirlooms` count just the seeds that each hand cross has left.
   Within it, a sown seed leaves the counts of the traits that its plant shows, and no count is above
-  the packet's `seeds`. Pulling the plant up changes no count.
+  the packet's `seeds`. A trait that it hides leaves them only at the season's end, for rule 7.
+  Pulling the plant up changes no count.
 - A member who compares the shelf's counts across a season's end may work out what a sown plant
   hides, or what an expired seed carried. Rule 7 allows that.
 - In a circle that was saved before the shelf had counts, the same holds from the upgrade on. But if

@@ -29,11 +29,12 @@ sleep 62
 api $circle/seasons
 ```
 
-Before you run it for others, know its four limits:
+Before you run it for others, know its five limits:
 - **Nobody can remove a member.** One who does harm stays until they choose to leave.
 - **Nobody can reset a password.** A member who's locked out keeps their plot and held-back seed.
 - **Moves have no rate limit.** One account can have 100,000 replies stored for its idempotency keys
-  in a day, which takes about 500 MB of disk.
+  in a day, which can take about 1 GB of disk for a while.
+- **Members' names can look alike,** as `João` does with a Cyrillic о. Their plots tell them apart.
 - **One person may take several plots,** with an account for each, since a circle trusts whoever has
   its invitation. Each plot may borrow, so nine of them can use up all the founding seed at once.
 
