@@ -192,9 +192,9 @@ was saved with such a name keeps it.
 - Within a season, only its members and the repair change a circle, and no member changes another's
   plants, crosses, net or held-back seed. Nobody takes a plot that's in use or removes another
   member, so only its last member can delete a circle.
-- A circle's saved season length never changes.
-- An open season's end is moved only by a repair, which no member's change can be. It takes an end
-  that's over one and a half seasons away, leaves a half to one and a half, and changes nothing else.
+- A circle's saved season length never changes. That its seasons follow it is only tested.
+- No member can move an open season's end. Only a repair does, to one that's over one and a half
+  seasons away. It leaves from a half to one and a half seasons to play, and changes nothing else.
 - A report is written only as its season ends, and never changes.
 
 These proofs compare a circle before and after each change, so they don't vouch for data that an
