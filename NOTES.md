@@ -24,47 +24,45 @@ There are none.
 16. Only the repair moves a season's end, and it leaves at least half a season to play.
 
 ## Other rules
-- The service keeps any number of circles, each entered by invitation.
+### Members
 - A member can be in 10 circles at most.
-- One person may take several plots, with an account for each. A circle trusts whoever has its
-  invitation.
-- A circle's invitation is replaced whenever a member leaves.
-- A plot that's given up keeps its plants, its choices, its hand crosses and its packets, which are
-  no longer held back. The next member to take the plot gets them.
-- When its last member leaves, a circle is deleted with all that it had.
+- A member who leaves gives up their plot, and the circle gets a new invitation. The plot keeps its
+  plants, choices, hand crosses and packets for its next member, but no packet stays held back. When
+  the last member leaves, the circle is deleted with all that it had.
+
+### The garden
 - Borrowed seed isn't paid back.
-- A sowing gets any other refusal before `borrow_limit`, and that before `keepers_share`. A refused
-  sowing counts for nothing.
-- In a circle that was saved before there were limits on borrowing, nothing counts as borrowed yet
-  in the season that's open, and a fresh packet's half is of the seeds that it holds at the upgrade.
-- A list of hand crosses gets the first of these that any cross in it earns: `bad_request`,
-  `no_such_plant`, `not_flowering`, `no_overlap`. A refused list changes nothing.
+- A sowing gets any other refusal before `borrow_limit`, and that before `keepers_share`. A list of
+  hand crosses gets the first of these that any cross in it earns: `bad_request`, `no_such_plant`,
+  `not_flowering`, `no_overlap`. A refused move changes nothing, and counts toward no limit.
 - A cross that's dropped doesn't come back by itself, and its mother is an ordinary plant again.
 - Hand crosses' packets are numbered after all of the season's ordinary ones, by plot and then by
   mother.
-- What was harvested before there were hand crosses has null for `parents` and `heirlooms`.
-- As a season begins, the shelf's `heirlooms` count just the seeds that each hand cross has left.
-  Within it, a sown seed leaves the counts of the traits that its plant shows, and no count is above
-  the packet's `seeds`. A trait that it hides leaves them only at the season's end, for rule 7.
-  Pulling the plant up changes no count.
-- A member who compares the shelf's counts across a season's end may work out what a sown plant
-  hides, or what an expired seed carried. Rule 7 allows that.
-- In a circle that was saved before the shelf had counts, the same holds from the upgrade on. But if
-  a plant was pulled up earlier in the season that's open, the hand crosses of its variety start
-  from their reports' counts of all six seeds, until that season ends.
 - A net covers only its own plot, so pollen drifts over it.
-- A plant that stands for a second season counts as a carrier of its traits.
 - A trait is lost from the circle, and not from a variety. One that survives only in another variety
   isn't declared lost, but its own variety scores less.
-- The shelf may show how many of a packet's seeds expired, to a member who compares its counts.
+- The shelf's counts give no secret away within a season. But a member who compares them across a
+  season's end may work out what a sown plant hides, how many of a packet's seeds expired, and what
+  those carried. Rule 7 allows that.
+
+### Time
 - A circle's first season starts when it's founded, and its usual times are whole seasons from then.
   They're in UTC, so a weekly circle's end moves by an hour with Portugal's summer time.
-- An outage doesn't extend a season. If the open one came due, it ends at the restart, and the missed
-  ones aren't played. The next ends at the first usual time that's at least half a season away.
-- The repair is made before the server answers anyone. If it can't be saved, the server doesn't start.
-- An empty `RESCHEDULE` counts as not set, as an empty `SEASON` does.
-- For `/healthz`, a move is any change to a circle, including founding, joining, leaving and deleting
-  an account. Signing up, in or out isn't one. A move whose saving is in doubt counts as refused.
-- A restart forgets the moves that couldn't be saved before it.
 - A move belongs to the season that's open when it's saved. A season stays open until the server has
   played it, which can be a moment after it's due.
+- An outage doesn't extend a season. If the open one came due, it ends at the restart, and the missed
+  ones aren't played. The next ends at the first usual time that's at least half a season away.
+
+### The server
+- An empty `SEASON` or `RESCHEDULE` counts as not set.
+- The repair is made before the server answers anyone. If it can't be saved, the server doesn't start.
+- For `/healthz`, a move is any change to a circle, including founding, joining, leaving and deleting
+  an account. Signing up, in or out isn't one. A move whose saving is in doubt counts as refused, and
+  a restart forgets the ones that were refused before it.
+
+### Circles that an earlier version saved
+- If there were no limits on borrowing, nothing counts as borrowed yet in the season that's open, and
+  a fresh packet's half is of the seeds that it holds at the upgrade.
+- If the shelf had no counts, it has the usual ones from the upgrade on. But where a plant was pulled
+  up earlier in the season that's open, the hand crosses of its variety start from their reports'
+  counts of all six seeds, until that season ends.
