@@ -1,7 +1,8 @@
 // The limits on sowing seed that isn't the plot's own.
 import server/scenarios { Reply, TestClient, kill, start }
 import ./players {
-  found_circle, invite, let_flower, pass_week, pull_all, race, sign_up, sow, with_server,
+  found_circle, hold_back, invite, let_flower, offer, pass_week, pull, pull_all, race, sign_up, sow,
+  with_server,
 }
 
 with scenarios
@@ -67,7 +68,7 @@ test "a full plot is refused before a spent allowance, and neither refusal count
     _ = sow_and_pull(bo, circle, 1, 24)
     expect sow(bo, circle, 1, 20).int_at("may_borrow") == 4
     expect is_refused(sow(bo, circle, 1, 5), "no_room")
-    expect bo.post("{circle}/plot/pull", `{"plants":[25]}`).status() == 200
+    expect pull(bo, circle, [25]).status() == 200
     expect is_refused(sow(bo, circle, 1, 5), "borrow_limit")
     expect sow(bo, circle, 1, 4).int_at("may_borrow") == 0
   })
@@ -156,9 +157,9 @@ test "the half is of the harvest, whatever its keeper holds back or sows" {
     _ = sow(bo, circle, 5, 1)
     expect on_shelf(bo, circle, 5) == (8, 3)
 
-    _ = ann.put("{circle}/packets/5", `{"held_back":true}`)
+    _ = hold_back(ann, circle, 5)
     for member in [ann, bo] { expect on_shelf(member, circle, 5) == (8, 0) }
-    _ = ann.put("{circle}/packets/5", `{"held_back":false}`)
+    _ = offer(ann, circle, 5)
     expect on_shelf(bo, circle, 5) == (8, 3)
 
     _ = sow(ann, circle, 5, 4)

@@ -1,8 +1,8 @@
 // Crossing chosen plants by hand.
 import server/scenarios { Reply, TestClient }
 import ./players {
-  cross, find_plant, found_circle, invite, let_flower, pass_week, pull_all, race, sign_up, sow,
-  with_server,
+  cross, find_plant, found_circle, hold_back, invite, let_flower, offer, pass_week, pull, pull_all,
+  race, sign_up, sow, with_server,
 }
 
 with scenarios
@@ -84,7 +84,7 @@ test "a cross is dropped with either parent, and doesn't come back" {
     _ = let_flower(ann, circle, six, net: false)
     _ = cross(ann, circle, [(1, 2), (3, 2), (5, 6)])
     expect crosses_in(let_flower(ann, circle, six, net: true)) == [(1, 2), (3, 2), (5, 6)]
-    expect crosses_in(ann.post("{circle}/plot/pull", `{"plants":[2]}`)) == [(5, 6)]
+    expect crosses_in(pull(ann, circle, [2])) == [(5, 6)]
     expect crosses_in(let_flower(ann, circle, [1, 3, 4, 5], net: false)).is_empty()
     expect crosses_in(let_flower(ann, circle, [1, 3, 4, 5, 6], net: false)).is_empty()
 
@@ -103,10 +103,10 @@ test "a mother who is left out or pulled up takes only her own cross with her" {
     _ = cross(ann, circle, [(1, 4), (2, 4), (3, 4)])
     expect crosses_in(let_flower(ann, circle, [2, 3, 4], net: false)) == [(2, 4), (3, 4)]
     expect crosses_in(let_flower(ann, circle, [1, 2, 3, 4], net: false)) == [(2, 4), (3, 4)]
-    expect crosses_in(ann.post("{circle}/plot/pull", `{"plants":[3]}`)) == [(2, 4)]
+    expect crosses_in(pull(ann, circle, [3])) == [(2, 4)]
 
     // Moves that are refused drop nothing.
-    expect ann.post("{circle}/plot/pull", `{"plants":[4,3]}`).status() == 404
+    expect pull(ann, circle, [4, 3]).status() == 404
     expect let_flower(ann, circle, [1, 3], net: false).status() == 404
     expect crosses_in(ann.get("{circle}/plot")) == [(2, 4)]
   })
@@ -120,7 +120,7 @@ test "a cross that races the pulling up of its father is refused or dropped" (de
     _ = let_flower(bo, circle, [3, 4], net: false)
     replies = race(delays, i => match i {
       0 => cross(ann, circle, [(1, 2)])
-      1 => ann.post("{circle}/plot/pull", `{"plants":[2]}`)
+      1 => pull(ann, circle, [2])
       else => cross(bo, circle, [(3, 4)])
     })
 
@@ -285,9 +285,9 @@ test "a cross ends with its season, and its packet is lent like any other harves
     expect_parents(shelf, "packets.4.parents", plot, mother: 1, father: 2)
     expect shelf.int_at("packets.4.to_lend") == 3
 
-    _ = ann.put("{circle}/packets/5", `{"held_back":true}`)
+    _ = hold_back(ann, circle, 5)
     expect sow(bo, circle, 5, 1).text_at("error") == "held_back"
-    _ = ann.put("{circle}/packets/5", `{"held_back":false}`)
+    _ = offer(ann, circle, 5)
     expect sow(bo, circle, 5, 4).text_at("error") == "keepers_share"
     expect sow(bo, circle, 5, 3).int_at("may_borrow") == 45
     expect sow(ann, circle, 5, 3).status() == 200

@@ -1,7 +1,9 @@
 // However a member leaves, it takes effect for everyone by the time that they're told so.
 import server/scenarios { Reply, TestClient }
 import ./players
-import ./players { found_circle, invitation_to, invite, let_flower, pass_week, sign_up, sow }
+import ./players {
+  found_circle, hold_back, invitation_to, invite, let_flower, pass_week, sign_up, sow,
+}
 
 with scenarios
 
@@ -25,7 +27,7 @@ fn set_scene() -> Scene {
   _ = sow(ann, circle, 1, 4)
   _ = let_flower(ann, circle, [1, 2, 3, 4], net: false)
   pass_week()
-  expect ann.put("{circle}/packets/5", `{"held_back":true}`).status() == 204
+  expect hold_back(ann, circle, 5).status() == 204
   Scene { ann, bo, cy, circle, invitation: invitation_to(circle, ann) }
 }
 

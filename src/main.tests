@@ -3,7 +3,8 @@ import server/access_test { Customer }
 import server/request_search
 import server/scenarios { day, move_clock, wait }
 import ./players {
-  cross, delete_account, found_circle, invite, let_flower, pass_week, sign_up, sow, with_server,
+  cross, delete_account, found_circle, hold_back, invite, let_flower, pull, sign_up, sow,
+  with_server,
 }
 
 with scenarios
@@ -21,13 +22,13 @@ fn set_up_customer(name: Str) -> Customer {
   circle = found_circle(founder)
   for member in [spare, neighbor] { invite(founder, circle, member) }
   expect sow(founder, circle, 1, 6).status() == 200
-  expect founder.post("{circle}/plot/pull", `{"plants":[6]}`).status() == 200
+  expect pull(founder, circle, [6]).status() == 200
   expect let_flower(founder, circle, [1, 2, 3, 4], net: true).status() == 200
   expect cross(founder, circle, [(1, 2)]).status() == 200
   move_clock(2m)
   wait(5s)
   expect sow(founder, circle, 2, 4).status() == 200
-  expect founder.put("{circle}/packets/5", `{"held_back":true}`).status() == 204
+  expect hold_back(founder, circle, 5).status() == 204
   expect delete_account(sign_up("{name}4")).status() == 204
   leave = spare.new_request("DELETE", "{circle}/members/me", "")
   Customer { people: [founder, neighbor, spare], leavers: [(spare, leave)] }

@@ -39,10 +39,22 @@ pub fn sow(member: TestClient, circle: Str, packet: Int, count: Int) -> Reply {
   member.post("{circle}/plot/sow", json.object().put("packet", packet).put("count", count).finish())
 }
 
+pub fn pull(member: TestClient, circle: Str, plants: List<Int>) -> Reply {
+  member.post("{circle}/plot/pull", json.object().put("plants", plants).finish())
+}
+
 pub fn pull_all(member: TestClient, circle: Str) -> Reply {
   plot = member.get("{circle}/plot")
   plants = List.filled_by(plot.int_at("plants.size"), i => plot.int_at("plants.{i}.plant"))
-  member.post("{circle}/plot/pull", json.object().put("plants", plants).finish())
+  pull(member, circle, plants)
+}
+
+pub fn hold_back(keeper: TestClient, circle: Str, packet: Int) -> Reply {
+  keeper.put("{circle}/packets/{packet}", `{"held_back":true}`)
+}
+
+pub fn offer(keeper: TestClient, circle: Str, packet: Int) -> Reply {
+  keeper.put("{circle}/packets/{packet}", `{"held_back":false}`)
 }
 
 pub fn let_flower(member: TestClient, circle: Str, plants: List<Int>, net: Bool) -> Reply {

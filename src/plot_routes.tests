@@ -1,5 +1,5 @@
 import server/scenarios
-import ./players { found_circle, invite, let_flower, race, sign_up, sow, with_server }
+import ./players { found_circle, invite, let_flower, pull, race, sign_up, sow, with_server }
 
 with scenarios
 
@@ -26,9 +26,9 @@ test "a member pulls up only their own plants" {
     circle = found_circle(ann)
     invite(ann, circle, bo)
     for member in [ann, bo] { _ = sow(member, circle, 1, 3) }
-    expect bo.post("{circle}/plot/pull", `{"plants":[4,1]}`).text_at("error") == "no_such_plant"
+    expect pull(bo, circle, [4, 1]).text_at("error") == "no_such_plant"
 
-    left = bo.post("{circle}/plot/pull", `{"plants":[4,6,6]}`)
+    left = pull(bo, circle, [4, 6, 6])
     expect left.int_at("plants.size") == 1 and left.int_at("plants.0.plant") == 5
     expect ann.get("{circle}/plot").int_at("plants.size") == 3
   })

@@ -12,8 +12,8 @@ import ./calendar { Calendar }
 import ./garden { with_other_secrets }
 import ./main
 import ./players {
-  cross, find_plant, found_circle, invite, let_flower, pass_week, pull_all, sign_up, sow,
-  with_server,
+  cross, find_plant, found_circle, hold_back, invite, let_flower, offer, pass_week, pull, pull_all,
+  sign_up, sow, with_server,
 }
 import ./state { database }
 
@@ -81,7 +81,7 @@ test "no reply or refusal in a season depends on hidden genes or a seed's life" 
       _ = let_flower(breeder, circle, [17, 18], net: true)
       expect cross(breeder, circle, [(17, 18)]).status() == 200
       pass_week()
-      expect ann.put("{circle}/packets/5", `{"held_back":true}`).status() == 204
+      expect hold_back(ann, circle, 5).status() == 204
       expect let_flower(bo, circle, [11, 12, 13], net: true).status() == 200
 
       _ = worlds.secretly(owner: breeder, outsiders: [ann, bo], () => {
@@ -92,7 +92,7 @@ test "no reply or refusal in a season depends on hidden genes or a seed's life" 
       // Each move is made, and each refusal is met.
       expect sow(ann, circle, 5, 12).status() == 200
       expect sow(bo, circle, 3, 18).status() == 200
-      expect ann.post("{circle}/plot/pull", `{"plants":[7,19]}`).status() == 200
+      expect pull(ann, circle, [7, 19]).status() == 200
       expect let_flower(ann, circle, [8, 9, 20, 21], net: true).status() == 200
       expect cross(ann, circle, [(8, 20), (21, 9)]).status() == 200
       (earliest, dourada) = (find_plant(sow(ann, circle, 4, 1), "roxa", first_day: 1), 49)
@@ -104,7 +104,7 @@ test "no reply or refusal in a season depends on hidden genes or a seed's life" 
 
       refusals = [
         sow(ann, circle, 9, 1),
-        bo.put("{circle}/packets/5", `{"held_back":false}`),
+        offer(bo, circle, 5),
         sow(bo, circle, 5, 1),
         sow(ann, circle, 5, 13),
         sow(bo, circle, 4, 1),

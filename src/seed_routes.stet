@@ -13,7 +13,7 @@ import ./varieties { Variety }
 pub fn add_routes(edit router: http.Router<Text>) {
   router.read("GET /varieties", list_varieties)
   router.read("GET /circles/:id/packets", list_packets)
-  router.write("PUT /circles/:id/packets/:packet", hold_back)
+  router.write("PUT /circles/:id/packets/:packet", hold_back_or_offer)
 }
 
 data HeirloomView is Json { name: Trait, percent: Int }
@@ -101,7 +101,7 @@ fn list_packets(caller: SignedIn<Text>, request: Request, id: Str) -> PacketList
 
 data Holding is Json { held_back: Bool }
 
-fn hold_back(
+fn hold_back_or_offer(
   caller: SignedIn<Text>,
   request: Request,
   id: Str,

@@ -1,5 +1,7 @@
 import server/scenarios { TestClient, anonymous }
-import ./players { found_circle, invite, let_flower, pass_week, sign_up, sow, with_server }
+import ./players {
+  found_circle, hold_back, invite, let_flower, offer, pass_week, sign_up, sow, with_server,
+}
 
 with scenarios
 
@@ -37,14 +39,14 @@ test "a harvest can be borrowed, except while its keeper holds it back" {
     circle = after_a_harvest(ann, bo)
     expect sow(bo, circle, 5, 2).int_at("plants.0.packet") == 5
 
-    expect ann.put("{circle}/packets/5", `{"held_back":true}`).status() == 204
+    expect hold_back(ann, circle, 5).status() == 204
     expect bo.get("{circle}/packets").json_at("packets.4.held_back") == "true"
     expect sow(bo, circle, 5, 2).text_at("error") == "held_back"
     expect sow(ann, circle, 5, 2).status() == 200
-    expect bo.put("{circle}/packets/5", `{"held_back":false}`).text_at("error") == "not_keeper"
-    expect ann.put("{circle}/packets/1", `{"held_back":true}`).text_at("error") == "not_keeper"
+    expect offer(bo, circle, 5).text_at("error") == "not_keeper"
+    expect hold_back(ann, circle, 1).text_at("error") == "not_keeper"
 
-    expect ann.put("{circle}/packets/5", `{"held_back":false}`).status() == 204
+    expect offer(ann, circle, 5).status() == 204
     expect sow(bo, circle, 5, 13).text_at("error") == "too_few_seeds"
     expect sow(bo, circle, 5, 12).text_at("error") == "keepers_share"
     expect sow(bo, circle, 5, 6).status() == 200
@@ -55,7 +57,7 @@ test "a member who leaves doesn't lock their seed away" {
   with_server(() => {
     (ann, bo) = (sign_up("ann"), sign_up("bo"))
     circle = after_a_harvest(ann, bo)
-    expect ann.put("{circle}/packets/5", `{"held_back":true}`).status() == 204
+    expect hold_back(ann, circle, 5).status() == 204
     expect ann.delete("{circle}/members/me").status() == 204
     expect bo.get("{circle}/packets").json_at("packets.4.keeper") == "null"
     expect sow(bo, circle, 5, 16).text_at("error") == "keepers_share"

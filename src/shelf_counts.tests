@@ -1,8 +1,8 @@
 // The carriers that the shelf gives a hand cross.
 import server/scenarios { Reply, TestClient, kill, start }
 import ./players {
-  cross, find_plant, found_circle, heirlooms_at, invite, let_flower, log_in, pass_week, pull_all,
-  race, showing, sign_up, sow, with_server,
+  cross, find_plant, found_circle, heirlooms_at, hold_back, invite, let_flower, log_in, pass_week,
+  pull_all, race, showing, sign_up, sow, with_server,
 }
 
 with scenarios
@@ -45,7 +45,7 @@ test "everyone sees the counts of a packet that's held back, or whose keeper has
   with_server(() => {
     (ann, bo, circle) = after_a_cross()
     reported = in_report(ann, circle)
-    expect ann.put("{circle}/packets/6", `{"held_back":true}`).status() == 204
+    expect hold_back(ann, circle, 6).status() == 204
     expect on_shelf(ann, circle) == reported and on_shelf(bo, circle) == reported
     expect ann.delete("{circle}/members/me").status() == 204
     expect on_shelf(bo, circle) == reported
