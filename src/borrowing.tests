@@ -1,23 +1,16 @@
 // The limits on sowing seed that isn't the plot's own.
 import server/scenarios { Reply, TestClient, kill, start }
 import ./players {
-  found_circle, hold_back, invite, let_flower, offer, pass_week, pull, pull_all, race, sign_up, sow,
-  with_server,
+  found_circle, harvest_roxa, hold_back, invite, offer, pass_week, pull, pull_all, race, sign_up,
+  sow, with_server,
 }
 
 with scenarios
 
-// Ann, Bo and Cy have plots 1, 2 and 3.
-fn circle_of_three() -> (TestClient, TestClient, TestClient, Text) {
-  (ann, bo, cy) = (sign_up("ann"), sign_up("bo"), sign_up("cy"))
-  circle = found_circle(ann)
-  for member in [bo, cy] { invite(ann, circle, member) }
-  (ann, bo, cy, circle)
-}
-
 test "a member who sows and pulls up over and over can't end the game" {
   with_server(() => {
-    (ann, bo, _, circle) = circle_of_three()
+    (ann, bo) = (sign_up("ann"), sign_up("bo"))
+    circle = found_circle(ann, neighbors: [bo])
     for packet in 1..=4 {
       for count in [24, 24, 24, 24, 4] {
         _ = sow(bo, circle, packet, count)
@@ -49,7 +42,8 @@ fn sow_and_pull(member: TestClient, circle: Str, packet: Int, count: Int) -> Int
 
 test "each plot may borrow 48 seeds a season, from all packets together" {
   with_server(() => {
-    (ann, bo, _, circle) = circle_of_three()
+    (ann, bo) = (sign_up("ann"), sign_up("bo"))
+    circle = found_circle(ann, neighbors: [bo])
     expect may_borrow(bo, circle) == 48
     expect sow_and_pull(bo, circle, 1, 24) == 24
     expect sow_and_pull(bo, circle, 2, 24) == 0
@@ -64,7 +58,8 @@ test "each plot may borrow 48 seeds a season, from all packets together" {
 
 test "a full plot is refused before a spent allowance, and neither refusal counts" {
   with_server(() => {
-    (_, bo, _, circle) = circle_of_three()
+    (ann, bo) = (sign_up("ann"), sign_up("bo"))
+    circle = found_circle(ann, neighbors: [bo])
     _ = sow_and_pull(bo, circle, 1, 24)
     expect sow(bo, circle, 1, 20).int_at("may_borrow") == 4
     expect is_refused(sow(bo, circle, 1, 5), "no_room")
@@ -86,25 +81,17 @@ test "sowings at the same moment share one allowance" (delays: [u8; 3]) {
   })
 }
 
-// Nets some new Roxa plants and ends the first season, which leaves 3 seeds for each in packet 5.
-fn harvest_roxa(keeper: TestClient, circle: Str, plants: Size) {
-  _ = sow(keeper, circle, 1, plants)
-  _ = let_flower(keeper, circle, List.filled_by(plants, i => i + 1), net: true)
-  pass_week()
-  expect keeper.get("{circle}/packets").int_at("packets.4.seeds") == 3 * plants
-}
-
 test "a neighbor who is first to a new harvest leaves its keeper seed to sow" {
   with_server(() => {
-    (ann, bo, _, circle) = circle_of_three()
-    harvest_roxa(ann, circle, 8)
+    (ann, bo) = (sign_up("ann"), sign_up("bo"))
+    circle = found_circle(ann, neighbors: [bo])
+    harvest_roxa(ann, circle, plants: 8, net: true)
     _ = sow(bo, circle, 5, 24)
     expect sow(ann, circle, 5, 12).status() == 200
   })
 }
 
-// Returns what the member sees on the shelf as a packet's `seeds` and `to_lend`.
-fn on_shelf(member: TestClient, circle: Str, packet: Int) -> (Int, Int) {
+fn seeds_and_to_lend(member: TestClient, circle: Str, packet: Int) -> (Int, Int) {
   shelf = member.get("{circle}/packets")
   expect shelf.int_at("packets.{packet - 1}.packet") == packet
   (shelf.int_at("packets.{packet - 1}.seeds"), shelf.int_at("packets.{packet - 1}.to_lend"))
@@ -112,25 +99,27 @@ fn on_shelf(member: TestClient, circle: Str, packet: Int) -> (Int, Int) {
 
 test "a founding packet has no keeper's share" {
   with_server(() => {
-    (ann, bo, cy, circle) = circle_of_three()
+    (ann, bo, cy) = (sign_up("ann"), sign_up("bo"), sign_up("cy"))
+    circle = found_circle(ann, neighbors: [bo, cy])
     for member in [bo, cy] {
       for left in [24, 0] { expect sow_and_pull(member, circle, 1, 24) == left }
     }
 
-    expect on_shelf(ann, circle, 1) == (4, 4)
+    expect seeds_and_to_lend(ann, circle, 1) == (4, 4)
   })
 }
 
 test "borrowers share half of a fresh harvest, and its keeper has the rest" {
   with_server(() => {
-    (ann, bo, cy, circle) = circle_of_three()
-    harvest_roxa(ann, circle, 8)
-    for member in [ann, bo, cy] { expect on_shelf(member, circle, 5) == (24, 12) }
+    (ann, bo, cy) = (sign_up("ann"), sign_up("bo"), sign_up("cy"))
+    circle = found_circle(ann, neighbors: [bo, cy])
+    harvest_roxa(ann, circle, plants: 8, net: true)
+    for member in [ann, bo, cy] { expect seeds_and_to_lend(member, circle, 5) == (24, 12) }
     expect is_refused(sow(bo, circle, 5, 13), "keepers_share")
     expect sow(bo, circle, 5, 7).int_at("may_borrow") == 41
     expect sow(cy, circle, 5, 5).int_at("may_borrow") == 43
 
-    expect on_shelf(ann, circle, 5) == (12, 0)
+    expect seeds_and_to_lend(ann, circle, 5) == (12, 0)
     for member in [bo, cy] {
       expect is_refused(sow(member, circle, 5, 1), "keepers_share")
     }
@@ -141,31 +130,33 @@ test "borrowers share half of a fresh harvest, and its keeper has the rest" {
 
 test "after its first season, all of a harvest can be borrowed" {
   with_server(() => {
-    (ann, bo, _, circle) = circle_of_three()
-    harvest_roxa(ann, circle, 8)
+    (ann, bo) = (sign_up("ann"), sign_up("bo"))
+    circle = found_circle(ann, neighbors: [bo])
+    harvest_roxa(ann, circle, plants: 8, net: true)
     pass_week()
-    expect on_shelf(bo, circle, 5) == (24, 24)
+    expect seeds_and_to_lend(bo, circle, 5) == (24, 24)
     expect sow(bo, circle, 5, 24).status() == 200
   })
 }
 
 test "the half is of the harvest, whatever its keeper holds back or sows" {
   with_server(() => {
-    (ann, bo, _, circle) = circle_of_three()
-    harvest_roxa(ann, circle, 3)
-    expect on_shelf(bo, circle, 5) == (9, 4)
+    (ann, bo) = (sign_up("ann"), sign_up("bo"))
+    circle = found_circle(ann, neighbors: [bo])
+    harvest_roxa(ann, circle, plants: 3, net: true)
+    expect seeds_and_to_lend(bo, circle, 5) == (9, 4)
     _ = sow(bo, circle, 5, 1)
-    expect on_shelf(bo, circle, 5) == (8, 3)
+    expect seeds_and_to_lend(bo, circle, 5) == (8, 3)
 
     _ = hold_back(ann, circle, 5)
-    for member in [ann, bo] { expect on_shelf(member, circle, 5) == (8, 0) }
+    for member in [ann, bo] { expect seeds_and_to_lend(member, circle, 5) == (8, 0) }
     _ = offer(ann, circle, 5)
-    expect on_shelf(bo, circle, 5) == (8, 3)
+    expect seeds_and_to_lend(bo, circle, 5) == (8, 3)
 
     _ = sow(ann, circle, 5, 4)
-    expect on_shelf(bo, circle, 5) == (4, 3)
+    expect seeds_and_to_lend(bo, circle, 5) == (4, 3)
     _ = sow(ann, circle, 5, 2)
-    expect on_shelf(bo, circle, 5) == (2, 2)
+    expect seeds_and_to_lend(bo, circle, 5) == (2, 2)
     expect is_refused(sow(bo, circle, 5, 3), "too_few_seeds")
     expect sow(bo, circle, 5, 2).status() == 200
   })
@@ -173,11 +164,12 @@ test "the half is of the harvest, whatever its keeper holds back or sows" {
 
 test "the allowance and the share stay with the plot, through a restart and a new member" {
   with_server(() => {
-    (ann, bo, _, circle) = circle_of_three()
-    harvest_roxa(bo, circle, 8)
+    (ann, bo) = (sign_up("ann"), sign_up("bo"))
+    circle = found_circle(ann, neighbors: [bo])
+    harvest_roxa(bo, circle, plants: 8, net: true)
     for left in [24, 0] { expect sow_and_pull(bo, circle, 2, 24) == left }
     expect bo.delete("{circle}/members/me").status() == 204
-    expect on_shelf(ann, circle, 5) == (24, 12)
+    expect seeds_and_to_lend(ann, circle, 5) == (24, 12)
 
     kill()
     start([])
@@ -190,8 +182,9 @@ test "the allowance and the share stay with the plot, through a restart and a ne
 
 test "of two who ask for the half at once, one gets it, and a repeat is free" (delays: [u8; 2]) {
   with_server(() => {
-    (ann, bo, cy, circle) = circle_of_three()
-    harvest_roxa(ann, circle, 8)
+    (ann, bo, cy) = (sign_up("ann"), sign_up("bo"), sign_up("cy"))
+    circle = found_circle(ann, neighbors: [bo, cy])
+    harvest_roxa(ann, circle, plants: 8, net: true)
     keyed = [bo, cy].map(member => member.with_header("idempotency-key", "k"))
     replies = race(delays, i => sow(keyed[i], circle, 5, 12))
     (winner, loser) = if replies[0].status() == 200 { (0, 1) } else { (1, 0) }
@@ -200,6 +193,6 @@ test "of two who ask for the half at once, one gets it, and a repeat is free" (d
     expect sow(keyed[winner], circle, 5, 12).body == replies[winner].body
     plot = keyed[winner].get("{circle}/plot")
     expect plot.int_at("plants.size") == 12 and plot.int_at("may_borrow") == 36
-    expect on_shelf(ann, circle, 5) == (12, 0)
+    expect seeds_and_to_lend(ann, circle, 5) == (12, 0)
   })
 }

@@ -66,8 +66,7 @@ test "a circle is seen and joined only with its invitation" {
 test "leaving frees the plot and ends the invitation" {
   with_server(() => {
     (ann, bo, cy) = (sign_up("ann"), sign_up("bo"), sign_up("cy"))
-    circle = found_circle(ann)
-    invite(ann, circle, bo)
+    circle = found_circle(ann, neighbors: [bo])
     old_invitation = invitation_to(circle, ann)
     expect ann.delete("{circle}/members/me").status() == 204
     expect ann.get(circle).status() == 404
@@ -81,8 +80,7 @@ test "leaving frees the plot and ends the invitation" {
 test "a deleted account leaves its circles, and the last to leave takes the circle away" {
   with_server(() => {
     (ann, bo) = (sign_up("ann"), sign_up("bo"))
-    circle = found_circle(ann)
-    invite(ann, circle, bo)
+    circle = found_circle(ann, neighbors: [bo])
     expect delete_account(ann).status() == 204
     expect becomes_true(1m, () => bo.get(circle).int_at("members.size") == 1)
     expect bo.delete("{circle}/members/me").status() == 204

@@ -2,7 +2,7 @@
 import tasks
 import server/scenarios { Reply, TestClient, checkpoint, stored_rows, wait }
 import ./main
-import ./players { cross, due_at, found_circle, invite, let_flower, race, sign_up, sow }
+import ./players { cross, due_at, found_circle, let_flower, race, sign_up, sow }
 
 with scenarios
 
@@ -24,8 +24,7 @@ fn race_the_end(
 test "a net and a choice of flowers count just if they were in time" (delays: [u8; 2]) {
   with_short_seasons(() => {
     (ann, bo) = (sign_up("ann"), sign_up("bo"))
-    circle = found_circle(ann)
-    invite(ann, circle, bo)
+    circle = found_circle(ann, neighbors: [bo])
     for member in [ann, bo] { _ = sow(member, circle, 1, 4) }
     _ = let_flower(ann, circle, [1, 2, 3, 4], net: false)
     replies = race_the_end(ann, circle, delays, i => {

@@ -1,19 +1,11 @@
 // Crossing chosen plants by hand.
 import server/scenarios { Reply, TestClient }
 import ./players {
-  cross, find_plant, found_circle, hold_back, invite, let_flower, offer, pass_week, pull, pull_all,
-  race, sign_up, sow, with_server,
+  cross, find_plant, found_circle, hold_back, let_flower, offer, pass_week, pull, pull_all, race,
+  sign_up, sow, with_server,
 }
 
 with scenarios
-
-// Ann and Bo have plots 1 and 2.
-fn circle_of_two() -> (TestClient, TestClient, Text) {
-  (ann, bo) = (sign_up("ann"), sign_up("bo"))
-  circle = found_circle(ann)
-  invite(ann, circle, bo)
-  (ann, bo, circle)
-}
 
 fn crosses_in(plot: Reply) -> List<(Int, Int)> {
   List.filled_by(plot.int_at("crosses.size"), i => {
@@ -23,7 +15,8 @@ fn crosses_in(plot: Reply) -> List<(Int, Int)> {
 
 test "each list of crosses replaces the last, and the plot shows them by mother" {
   with_server(() => {
-    (ann, bo, circle) = circle_of_two()
+    (ann, bo) = (sign_up("ann"), sign_up("bo"))
+    circle = found_circle(ann, neighbors: [bo])
     expect sow(ann, circle, 1, 4).json_at("crosses") == "[]"
     _ = let_flower(ann, circle, [1, 2, 3, 4], net: false)
     expect cross(ann, circle, [(1, 2)]).json_at("crosses") == `[{"mother":1,"father":2}]`
@@ -41,7 +34,8 @@ test "each list of crosses replaces the last, and the plot shows them by mother"
 
 test "a list gets the first refusal that any of its crosses earns, and changes nothing" {
   with_server(() => {
-    (ann, bo, circle) = circle_of_two()
+    (ann, bo) = (sign_up("ann"), sign_up("bo"))
+    circle = found_circle(ann, neighbors: [bo])
     earliest = find_plant(sow(ann, circle, 1, 20), "roxa", first_day: 1)
     (dourada, resting, bos) = (21, 22, 23)
     _ = sow(ann, circle, 4, 2)
@@ -78,7 +72,8 @@ test "a list gets the first refusal that any of its crosses earns, and changes n
 
 test "a cross is dropped with either parent, and doesn't come back" {
   with_server(() => {
-    (ann, _, circle) = circle_of_two()
+    ann = sign_up("ann")
+    circle = found_circle(ann)
     six: List<Int> = [1, 2, 3, 4, 5, 6]
     _ = sow(ann, circle, 1, 6)
     _ = let_flower(ann, circle, six, net: false)
@@ -97,7 +92,8 @@ test "a cross is dropped with either parent, and doesn't come back" {
 
 test "a mother who is left out or pulled up takes only her own cross with her" {
   with_server(() => {
-    (ann, _, circle) = circle_of_two()
+    ann = sign_up("ann")
+    circle = found_circle(ann)
     _ = sow(ann, circle, 1, 4)
     _ = let_flower(ann, circle, [1, 2, 3, 4], net: false)
     _ = cross(ann, circle, [(1, 4), (2, 4), (3, 4)])
@@ -114,7 +110,8 @@ test "a mother who is left out or pulled up takes only her own cross with her" {
 
 test "a cross that races the pulling up of its father is refused or dropped" (delays: [u8; 3]) {
   with_server(() => {
-    (ann, bo, circle) = circle_of_two()
+    (ann, bo) = (sign_up("ann"), sign_up("bo"))
+    circle = found_circle(ann, neighbors: [bo])
     for member in [ann, bo] { _ = sow(member, circle, 1, 2) }
     _ = let_flower(ann, circle, [1, 2], net: false)
     _ = let_flower(bo, circle, [3, 4], net: false)
@@ -138,7 +135,8 @@ test "a cross that races the pulling up of its father is refused or dropped" (de
 
 test "neighbors don't see a bagged plant in flower, but it counts toward a net's eight" {
   with_server(() => {
-    (ann, bo, circle) = circle_of_two()
+    (ann, bo) = (sign_up("ann"), sign_up("bo"))
+    circle = found_circle(ann, neighbors: [bo])
     _ = sow(ann, circle, 1, 9)
     _ = let_flower(ann, circle, [1, 2], net: false)
     _ = cross(ann, circle, [(1, 2)])
@@ -186,7 +184,8 @@ fn expect_roxa_heirlooms(report: Reply, at: Int) {
 test "a bagged plant sets six seeds in a labeled packet, with or without a net" {
   net = each(false, true)
   with_server(() => {
-    (ann, _, circle) = circle_of_two()
+    ann = sign_up("ann")
+    circle = found_circle(ann)
     _ = sow(ann, circle, 1, 4)
     _ = let_flower(ann, circle, [1, 2, 3, 4], net)
     plot = cross(ann, circle, [(1, 2)])
@@ -208,7 +207,8 @@ test "a bagged plant sets six seeds in a labeled packet, with or without a net" 
 
 test "crosses' packets come after the ordinary ones, by plot and then by mother" {
   with_server(() => {
-    (ann, bo, circle) = circle_of_two()
+    (ann, bo) = (sign_up("ann"), sign_up("bo"))
+    circle = found_circle(ann, neighbors: [bo])
     for member in [bo, ann] { _ = sow(member, circle, 1, 3) }
     _ = let_flower(bo, circle, [1, 2, 3], net: true)
     _ = let_flower(ann, circle, [4, 5, 6], net: true)
@@ -224,7 +224,8 @@ test "crosses' packets come after the ordinary ones, by plot and then by mother"
 
 test "two plants that are crossed both ways neither take nor give a neighbor pollen" {
   with_server(() => {
-    (ann, bo, circle) = circle_of_two()
+    (ann, bo) = (sign_up("ann"), sign_up("bo"))
+    circle = found_circle(ann, neighbors: [bo])
     for member in [ann, bo] { _ = sow(member, circle, 1, 2) }
     _ = let_flower(ann, circle, [1, 2], net: false)
     plot = cross(ann, circle, [(2, 1), (1, 2)])
@@ -248,7 +249,8 @@ test "two plants that are crossed both ways neither take nor give a neighbor pol
 
 test "a cross with another variety is filed under its mother's, and every seed shows its father" {
   with_server(() => {
-    (ann, _, circle) = circle_of_two()
+    ann = sign_up("ann")
+    circle = found_circle(ann)
     _ = sow(ann, circle, 1, 8)
     frisada = find_plant(sow(ann, circle, 2, 16), "frisada", first_day: 8)
     _ = let_flower(ann, circle, [1, 2, 3, 4, 5, 6, 7, 8, frisada], net: false)
@@ -272,7 +274,8 @@ test "a cross with another variety is filed under its mother's, and every seed s
 
 test "a cross ends with its season, and its packet is lent like any other harvest" {
   with_server(() => {
-    (ann, bo, circle) = circle_of_two()
+    (ann, bo) = (sign_up("ann"), sign_up("bo"))
+    circle = found_circle(ann, neighbors: [bo])
     _ = sow(ann, circle, 1, 2)
     _ = let_flower(ann, circle, [1, 2], net: false)
     plot = cross(ann, circle, [(1, 2)])

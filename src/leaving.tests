@@ -1,9 +1,7 @@
 // However a member leaves, it takes effect for everyone by the time that they're told so.
 import server/scenarios { Reply, TestClient }
 import ./players
-import ./players {
-  found_circle, hold_back, invitation_to, invite, let_flower, pass_week, sign_up, sow,
-}
+import ./players { found_circle, harvest_roxa, hold_back, invitation_to, invite, sign_up, sow }
 
 with scenarios
 
@@ -19,14 +17,11 @@ fn leave(member: TestClient, circle: Str, exit: Exit) -> Reply {
 // Ann has plot 1 and holds back packet 5. Bo has plot 2, and Cy has the invitation.
 data Scene { ann: TestClient, bo: TestClient, cy: TestClient, circle: Text, invitation: Text }
 
-fn set_scene() -> Scene {
+fn before_ann_leaves() -> Scene {
   (ann, bo, cy) = (sign_up("ann"), sign_up("bo"), sign_up("cy"))
   _ = found_circle(ann)  // A deleted account has to leave more than its first circle.
-  circle = found_circle(ann)
-  invite(ann, circle, bo)
-  _ = sow(ann, circle, 1, 4)
-  _ = let_flower(ann, circle, [1, 2, 3, 4], net: false)
-  pass_week()
+  circle = found_circle(ann, neighbors: [bo])
+  harvest_roxa(ann, circle, plants: 4, net: false)
   expect hold_back(ann, circle, 5).status() == 204
   Scene { ann, bo, cy, circle, invitation: invitation_to(circle, ann) }
 }
@@ -49,7 +44,7 @@ fn Scene.shows_ann_gone(self, sign: Sign) -> Bool {
 test "the very next request finds a member gone, in any order of the server's tasks" {
   (exit, sign) = (each(Exit.all), each(Sign.all))
   players.with_server(() => {
-    scene = set_scene()
+    scene = before_ann_leaves()
     simulate(only: [], () => {
       expect leave(scene.ann, scene.circle, exit).status() == 204
       expect scene.shows_ann_gone(sign)
@@ -60,7 +55,7 @@ test "the very next request finds a member gone, in any order of the server's ta
 test "whatever fails, a member has left wholly or not at all" {
   exit = each(Exit.all)
   players.with_server(() => {
-    scene = set_scene()
+    scene = before_ann_leaves()
     reply = simulate(() => leave(scene.ann, scene.circle, exit))
     has_left = scene.ann.get(scene.circle).status() != 200
     if reply.end is :status(204) { expect has_left }

@@ -3,8 +3,7 @@ import server/access_test { Customer }
 import server/request_search
 import server/scenarios { day, move_clock, wait }
 import ./players {
-  cross, delete_account, found_circle, hold_back, invite, let_flower, pull, sign_up, sow,
-  with_server,
+  cross, delete_account, found_circle, hold_back, let_flower, pull, sign_up, sow, with_server,
 }
 
 with scenarios
@@ -19,8 +18,7 @@ pub fn real_sign_in(request: http.SignInRequest) -> auth.SignIn<Text> { sign_in(
 // A customer is one circle.
 fn set_up_customer(name: Str) -> Customer {
   (founder, neighbor, spare) = (sign_up(name), sign_up("{name}2"), sign_up("{name}3"))
-  circle = found_circle(founder)
-  for member in [spare, neighbor] { invite(founder, circle, member) }
+  circle = found_circle(founder, neighbors: [spare, neighbor])
   expect sow(founder, circle, 1, 6).status() == 200
   expect pull(founder, circle, [6]).status() == 200
   expect let_flower(founder, circle, [1, 2, 3, 4], net: true).status() == 200

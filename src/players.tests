@@ -21,9 +21,11 @@ pub fn delete_account(member: TestClient) -> Reply {
   member.call("DELETE", "/me", json.object().put("password", "{member.name} password").finish())
 }
 
-// Returns the new circle's path.
-pub fn found_circle(founder: TestClient) -> Text {
-  "/circles/{founder.post("/circles", `{"name":"Horta"}`).text_at("id")}"
+// Returns the new circle's path. The founder has plot 1, and the neighbors the next ones in order.
+pub fn found_circle(founder: TestClient, neighbors: [TestClient] = []) -> Text {
+  circle = "/circles/{founder.post("/circles", `{"name":"Horta"}`).text_at("id")}"
+  for neighbor in neighbors { invite(founder, circle, neighbor) }
+  circle
 }
 
 // Returns the body of a request to join.
@@ -109,6 +111,23 @@ pub fn due_at(member: TestClient, circle: Str) -> Moment {
 pub fn pass_week() {
   move_clock(day * 7)
   wait(5s)
+}
+
+// Plays a new circle's first season, in which only the keeper's Roxa flower. Their ordinary seed is
+// packet 5, and the crosses' packets come after it.
+pub fn harvest_roxa(
+  keeper: TestClient,
+  circle: Str,
+  plants: Size,
+  net: Bool,
+  crosses: [(Int, Int)] = [],
+) {
+  _ = sow(keeper, circle, 1, plants)
+  _ = let_flower(keeper, circle, List.filled_by(plants, i => i + 1), net)
+  if not crosses.is_empty() { _ = cross(keeper, circle, crosses) }
+  pass_week()
+  expect keeper.get("{circle}/packets").int_at("packets.4.seeds")
+    == (plants - crosses.size) * if net { 3 } else { 4 }
 }
 
 // Makes one request for each delay, all within about 5 ms, and lets the simulator order the tasks.

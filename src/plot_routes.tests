@@ -1,5 +1,5 @@
 import server/scenarios
-import ./players { found_circle, invite, let_flower, pull, race, sign_up, sow, with_server }
+import ./players { found_circle, let_flower, pull, race, sign_up, sow, with_server }
 
 with scenarios
 
@@ -23,8 +23,7 @@ test "sown seed leaves its packet, and comes up with traits to see" {
 test "a member pulls up only their own plants" {
   with_server(() => {
     (ann, bo) = (sign_up("ann"), sign_up("bo"))
-    circle = found_circle(ann)
-    invite(ann, circle, bo)
+    circle = found_circle(ann, neighbors: [bo])
     for member in [ann, bo] { _ = sow(member, circle, 1, 3) }
     expect pull(bo, circle, [4, 1]).text_at("error") == "no_such_plant"
 
@@ -37,8 +36,7 @@ test "a member pulls up only their own plants" {
 test "five members who sow at once don't get more seed than the packet has" (delays: [u8; 5]) {
   with_server(() => {
     members = List.filled_by(5, i => sign_up("member{i}"))
-    circle = found_circle(members[0])
-    for member in members[1..] { invite(members[0], circle, member) }
+    circle = found_circle(members[0], neighbors: members[1..])
     statuses = race(delays, i => sow(members[i], circle, 1, 24)).map(reply => reply.status())
     expect statuses.sorted() == [200, 200, 200, 200, 409]
     for i, member in members {
@@ -87,8 +85,7 @@ test "a net fits over eight plants in flower, and each choice replaces the last"
 test "neighbors see what will flower, and when" {
   with_server(() => {
     (ann, bo) = (sign_up("ann"), sign_up("bo"))
-    circle = found_circle(ann)
-    invite(ann, circle, bo)
+    circle = found_circle(ann, neighbors: [bo])
     _ = sow(ann, circle, 3, 5)
     bloom = let_flower(ann, circle, [2], net: true).json_at("plants.1.bloom")
     expect bo.get(circle).json_at("flowering")

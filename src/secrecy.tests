@@ -12,8 +12,8 @@ import ./calendar { Calendar }
 import ./garden { with_other_secrets }
 import ./main
 import ./players {
-  cross, find_plant, found_circle, hold_back, invite, let_flower, offer, pass_week, pull, pull_all,
-  sign_up, sow, with_server,
+  cross, find_plant, found_circle, hold_back, let_flower, offer, pass_week, pull, pull_all, sign_up,
+  sow, with_server,
 }
 import ./state { database }
 
@@ -72,8 +72,7 @@ test "no reply or refusal in a season depends on hidden genes or a seed's life" 
     with_laboratory,
     worlds => {
       (ann, bo, breeder) = (sign_up("ann"), sign_up("bo"), sign_up("breeder"))
-      circle = found_circle(ann)
-      for member in [bo, breeder] { invite(ann, circle, member) }
+      circle = found_circle(ann, neighbors: [bo, breeder])
       _ = sow(ann, circle, 1, 10)
       _ = sow(bo, circle, 2, 6)
       _ = let_flower(ann, circle, [1, 2, 3, 4, 5, 6], net: false)

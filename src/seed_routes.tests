@@ -1,6 +1,6 @@
-import server/scenarios { TestClient, anonymous }
+import server/scenarios { anonymous }
 import ./players {
-  found_circle, hold_back, invite, let_flower, offer, pass_week, sign_up, sow, with_server,
+  found_circle, harvest_roxa, hold_back, offer, pass_week, sign_up, sow, with_server,
 }
 
 with scenarios
@@ -23,20 +23,11 @@ test "a new circle has a packet of each variety" {
   })
 }
 
-// Returns a circle in which Ann has harvested packet 5, and Bo has the next plot.
-fn after_a_harvest(ann: TestClient, bo: TestClient) -> Text {
-  circle = found_circle(ann)
-  invite(ann, circle, bo)
-  _ = sow(ann, circle, 1, 4)
-  _ = let_flower(ann, circle, [1, 2, 3, 4], net: false)
-  pass_week()
-  circle
-}
-
 test "a harvest can be borrowed, except while its keeper holds it back" {
   with_server(() => {
     (ann, bo) = (sign_up("ann"), sign_up("bo"))
-    circle = after_a_harvest(ann, bo)
+    circle = found_circle(ann, neighbors: [bo])
+    harvest_roxa(ann, circle, plants: 4, net: false)
     expect sow(bo, circle, 5, 2).int_at("plants.0.packet") == 5
 
     expect hold_back(ann, circle, 5).status() == 204
@@ -56,7 +47,8 @@ test "a harvest can be borrowed, except while its keeper holds it back" {
 test "a member who leaves doesn't lock their seed away" {
   with_server(() => {
     (ann, bo) = (sign_up("ann"), sign_up("bo"))
-    circle = after_a_harvest(ann, bo)
+    circle = found_circle(ann, neighbors: [bo])
+    harvest_roxa(ann, circle, plants: 4, net: false)
     expect hold_back(ann, circle, 5).status() == 204
     expect ann.delete("{circle}/members/me").status() == 204
     expect bo.get("{circle}/packets").json_at("packets.4.keeper") == "null"

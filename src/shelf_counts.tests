@@ -1,37 +1,27 @@
 // The carriers that the shelf gives a hand cross.
 import server/scenarios { Reply, TestClient, kill, start }
 import ./players {
-  cross, find_plant, found_circle, heirlooms_at, hold_back, invite, let_flower, log_in, pass_week,
-  pull_all, race, showing, sign_up, sow, with_server,
+  cross, find_plant, found_circle, harvest_roxa, heirlooms_at, hold_back, let_flower, log_in,
+  pass_week, pull_all, race, showing, sign_up, sow, with_server,
 }
 
 with scenarios
 
-// Ann and Bo have plots 1 and 2. Season 2 has begun, with her ordinary packet 5 and her cross's 6.
-fn after_a_cross() -> (TestClient, TestClient, Text) {
-  (ann, bo) = (sign_up("ann"), sign_up("bo"))
-  circle = found_circle(ann)
-  invite(ann, circle, bo)
-  _ = sow(ann, circle, 1, 4)
-  _ = let_flower(ann, circle, [1, 2, 3, 4], net: false)
-  _ = cross(ann, circle, [(1, 2)])
-  pass_week()
-  (ann, bo, circle)
-}
-
-// Packet 6, while no packet has left the shelf.
-fn on_shelf(member: TestClient, circle: Str) -> List<(Text, Int)> {
+// The cross is packet 6 in these scenes. This finds it while no packet has left the shelf.
+fn counts_on_shelf(member: TestClient, circle: Str) -> List<(Text, Int)> {
   heirlooms_at(member.get("{circle}/packets"), "packets.5")
 }
 
-// Packet 6, while season 1's is the latest report.
-fn in_report(member: TestClient, circle: Str) -> List<(Text, Int)> {
+// This finds it while season 1's is the latest report.
+fn counts_in_report(member: TestClient, circle: Str) -> List<(Text, Int)> {
   heirlooms_at(member.get("{circle}/seasons"), "seasons.0.harvests.1")
 }
 
 test "a new cross has its report's counts on the shelf, and other packets have none" {
   with_server(() => {
-    (ann, bo, circle) = after_a_cross()
+    (ann, bo) = (sign_up("ann"), sign_up("bo"))
+    circle = found_circle(ann, neighbors: [bo])
+    harvest_roxa(ann, circle, plants: 4, net: false, crosses: [(1, 2)])
     shelf = ann.get("{circle}/packets")
     for i in 0..5 { expect shelf.json_at("packets.{i}.heirlooms") == "null" }
     expect shelf.int_at("packets.5.heirlooms.size") == 11
@@ -43,24 +33,29 @@ test "a new cross has its report's counts on the shelf, and other packets have n
 
 test "everyone sees the counts of a packet that's held back, or whose keeper has left" {
   with_server(() => {
-    (ann, bo, circle) = after_a_cross()
-    reported = in_report(ann, circle)
+    (ann, bo) = (sign_up("ann"), sign_up("bo"))
+    circle = found_circle(ann, neighbors: [bo])
+    harvest_roxa(ann, circle, plants: 4, net: false, crosses: [(1, 2)])
+    reported = counts_in_report(ann, circle)
     expect hold_back(ann, circle, 6).status() == 204
-    expect on_shelf(ann, circle) == reported and on_shelf(bo, circle) == reported
+    expect counts_on_shelf(ann, circle) == reported and counts_on_shelf(bo, circle) == reported
     expect ann.delete("{circle}/members/me").status() == 204
-    expect on_shelf(bo, circle) == reported
+    expect counts_on_shelf(bo, circle) == reported
   })
 }
 
 test "sown seed is out of the counts as the next season begins, and the report stays" {
   with_server(() => {
-    (ann, bo, circle) = after_a_cross()
-    (report, reported) = (ann.get("{circle}/seasons").json_at("seasons.0"), in_report(ann, circle))
+    (ann, bo) = (sign_up("ann"), sign_up("bo"))
+    circle = found_circle(ann, neighbors: [bo])
+    harvest_roxa(ann, circle, plants: 4, net: false, crosses: [(1, 2)])
+    (report, reported) =
+      (ann.get("{circle}/seasons").json_at("seasons.0"), counts_in_report(ann, circle))
     plots = [sow(ann, circle, 6, 2), sow(bo, circle, 6, 3)]
     pass_week()
 
     expect ann.get("{circle}/packets").int_at("packets.5.seeds") == 1
-    left = on_shelf(ann, circle)
+    left = counts_on_shelf(ann, circle)
     expect left.size == 11 and left.all(((_, carriers)) => 0 <= carriers <= 1)
     for at, (name, carriers) in reported {
       if ["blooms_earliest", "mild", "stout", "frost_hardy"].has(name) {
@@ -74,10 +69,12 @@ test "sown seed is out of the counts as the next season begins, and the report s
 
 test "seed that grows too old drops out of the counts" {
   with_server(() => {
-    (ann, _, circle) = after_a_cross()
-    var counts = in_report(ann, circle), seeds = 6
+    ann = sign_up("ann")
+    circle = found_circle(ann)
+    harvest_roxa(ann, circle, plants: 4, net: false, crosses: [(1, 2)])
+    var counts = counts_in_report(ann, circle), seeds = 6
     pass_week()
-    expect on_shelf(ann, circle) == counts
+    expect counts_on_shelf(ann, circle) == counts
 
     for _ in 4..=6 {
       pass_week()
@@ -127,17 +124,19 @@ fn less_shown(counts: [(Text, Int)], plots: [Reply]) -> List<(Text, Int)> {
 
 test "sowing one seed at a time, and pulling it up, tells nothing of what it hides" {
   with_server(() => {
-    (ann, bo, circle) = after_a_cross()
-    reported = in_report(ann, circle)
+    (ann, bo) = (sign_up("ann"), sign_up("bo"))
+    circle = found_circle(ann, neighbors: [bo])
+    harvest_roxa(ann, circle, plants: 4, net: false, crosses: [(1, 2)])
+    reported = counts_in_report(ann, circle)
     var plots = List<Reply>()
     for member in [bo, ann, bo, ann, ann, bo] {
       plots.push(sow(member, circle, 6, 1))
-      expect on_shelf(ann, circle) == less_shown(reported, plots)
+      expect counts_on_shelf(ann, circle) == less_shown(reported, plots)
       _ = pull_all(member, circle)
-      expect on_shelf(bo, circle) == less_shown(reported, plots)
+      expect counts_on_shelf(bo, circle) == less_shown(reported, plots)
     }
 
-    expect on_shelf(ann, circle).all(((_, carriers)) => carriers == 0)
+    expect counts_on_shelf(ann, circle).all(((_, carriers)) => carriers == 0)
   })
 }
 
@@ -145,10 +144,12 @@ test "sowings that race each other all leave the counts, which outlast a restart
   delays: [u8; 2],
 ) {
   with_server(() => {
-    (ann, bo, circle) = after_a_cross()
+    (ann, bo) = (sign_up("ann"), sign_up("bo"))
+    circle = found_circle(ann, neighbors: [bo])
+    harvest_roxa(ann, circle, plants: 4, net: false, crosses: [(1, 2)])
     plots = race(delays, i => if i == 0 { sow(ann, circle, 6, 1) } else { sow(bo, circle, 6, 2) })
     kill()
     start([])
-    expect on_shelf(ann, circle) == less_shown(in_report(ann, circle), plots)
+    expect counts_on_shelf(ann, circle) == less_shown(counts_in_report(ann, circle), plots)
   })
 }
