@@ -1,12 +1,9 @@
 // Moves that meet the end of a season. Each has to fall wholly in the season that its reply names.
 import tasks
 import server/scenarios { Reply, TestClient, checkpoint, stored_rows, wait }
-import ./main
-import ./players { cross, due_at, found_circle, let_flower, race, sign_up, sow }
+import ./players { cross, due_at, found_circle, let_flower, race, sign_up, sow, with_seasons_of }
 
 with scenarios
-
-fn with_short_seasons(scene: fn()) { scenarios.run(main.main, settings: ["SEASON=10s"], scene) }
 
 // Makes a request from about 2.5 ms before the season is due to end, to as long after.
 fn race_the_end(
@@ -22,7 +19,7 @@ fn race_the_end(
 }
 
 test "a net and a choice of flowers count just if they were in time" (delays: [u8; 2]) {
-  with_short_seasons(() => {
+  with_seasons_of("10s", () => {
     (ann, bo) = (sign_up("ann"), sign_up("bo"))
     circle = found_circle(ann, neighbors: [bo])
     for member in [ann, bo] { _ = sow(member, circle, 1, 4) }
@@ -60,7 +57,7 @@ test "a net and a choice of flowers count just if they were in time" (delays: [u
 }
 
 test "a cross gets its packet just if it was in time" (delay: u8) {
-  with_short_seasons(() => {
+  with_seasons_of("10s", () => {
     ann = sign_up("ann")
     circle = found_circle(ann)
     _ = sow(ann, circle, 1, 2)
@@ -82,7 +79,7 @@ test "a cross gets its packet just if it was in time" (delay: u8) {
 }
 
 test "a sowing that meets the end of a season takes its seed once" (delay: u8) {
-  with_short_seasons(() => {
+  with_seasons_of("10s", () => {
     ann = sign_up("ann")
     circle = found_circle(ann)
     sown = race_the_end(ann, circle, [delay], _ => sow(ann, circle, 1, 10))[0]
@@ -98,7 +95,7 @@ test "a sowing that meets the end of a season takes its seed once" (delay: u8) {
 }
 
 test "the last seed either saves its traits, or is too late to be sown" (delay: u8) {
-  with_short_seasons(() => {
+  with_seasons_of("10s", () => {
     ann = sign_up("ann")
     circle = found_circle(ann)
     wait(45s)  // The founding seed's last season is the fifth.
@@ -119,7 +116,7 @@ test "the last seed either saves its traits, or is too late to be sown" (delay: 
 }
 
 test "a circle that's left as its season ends leaves nothing behind" (delay: u8) {
-  with_short_seasons(() => {
+  with_seasons_of("10s", () => {
     ann = sign_up("ann")
     (circle, since) = (found_circle(ann), checkpoint())
     expect race_the_end(ann, circle, [delay], _ => ann.delete("{circle}/members/me"))[0].status()

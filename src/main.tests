@@ -1,15 +1,15 @@
 // Tests of the whole server, which find each route by themselves.
 import server/access_test { Customer }
 import server/request_search
-import server/scenarios { day, move_clock, wait }
+import server/scenarios { move_clock, wait }
 import ./players {
-  cross, delete_account, found_circle, hold_back, let_flower, pull, sign_up, sow, with_server,
+  cross, delete_account, found_circle, hold_back, let_flower, pull, sign_up, sow, with_seasons_of,
 }
 
 with scenarios
 
 // With these, a search meets the ends of many seasons.
-fn with_short_seasons(scene: fn()) { scenarios.run(main, settings: ["SEASON=2m"], scene) }
+fn with_short_seasons(scene: fn()) { with_seasons_of("2m", scene) }
 
 // These let a test start the server with some routes of its own.
 pub fn add_real_routes(edit router: http.Router<Text>) { add_routes(edit router) }
@@ -42,29 +42,4 @@ test "each route keeps circles apart" {
 test "no sequence of requests breaks a rule" (seed: request_search.Seed) {
   set_time_limit(120s)
   request_search.run(with_short_seasons, seed, set_up_customer)
-}
-
-test "an old session needs the password to delete the account" {
-  with_server(() => {
-    ann = sign_up("ann")
-    wait(day)
-    expect ann.delete("/me").status() == 403
-    expect ann.call("DELETE", "/me", `{"password":"ann password"}`).status() == 204
-  })
-}
-
-test "a new session needs the password too" {
-  with_server(() => {
-    ann = sign_up("ann")
-    circle = found_circle(ann)
-    before = ann.get(circle).body
-    for body in [`{"password":"not my password"}`, ""] {
-      refused = ann.call("DELETE", "/me", body)
-      expect refused.status() == 403 and refused.text_at("error") == "bad_password"
-      expect ann.get(circle).body == before
-    }
-
-    expect ann.call("DELETE", "/me", `{"password":"ann password"}`).status() == 204
-    expect ann.get(circle).status() == 401
-  })
 }

@@ -8,6 +8,11 @@ import ./main
 
 pub fn with_server(scene: fn()) { scenarios.run(main.main, scene) }
 
+// The server is started with `length` as its SEASON.
+pub fn with_seasons_of(length: Str, scene: fn()) {
+  scenarios.run(main.main, settings: ["SEASON={length}"], scene)
+}
+
 pub fn sign_up(name: Str) -> TestClient {
   as_user(name).with_login(anonymous().post("/join", "name={name}&password={name}+password", :form))
 }

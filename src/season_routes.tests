@@ -1,6 +1,7 @@
 import server/scenarios { becomes_true, day, kill, move_clock, start, stored_rows, wait }
-import ./main
-import ./players { due_at, found_circle, let_flower, pass_week, sign_up, sow, time_at, with_server }
+import ./players {
+  due_at, found_circle, let_flower, pass_week, sign_up, sow, time_at, with_seasons_of, with_server,
+}
 
 with scenarios
 
@@ -53,7 +54,7 @@ test "a server that was down for three weeks plays only the season that was open
 }
 
 test "a trial's pace is only for the circles that are founded under it" {
-  scenarios.run(main.main, settings: ["SEASON=6s"], () => {
+  with_seasons_of("6s", () => {
     ann = sign_up("ann")
     circle = found_circle(ann)
     founded_at = due_at(ann, circle) - 6s
@@ -66,7 +67,7 @@ test "a trial's pace is only for the circles that are founded under it" {
 }
 
 test "a circle keeps its pace after an outage" {
-  scenarios.run(main.main, settings: ["SEASON=1m"], () => {
+  with_seasons_of("1m", () => {
     ann = sign_up("ann")
     circle = found_circle(ann)
     kill()
@@ -90,7 +91,7 @@ test "however the server is restarted, a circle's seasons have the length it was
   founding: Seconds,
   restarts: [Restart; 3],
 ) {
-  scenarios.run(main.main, settings: ["SEASON={founding}s"], () => {
+  with_seasons_of("{founding}s", () => {
     ann = sign_up("ann")
     circle = found_circle(ann)
     (length, first_end) = (1s * founding, due_at(ann, circle))
@@ -132,7 +133,7 @@ test "whatever fails as a season ends, it's played once" {
 }
 
 test "a circle that sows nothing loses every trait, and its game ends" {
-  scenarios.run(main.main, settings: ["SEASON=1m"], () => {
+  with_seasons_of("1m", () => {
     ann = sign_up("ann")
     circle = found_circle(ann)
     wait(8m)

@@ -23,14 +23,25 @@ const before_counts = embed "before_counts/"
 // just founded a circle, with a newline in its name.
 const before_calendars = embed "before_calendars/"
 
-test "in the season that's open at the upgrade, nothing counts as borrowed yet" {
+// Starts the server on one of those folders, this long after the scene that saved it began.
+fn with_old_data(folder: [(Str, [u8])], after: Duration, settings: [Text] = [], scene: fn()) {
   scenarios.run(main.main, autostart: false, () => {
-    for (name, contents) in before_limits { write_file("data/{name}", contents) }
-    move_clock(day * 8)
-    start([])
+    for (name, contents) in folder { write_file("data/{name}", contents) }
+    move_clock(after)
+    start(settings)
+    scene()
+  })
+}
 
+// The path of the circle at this place in the member's list.
+fn saved_circle(member: TestClient, place: Int) -> Text {
+  "/circles/{member.get("/circles").text_at("circles.{place}.id")}"
+}
+
+test "in the season that's open at the upgrade, nothing counts as borrowed yet" {
+  with_old_data(before_limits, after: day * 8, () => {
     (ann, bo) = (log_in("ann"), log_in("bo"))
-    circle = "/circles/{bo.get("/circles").text_at("circles.0.id")}"
+    circle = saved_circle(bo, 0)
     plot = bo.get("{circle}/plot")
     expect plot.int_at("season") == 2 and plot.int_at("plants.size") == 10
     expect plot.int_at("may_borrow") == 48
@@ -49,13 +60,9 @@ test "in the season that's open at the upgrade, nothing counts as borrowed yet" 
 }
 
 test "a circle from before hand crosses has none, and a new one outlasts its member" {
-  scenarios.run(main.main, autostart: false, () => {
-    for (name, contents) in before_crosses { write_file("data/{name}", contents) }
-    move_clock(day * 8)
-    start([])
-
+  with_old_data(before_crosses, after: day * 8, () => {
     (ann, bo) = (log_in("ann"), log_in("bo"))
-    circle = "/circles/{bo.get("/circles").text_at("circles.0.id")}"
+    circle = saved_circle(bo, 0)
     shelf = bo.get("{circle}/packets")
     expect shelf.int_at("packets.size") == 5
     for i in 0..5 { expect shelf.json_at("packets.{i}.parents") == "null" }
@@ -81,25 +88,15 @@ test "a circle from before hand crosses has none, and a new one outlasts its mem
   })
 }
 
-// Gives the scene Bo, and the path of one of the three circles.
-fn after_adding_counts(place: Int, scene: fn(TestClient, Str)) {
-  scenarios.run(main.main, autostart: false, () => {
-    for (name, contents) in before_counts { write_file("data/{name}", contents) }
-    move_clock(day * 17)
-    start([])
-
-    bo = log_in("bo")
-    scene(bo, "/circles/{bo.get("/circles").text_at("circles.{place}.id")}")
-  })
-}
-
 fn carriers_in_packet_6(member: TestClient, circle: Str) -> List<Int> {
   heirlooms_at(member.get("{circle}/packets"), "packets.5").map(count => count.1)
 }
 
 // Five seeds were sown in season 2, and nothing since. These are the last seed's traits.
 test "a cross that's on the shelf at the upgrade gets the counts of the seed that's left" {
-  after_adding_counts(0, (bo, circle) => {
+  with_old_data(before_counts, after: day * 17, () => {
+    bo = log_in("bo")
+    circle = saved_circle(bo, 0)
     shelf = bo.get("{circle}/packets")
     expect shelf.int_at("packets.size") == 6 and shelf.int_at("packets.5.seeds") == 1
     for i in 0..5 { expect shelf.json_at("packets.{i}.heirlooms") == "null" }
@@ -119,7 +116,9 @@ test "a cross that's on the shelf at the upgrade gets the counts of the seed tha
 // Season 3 began with five seeds, of which two carried nutty, the fourth trait. Bo has sown two,
 // and one of his plants hides it.
 test "the upgrade doesn't tell what the open season's seedlings hide" {
-  after_adding_counts(1, (bo, circle) => {
+  with_old_data(before_counts, after: day * 17, () => {
+    bo = log_in("bo")
+    circle = saved_circle(bo, 1)
     counts: List<Int> = [2, 3, 3, 2, 0, 3, 0, 2, 3, 0, 3]
     expect carriers_in_packet_6(bo, circle) == counts
     expect pull_all(bo, circle).status() == 200
@@ -130,7 +129,9 @@ test "the upgrade doesn't tell what the open season's seedlings hide" {
 // In season 3, Bo has sown two seeds and pulled them up, and then sown a third. The report gives 4
 // for slender and 1 for frost_hardy, and the three seeds that are left have 2 and 0.
 test "the upgrade doesn't tell what was hidden by plants that the open season has pulled up" {
-  after_adding_counts(2, (bo, circle) => {
+  with_old_data(before_counts, after: day * 17, () => {
+    bo = log_in("bo")
+    circle = saved_circle(bo, 2)
     expect carriers_in_packet_6(bo, circle) == [3, 3, 3, 3, 0, 3, 3, 1, 3, 0, 3]
     pass_week()
     expect heirlooms_at(bo.get("{circle}/packets"), "packets.5").has(("frost_hardy", 0))
@@ -138,13 +139,9 @@ test "the upgrade doesn't tell what was hidden by plants that the open season ha
 }
 
 test "a circle that kept no season length ends its open season when it's due, and is then weekly" {
-  scenarios.run(main.main, autostart: false, () => {
-    for (name, contents) in before_calendars { write_file("data/{name}", contents) }
-    move_clock(30s)
-    start(["SEASON=1s"])
-
+  with_old_data(before_calendars, after: 30s, settings: ["SEASON=1s"], () => {
     ann = log_in("ann")
-    circle = "/circles/{ann.get("/circles").text_at("circles.0.id")}"
+    circle = saved_circle(ann, 0)
     due = due_at(ann, circle)
     expect "{due}".starts_with("2027-03-01T09:01:00")
     wait(28s)
