@@ -27,3 +27,14 @@ test "a new session needs the password too" {
     expect ann.get(circle).status() == 401
   })
 }
+
+test "logging out ends just the session that asks" {
+  with_server(() => {
+    first = sign_up("ann")
+    circle = found_circle(first)
+    second = players.log_in("ann")
+    expect first.post("/logout", "").status() == 204
+    expect first.get(circle).status() == 401
+    expect second.get(circle).status() == 200
+  })
+}

@@ -35,6 +35,17 @@ test "a name that could garble a terminal founds nothing" {
   })
 }
 
+test "a circle's name has 1 to 80 characters, however many bytes they take" {
+  with_server(() => {
+    ann = sign_up("ann")
+    expect found_named(ann, "\u{E3}".repeat(80)).status() == 201
+    for length in [81, 0] {
+      refused = found_named(ann, "\u{E3}".repeat(length))
+      expect refused.status() == 400 and refused.text_at("error") == "bad_request"
+    }
+  })
+}
+
 test "a member is in ten circles at most" {
   with_server(() => {
     ann = sign_up("ann")

@@ -1,4 +1,4 @@
-import server/scenarios
+import server/scenarios { Reply }
 import ./players { found_circle, let_flower, pull, race, sign_up, sow, with_server }
 
 with scenarios
@@ -79,6 +79,30 @@ test "a net fits over eight plants in flower, and each choice replaces the last"
     expect netted.json_at("plants.0.flowering") == "false"
     expect netted.json_at("plants.1.flowering") == "true"
     expect let_flower(ann, circle, [], net: false).json_at("net") == "false"
+  })
+}
+
+fn count_in_flower(plot: Reply) -> Int {
+  expect plot.status() == 200
+  List
+    .filled_by(plot.int_at("plants.size"), i => plot.json_at("plants.{i}.flowering"))
+    .count(flowering => flowering == "true")
+}
+
+test "a plant that's listed again counts once, but a list has 24 numbers at most" {
+  with_server(() => {
+    ann = sign_up("ann")
+    circle = found_circle(ann)
+    _ = sow(ann, circle, 1, 9)
+    expect count_in_flower(let_flower(ann, circle, [1, 2, 3, 4, 5, 6, 7, 8, 8], net: true)) == 8
+    expect count_in_flower(let_flower(ann, circle, List.filled(24, 1), net: true)) == 1
+
+    too_long = List.filled(25, 1)
+    for refused in [let_flower(ann, circle, too_long, net: true), pull(ann, circle, too_long)] {
+      expect refused.status() == 400 and refused.text_at("error") == "bad_request"
+    }
+
+    expect ann.get("{circle}/plot").int_at("plants.size") == 9
   })
 }
 

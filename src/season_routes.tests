@@ -1,6 +1,11 @@
-import server/scenarios { becomes_true, day, kill, move_clock, start, stored_rows, wait }
+import server/scenarios {
+  Reply, anonymous, becomes_true, checkpoint, day, kill, main_host, move_clock, start, stored_rows,
+  wait,
+}
+import ./main
 import ./players {
-  due_at, found_circle, let_flower, pass_week, sign_up, sow, time_at, with_seasons_of, with_server,
+  due_at, found_circle, invite, let_flower, pass_week, sign_up, sow, time_at, with_seasons_of,
+  with_server,
 }
 
 with scenarios
@@ -149,5 +154,76 @@ test "a circle that sows nothing loses every trait, and its game ends" {
 
     expect ann.delete("{circle}/members/me").status() == 204
     expect stored_rows("reports").is_empty()
+  })
+}
+
+fn seasons_in(page: Reply) -> List<Int> {
+  expect page.status() == 200
+  List.filled_by(page.int_at("seasons.size"), i => page.int_at("seasons.{i}.season"))
+}
+
+test "a cursor that's unknown, or is another circle's, gives the first page of reports" {
+  with_seasons_of("1m", () => {
+    ann = sign_up("ann")
+    (circle, other) = (found_circle(ann), found_circle(ann))
+    wait(8m)
+    page = "{circle}/seasons?limit=2"
+    latest = ann.get(page)
+    expect seasons_in(latest) == [5, 4]
+    expect seasons_in(ann.get("{page}&from={latest.text_at("next")}")) == [3, 2]
+
+    others_next = ann.get("{other}/seasons?limit=2").text_at("next")
+    expect seasons_in(ann.get("{page}&from=junk")) == [5, 4]
+    expect seasons_in(ann.get("{page}&from={others_next}")) == [5, 4]
+  })
+}
+
+test "a page's limit is 1 to 100 reports" {
+  with_seasons_of("1m", () => {
+    ann = sign_up("ann")
+    circle = found_circle(ann)
+    wait(8m)
+    for limit in ["0", "101", "x"] {
+      refused = ann.get("{circle}/seasons?limit={limit}")
+      expect refused.status() == 400 and refused.text_at("error") == "bad_request"
+    }
+
+    whole = ann.get("{circle}/seasons?limit=100")
+    expect seasons_in(whole) == [5, 4, 3, 2, 1] and whole.json_at("next") == "null"
+  })
+}
+
+test "a game that has ended has no seed, can still be joined, and isn't repaired" {
+  with_seasons_of("1m", () => {
+    (ann, bo) = (sign_up("ann"), sign_up("bo"))
+    circle = found_circle(ann)
+    wait(8m)
+    expect ann.get("{circle}/packets").json_at("packets") == "[]"
+    refused = sow(ann, circle, 1, 1)
+    expect refused.status() == 404 and refused.text_at("error") == "no_such_packet"
+
+    invite(ann, circle, bo)
+    expect bo.get("{circle}/plot").int_at("plot") == 2
+
+    start(["RESCHEDULE=1"])
+    expect ann.get(circle).json_at("season_ends_at") == "null"
+    expect anonymous().get("/healthz").status() == 200
+  })
+}
+
+fn has_folder(path: Str) -> Bool { main_host().edit_disk(disk => disk.is_folder(path)) }
+
+test "a SEASON that isn't 1s to 168h stops the server before it makes its data folder" {
+  length = each("999ms", "169h", "weekly")
+  scenarios.run(main.main, autostart: false, () => {
+    since = checkpoint()
+    start(["SEASON={length}", "DATA=fresh"])  // A scene's usual folder is made for it.
+    expect since.exit_codes() == [2] and since.was_logged("SEASON")
+    expect not has_folder("fresh")
+
+    start(["SEASON=168h"])
+    expect has_folder("fresh")
+    ann = sign_up("ann")
+    expect day * 7 - 1s < due_at(ann, found_circle(ann)) - Clock.now() <= day * 7
   })
 }
