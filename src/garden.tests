@@ -1,36 +1,31 @@
 import ./genes { Gene }
-import ./score
-
-// Sows from a packet, and lets everything in the plot flower.
-fn Garden.grow(edit self, plot: PlotNumber, packet: Int, count: PlantCount, net: Bool = false) {
-  @sow(plot, packet, count)
-  @choose_flowering(plot, @plants_in(plot).map(plant => plant.number), net)
+import ./moves {
+  Move, Plot, crosses_at, grow, last_plants, make_move, packet_numbered, plant_numbered,
 }
-
-fn Garden.packet(self, number: Int) -> Packet { @packets[@place_of_packet(number)] }
+import ./score
 
 test "each plot harvests a packet of each variety that flowered in it" {
   var rng = random.new(1), garden = Garden(edit rng)
-  garden.grow(1, 1, 12)
-  garden.grow(1, 4, 10)  // These two never flower together.
-  garden.grow(2, 2, 8, net: true)
+  grow(edit garden, 1, 1, 12)
+  grow(edit garden, 1, 4, 10)  // These two never flower together.
+  grow(edit garden, 2, 2, 8, net: true)
   harvests = garden.close_season(edit rng).harvests
 
   expect harvests.map(made => (made.packet, made.plot, made.variety, made.mothers, made.seeds))
     == [(5, 1, :roxa, 12, 48), (6, 1, :dourada, 10, 40), (7, 2, :frisada, 8, 24)]
   expect harvests.all(made => made.fathered_by_other_plots == 0)
-  expect garden.packet(7).keeper == 2 and garden.packet(7).harvested_in == 1
+  expect packet_numbered(garden, 7).keeper == 2 and packet_numbered(garden, 7).harvested_in == 1
   expect garden.plants.is_empty() and garden.nets.is_empty() and garden.season == 2
 }
 
 test "a neighbor's pollen gets into the seed, unless either plot is netted" {
   var rng = random.new(1), garden = Garden(edit rng)
   netted = each(0, 1, 2)
-  garden.grow(1, 1, if netted == 1 { 8 } else { 24 }, net: netted == 1)
-  garden.grow(2, 2, if netted == 2 { 8 } else { 24 }, net: netted == 2)
+  grow(edit garden, 1, 1, if netted == 1 { 8 } else { 24 }, net: netted == 1)
+  grow(edit garden, 2, 2, if netted == 2 { 8 } else { 24 }, net: netted == 2)
   harvest = garden.close_season(edit rng).harvests[0]
 
-  crossed = garden.packet(5).seeds.count(seed => seed.genome.carries(:sea_blue))
+  crossed = packet_numbered(garden, 5).seeds.count(seed => seed.genome.carries(:sea_blue))
   expect (crossed > 0) == (netted == 0)
   expect harvest.fathered_by_other_plots == crossed
   expect harvest.fathered_by_other_varieties == crossed
@@ -38,7 +33,7 @@ test "a neighbor's pollen gets into the seed, unless either plot is netted" {
 
 test "a cross's report counts the seeds that hide a trait, and not those of other packets" {
   var rng = random.new(each(0..20)), garden = Garden(edit rng)
-  garden.grow(1, 1, 24)
+  grow(edit garden, 1, 1, 24)
   for edit plant in garden.plants {
     plant.genome.from_mother[Int(Gene.flavor)] = Trait.nutty.form
     plant.genome.from_father[Int(Gene.flavor)] = Trait.nutty.form
@@ -59,10 +54,10 @@ test "a cross's report counts the seeds that hide a trait, and not those of othe
 
   honeyed =
     harvests.map(made => made.heirlooms?.first_where(each => each.name == :honeyed)?.carriers)
-  hiding = garden.packet(7).seeds
+  hiding = packet_numbered(garden, 7).seeds
     .count(seed => seed.genome.from_father[Int(Gene.flavor)] == Trait.honeyed.form)
   expect honeyed == [none, 6, hiding, 0]
-  expect garden.packet(6).seeds.all(seed => seed.genome.shows(:flavor) == :nutty)
+  expect packet_numbered(garden, 6).seeds.all(seed => seed.genome.shows(:flavor) == :nutty)
 }
 
 test "a plant that isn't let flower stands for one more season" {
@@ -103,7 +98,7 @@ fn keeps_honeyed(seed: Int, plant_count: PlantCount) -> Bool {
   var rng = random.new(seed), garden = Garden(edit rng)
   for _ in 0..6 {
     packet = garden.packets.last_where(packet => packet.variety == :roxa) else panic("no Roxa")
-    garden.grow(1, packet.number, plant_count)
+    grow(edit garden, 1, packet.number, plant_count)
     _ = garden.close_season(edit rng)
   }
 
@@ -114,60 +109,6 @@ test "small harvests lose a rare trait more often than large ones" {
   small = List.filled_by(40, seed => keeps_honeyed(seed, 4)).count(kept => kept)
   large = List.filled_by(40, seed => keeps_honeyed(seed, 24)).count(kept => kept)
   expect small < 16 and large > 24
-}
-
-type Plot = Int where 1 <= it <= 3
-
-// A packet or a plant is named by its place, counted around, so that most moves find one.
-type Move =
-  | sow(Plot, u8, PlantCount)
-  | flower(Plot, u8, Bool)
-  | pull(Plot, u8)
-  | cross(Plot, List<(u8, u8)>)
-  | hold_back(Plot, u8, Bool)
-  | give_up(Plot)
-  | close
-
-fn Garden.packet_at(self, place: u8) -> Int {
-  if @packets.is_empty() { fail Refusal.no_such_packet }
-  @packets[place % @packets.size].number
-}
-
-fn Garden.last_plants(self, plot: Plot, count: u8) -> List<Int> {
-  @plants_in(plot).last_items(count).map(plant => plant.number)
-}
-
-// Leaves out the pairs that would make it a bad request. Place 0 is a plant that doesn't exist.
-fn Garden.crosses_at(self, plot: Plot, places: [(u8, u8)]) -> HandCrosses {
-  numbers = [0] + @last_plants(plot, 24)
-  var crosses: HandCrosses = []
-  for (first, second) in places {
-    cross = HandCross {
-      mother: numbers[first % numbers.size],
-      father: numbers[second % numbers.size],
-    }
-
-    if HandCrosses.of(crosses + [cross]) is some(longer) { crosses = longer }
-  }
-
-  crosses
-}
-
-fn Garden.make(edit self, move: Move, edit rng: Rng) {
-  match move {
-    :sow(plot, place, count) => @sow(plot, @packet_at(place), count)
-    :flower(plot, count, is_netted) => @choose_flowering(plot, @last_plants(plot, count), is_netted)
-    :pull(plot, count) => @pull(plot, @last_plants(plot, count))
-    :cross(plot, places) => @choose_crosses(plot, @crosses_at(plot, places))
-    :hold_back(plot, place, is_held_back) => @hold_back(plot, @packet_at(place), is_held_back)
-    :give_up(plot) => @give_up(plot)
-    :close => {
-      before = seed_count(@packets)
-      outcome = @close_season(edit rng)
-      harvested = outcome.harvests.sum(made => made.seeds)
-      expect seed_count(@packets) == before + harvested - outcome.seeds_expired
-    }
-  }
 }
 
 // This reads the genes by itself, to check `carries` too.
@@ -193,7 +134,7 @@ test "no run of moves overfills a plot or a net, reuses a number or misreports a
   var rng = random.new(seed), garden = Garden(edit rng)
   for move in moves {
     before = copy garden
-    garden.make(move, edit rng) catch _ { expect garden == before }
+    make_move(edit garden, move, edit rng) catch _ { expect garden == before }
 
     for plot in 1..=3 {
       plants = garden.plants_in(plot)
@@ -267,25 +208,21 @@ test "in any run of moves, a plot can borrow just what the season's limits allow
   turns: List<Turn>,
 ) {
   var rng = random.new(seed), garden = Garden(edit rng)
-  garden.grow(1, 1, rng.between(2, 24))
-  garden.grow(2, 2, rng.between(2, 8), net: true)
+  grow(edit garden, 1, 1, rng.between(2, 24))
+  grow(edit garden, 2, 2, rng.between(2, 8), net: true)
   var ledger = Ledger { harvests: garden.close_season(edit rng).harvests }
   for turn in turns {
     if garden.packets.is_empty() { return }
     match turn {
       :spree(plot, place, count, rounds) => for _ in 0..rounds {
-        garden.pull(plot, garden.last_plants(plot, 24))
+        garden.pull(plot, last_plants(garden, plot, 24))
         ledger.try_sowing(edit garden, plot, place, count)
       }
       :plain(:sow(plot, place, count)) => ledger.try_sowing(edit garden, plot, place, count)
       :plain(:close) => ledger = Ledger { harvests: garden.close_season(edit rng).harvests }
-      :plain(move) => garden.make(move, edit rng) catch _ {}
+      :plain(move) => make_move(edit garden, move, edit rng) catch _ {}
     }
   }
-}
-
-fn Garden.plant(self, number: Int) -> Plant? {
-  @plants.first_where(plant => plant.number == number)
 }
 
 fn could_come_from(seed: Seed, mother: Plant, father: Plant) -> Bool {
@@ -300,10 +237,14 @@ fn could_come_from(seed: Seed, mother: Plant, father: Plant) -> Bool {
 // The code that a list of crosses should be refused with, if any.
 fn crossing_refusal(garden: Garden, plot: Plot, crosses: [HandCross]) -> Text? {
   parents = crosses.flat_map(cross => [cross.mother, cross.father])
-  if parents.any(number => garden.plant(number)?.plot != plot) { return "no_such_plant" }
-  if parents.any(number => garden.plant(number)?.is_flowering != true) { return "not_flowering" }
+  if parents.any(number => plant_numbered(garden, number)?.plot != plot) { return "no_such_plant" }
+  if parents.any(number => plant_numbered(garden, number)?.is_flowering != true) {
+    return "not_flowering"
+  }
 
-  opens = parents.filter_map(number => garden.plant(number)).map(plant => plant.bloom().first_day)
+  opens = parents
+    .filter_map(number => plant_numbered(garden, number))
+    .map(plant => plant.bloom().first_day)
   if opens.chunks(2).any(pair => (pair[0] - pair[1]).abs() >= 10) { return "no_overlap" }
   none
 }
@@ -320,15 +261,16 @@ fn Garden.expect_harvest(edit self, crosses: [HandCross], edit rng: Rng) {
   for made in harvests[..ordinary] {
     expect made.parents is none and made.heirlooms is none
     mothers = in_the_open.filter(plant => made.plot == plant.plot and made.variety == plant.variety)
-    expect @packet(made.packet).seeds.all(seed => {
+    expect packet_numbered(self, made.packet).seeds.all(seed => {
       mothers.any(mother => in_the_open.any(father => could_come_from(seed, mother, father)))
     })
   }
 
   for at, cross in crosses {
-    (made, packet) = (harvests[ordinary + at], @packet(harvests[ordinary + at].packet))
-    mother = before.plant(cross.mother) else panic("the mother is there")
-    father = before.plant(cross.father) else panic("the father is there")
+    (made, packet) =
+      (harvests[ordinary + at], packet_numbered(self, harvests[ordinary + at].packet))
+    mother = plant_numbered(before, cross.mother) else panic("the mother is there")
+    father = plant_numbered(before, cross.father) else panic("the father is there")
     expect made.parents == packet.parents
     expect made.parents?.mother.plant == cross.mother and made.parents?.father.plant == cross.father
     expect packet.keeper == mother.plot and packet.variety == mother.variety
@@ -349,13 +291,13 @@ test "in any run of moves, crosses stand while both parents flower, and fill the
   var garden = Garden(edit rng)
   var standing: [List<HandCross>; 3] = [[], [], []]
   for plot in [3, 1, 2] {
-    for _ in 0..2 { garden.grow(plot, rng.between(1, 4), 3) }
+    for _ in 0..2 { grow(edit garden, plot, rng.between(1, 4), 3) }
   }
 
   for move in moves + [:close] {
     match move {
       :cross(plot, places) => {
-        asked = garden.crosses_at(plot, places)
+        asked = crosses_at(garden, plot, places)
         expected = crossing_refusal(garden, plot, asked)
         var refused: Text? = none
         garden.choose_crosses(plot, asked) catch refusal { refused = "{refusal}" }
@@ -363,12 +305,14 @@ test "in any run of moves, crosses stand while both parents flower, and fill the
         if expected is none { standing[plot - 1] = asked.sorted_by(cross => cross.mother) }
       }
       :close => garden.expect_harvest(standing[0] + standing[1] + standing[2], edit rng)
-      else => garden.make(move, edit rng) catch _ {}
+      else => make_move(edit garden, move, edit rng) catch _ {}
     }
 
     for plot in 1..=3 {
       standing[plot - 1].retain(cross => {
-        [cross.mother, cross.father].all(number => garden.plant(number)?.is_flowering == true)
+        [cross.mother, cross.father].all(
+          number => plant_numbered(garden, number)?.is_flowering == true
+        )
       })
 
       expect garden.crosses_in(plot) == standing[plot - 1]
@@ -384,8 +328,8 @@ fn Garden.report_season(edit self, edit rng: Rng) -> Report {
 // Plays a season whose only harvests are six hand crosses.
 fn Garden.harvest_crosses(edit self, edit rng: Rng) -> Report {
   for plot in 1..=3 {
-    @grow(plot, rng.between(1, 4), 2)
-    [a, b] = @last_plants(plot, 2) else panic("two plants came up")
+    grow(edit self, plot, rng.between(1, 4), 2)
+    [a, b] = last_plants(self, plot, 2) else panic("two plants came up")
     @choose_crosses(plot, [(a, b), (b, a)].map(((mother, father)) => HandCross { mother, father }))
   }
 
@@ -409,8 +353,12 @@ type Step = other(Move) | pinch(Plot, u8, Pinch)
 
 fn Garden.take_step(edit self, step: Step, edit rng: Rng) {
   match step {
-    :other(move) => @make(move, edit rng) catch _ {}
-    :pinch(plot, place, count) => @make(:sow(plot, place, count), edit rng) catch _ {}
+    :other(move) => make_move(edit self, move, edit rng) catch _ {}
+    :pinch(plot, place, count) => make_move(
+      edit self,
+      :sow(plot, place, count),
+      edit rng,
+    ) catch _ {}
   }
 }
 
@@ -458,7 +406,7 @@ test "a garden that's saved without counts gets them back, or its reports' if a 
       standing = copy garden.plants
       garden.take_step(step, edit rng)
       for plant in standing {
-        if garden.plant(plant.number) is none { pulled.push(plant.variety) }
+        if plant_numbered(garden, plant.number) is none { pulled.push(plant.variety) }
       }
     }
 
