@@ -1,5 +1,9 @@
-// The limits on sowing seed that isn't the plot's own.
+// The limits on sowing seed that isn't the plot's own: scenes first, and then a model.
+import random
 import server/scenarios { Reply, TestClient, kill, start }
+import ./harvest { Harvest }
+import ./moves { Move, Plot, grow, make_move, mixed_in }
+import ./plants { PlantCount }
 import ./players {
   found_circle, harvest_roxa, hold_back, invite, offer, pass_week, pull, pull_all, race, sign_up,
   sow, with_server,
@@ -195,4 +199,81 @@ test "of two who ask for the half at once, one gets it, and a repeat is free" (d
     expect plot.int_at("plants.size") == 12 and plot.int_at("may_borrow") == 36
     expect seeds_and_to_lend(ann, circle, 5) == (12, 0)
   })
+}
+
+// The model works out the limits from the last report's harvests and a list of this season's
+// sowings.
+data Loan { plot: Int, packet: Int, count: Int }
+type Ledger { harvests: List<Harvest>, loans: List<Loan> = [] }
+
+fn Ledger.borrowed_by(self, plot: Int) -> Int {
+  @loans.filter(loan => loan.plot == plot).sum(loan => loan.count)
+}
+
+// Whether borrowers would have more than half of a fresh harvest, after `count` more seeds.
+fn Ledger.would_pass_half(self, packet: Int, count: Int) -> Bool {
+  lent = @loans.filter(loan => loan.packet == packet).sum(loan => loan.count)
+  @harvests.any(made => made.packet == packet and 2 * (lent + count) > made.seeds)
+}
+
+// The code that a sowing should be refused with, if any.
+fn Ledger.refusal(self, garden: Garden, plot: Plot, packet: Packet, count: Int) -> Text? {
+  is_borrowing = packet.keeper != plot
+  if is_borrowing and packet.is_held_back { return "held_back" }
+  if count > packet.seeds.size { return "too_few_seeds" }
+  if garden.plants_in(plot).size + count > 24 { return "no_room" }
+  if is_borrowing and @borrowed_by(plot) + count > 48 { return "borrow_limit" }
+  if is_borrowing and @would_pass_half(packet.number, count) { return "keepers_share" }
+  none
+}
+
+// Sows, and expects the ledger's answer.
+fn Ledger.try_sowing(edit self, edit garden: Garden, plot: Plot, place: u8, count: PlantCount) {
+  before = copy garden
+  packet = before.packets[place % before.packets.size]
+  expected = @refusal(before, plot, packet, count)
+
+  // Members can see both limits coming.
+  expect garden.may_borrow(plot) == 48 - @borrowed_by(plot)
+  expect (count <= packet.to_lend(garden.season))
+    == (not packet.is_held_back
+      and count <= packet.seeds.size
+      and not @would_pass_half(packet.number, count))
+
+  garden.sow(plot, packet.number, count) catch refusal {
+    expect expected == "{refusal}" and garden == before
+    return
+  }
+
+  expect expected is none
+  if packet.keeper != plot { @loans.push(Loan { plot, packet: packet.number, count }) }
+}
+
+// Drawn moves seldom reach a limit, so a spree clears the plot and sows it, up to six times.
+type Rounds = Int where 1 <= it <= 6
+data Spree { plot: Plot, place: u8, count: PlantCount, rounds: Rounds }
+
+fn Spree.moves(self) -> List<Move> {
+  round: List<Move> = [:pull(@plot, 24), :sow(@plot, @place, @count)]
+  List.filled(@rounds, round).flat_map(pair => pair)
+}
+
+test "in any run of moves, a plot can borrow just what the season's limits allow" (
+  seed: u8,
+  drawn: List<Move>,
+  sprees: List<Spree>,
+) {
+  var rng = random.new(seed), garden = Garden(edit rng)
+  grow(edit garden, 1, 1, rng.between(2, 24))
+  grow(edit garden, 2, 2, rng.between(2, 8), net: true)
+  var ledger = Ledger { harvests: garden.close_season(edit rng).harvests }
+  for move in mixed_in(drawn, sprees.map(spree => spree.moves()), edit rng) {
+    if garden.packets.is_empty() { return }
+    match move {
+      :sow(plot, place, count) => ledger.try_sowing(edit garden, plot, place, count)
+      :close => ledger = Ledger { harvests: garden.close_season(edit rng).harvests }
+      :pull(_, _) => expect make_move(edit garden, move, edit rng) succeeds
+      else => make_move(edit garden, move, edit rng) catch _ {}
+    }
+  }
 }

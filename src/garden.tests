@@ -1,7 +1,5 @@
 import ./genes { Gene }
-import ./moves {
-  Move, Plot, crosses_at, grow, last_plants, make_move, packet_numbered, plant_numbered,
-}
+import ./moves { Move, Plot, grow, last_plants, make_move, packet_numbered, plant_numbered }
 import ./score
 
 test "each plot harvests a packet of each variety that flowered in it" {
@@ -129,10 +127,10 @@ fn traits_present(garden: Garden) -> List<Trait> {
 
 test "no run of moves overfills a plot or a net, reuses a number or misreports a loss" (
   seed: u8,
-  moves: List<Move>,
+  drawn: List<Move>,
 ) {
   var rng = random.new(seed), garden = Garden(edit rng)
-  for move in moves {
+  for move in drawn {
     before = copy garden
     make_move(edit garden, move, edit rng) catch _ { expect garden == before }
 
@@ -147,175 +145,6 @@ test "no run of moves overfills a plot or a net, reuses a number or misreports a
     if move is :close {
       present = traits_present(garden)
       expect Trait.all.all(listed => garden.lost.has(listed) != present.has(listed))
-    }
-  }
-}
-
-// The limits on borrowing, worked out from the last report's harvests and a list of this season's
-// sowings.
-data Loan { plot: Int, packet: Int, count: Int }
-type Ledger { harvests: List<Harvest>, loans: List<Loan> = [] }
-
-fn Ledger.borrowed_by(self, plot: Int) -> Int {
-  @loans.filter(loan => loan.plot == plot).sum(loan => loan.count)
-}
-
-// Whether borrowers would have more than half of a fresh harvest, after `count` more seeds.
-fn Ledger.would_pass_half(self, packet: Int, count: Int) -> Bool {
-  lent = @loans.filter(loan => loan.packet == packet).sum(loan => loan.count)
-  @harvests.any(made => made.packet == packet and 2 * (lent + count) > made.seeds)
-}
-
-// The code that a sowing should be refused with, if any.
-fn Ledger.refusal(self, garden: Garden, plot: Plot, packet: Packet, count: Int) -> Text? {
-  is_borrowing = packet.keeper != plot
-  if is_borrowing and packet.is_held_back { return "held_back" }
-  if count > packet.seeds.size { return "too_few_seeds" }
-  if garden.plants_in(plot).size + count > 24 { return "no_room" }
-  if is_borrowing and @borrowed_by(plot) + count > 48 { return "borrow_limit" }
-  if is_borrowing and @would_pass_half(packet.number, count) { return "keepers_share" }
-  none
-}
-
-// Sows, and expects the ledger's answer.
-fn Ledger.try_sowing(edit self, edit garden: Garden, plot: Plot, place: u8, count: PlantCount) {
-  before = copy garden
-  packet = before.packets[place % before.packets.size]
-  expected = @refusal(before, plot, packet, count)
-
-  // Members can see both limits coming.
-  expect garden.may_borrow(plot) == 48 - @borrowed_by(plot)
-  expect (count <= packet.to_lend(garden.season))
-    == (not packet.is_held_back
-      and count <= packet.seeds.size
-      and not @would_pass_half(packet.number, count))
-
-  garden.sow(plot, packet.number, count) catch refusal {
-    expect expected == "{refusal}" and garden == before
-    return
-  }
-
-  expect expected is none
-  if packet.keeper != plot { @loans.push(Loan { plot, packet: packet.number, count }) }
-}
-
-// Plain moves seldom reach a limit, so a spree clears the plot and sows it, up to six times.
-type Rounds = Int where 1 <= it <= 6
-type Turn = plain(Move) | spree(Plot, u8, PlantCount, Rounds)
-
-test "in any run of moves, a plot can borrow just what the season's limits allow" (
-  seed: u8,
-  turns: List<Turn>,
-) {
-  var rng = random.new(seed), garden = Garden(edit rng)
-  grow(edit garden, 1, 1, rng.between(2, 24))
-  grow(edit garden, 2, 2, rng.between(2, 8), net: true)
-  var ledger = Ledger { harvests: garden.close_season(edit rng).harvests }
-  for turn in turns {
-    if garden.packets.is_empty() { return }
-    match turn {
-      :spree(plot, place, count, rounds) => for _ in 0..rounds {
-        garden.pull(plot, last_plants(garden, plot, 24))
-        ledger.try_sowing(edit garden, plot, place, count)
-      }
-      :plain(:sow(plot, place, count)) => ledger.try_sowing(edit garden, plot, place, count)
-      :plain(:close) => ledger = Ledger { harvests: garden.close_season(edit rng).harvests }
-      :plain(move) => make_move(edit garden, move, edit rng) catch _ {}
-    }
-  }
-}
-
-fn could_come_from(seed: Seed, mother: Plant, father: Plant) -> Bool {
-  [0, 1, 2, 3, 4, 5, 6, 7].all(at => {
-    [mother.genome.from_mother[at], mother.genome.from_father[at]].has(seed.genome.from_mother[at])
-      and [father.genome.from_mother[at], father.genome.from_father[at]].has(
-        seed.genome.from_father[at]
-      )
-  })
-}
-
-// The code that a list of crosses should be refused with, if any.
-fn crossing_refusal(garden: Garden, plot: Plot, crosses: [HandCross]) -> Text? {
-  parents = crosses.flat_map(cross => [cross.mother, cross.father])
-  if parents.any(number => plant_numbered(garden, number)?.plot != plot) { return "no_such_plant" }
-  if parents.any(number => plant_numbered(garden, number)?.is_flowering != true) {
-    return "not_flowering"
-  }
-
-  opens = parents
-    .filter_map(number => plant_numbered(garden, number))
-    .map(plant => plant.bloom().first_day)
-  if opens.chunks(2).any(pair => (pair[0] - pair[1]).abs() >= 10) { return "no_overlap" }
-  none
-}
-
-// Ends the season, and checks its harvests against the crosses that should stand, in their order.
-fn Garden.expect_harvest(edit self, crosses: [HandCross], edit rng: Rng) {
-  before = copy self
-  harvests = @close_season(edit rng).harvests
-  ordinary = harvests.size - crosses.size
-
-  in_the_open = before.plants.filter(
-    plant => plant.is_flowering and crosses.all(cross => cross.mother != plant.number)
-  )
-  for made in harvests[..ordinary] {
-    expect made.parents is none and made.heirlooms is none
-    mothers = in_the_open.filter(plant => made.plot == plant.plot and made.variety == plant.variety)
-    expect packet_numbered(self, made.packet).seeds.all(seed => {
-      mothers.any(mother => in_the_open.any(father => could_come_from(seed, mother, father)))
-    })
-  }
-
-  for at, cross in crosses {
-    (made, packet) =
-      (harvests[ordinary + at], packet_numbered(self, harvests[ordinary + at].packet))
-    mother = plant_numbered(before, cross.mother) else panic("the mother is there")
-    father = plant_numbered(before, cross.father) else panic("the father is there")
-    expect made.parents == packet.parents
-    expect made.parents?.mother.plant == cross.mother and made.parents?.father.plant == cross.father
-    expect packet.keeper == mother.plot and packet.variety == mother.variety
-    expect packet.seeds.size == 6
-      and packet.seeds.all(seed => could_come_from(seed, mother, father))
-    expect made.heirlooms?.map(counted => (counted.name, Int(counted.carriers)))
-      == mother.variety.heirlooms().map(heirloom => {
-        (heirloom.kind, Int(packet.seeds.count(seed => seed.genome.carries(heirloom.kind))))
-      })
-  }
-}
-
-test "in any run of moves, crosses stand while both parents flower, and fill their packets" (
-  seed: u8,
-  moves: List<Move>,
-) {
-  var rng = random.new(seed)
-  var garden = Garden(edit rng)
-  var standing: [List<HandCross>; 3] = [[], [], []]
-  for plot in [3, 1, 2] {
-    for _ in 0..2 { grow(edit garden, plot, rng.between(1, 4), 3) }
-  }
-
-  for move in moves + [:close] {
-    match move {
-      :cross(plot, places) => {
-        asked = crosses_at(garden, plot, places)
-        expected = crossing_refusal(garden, plot, asked)
-        var refused: Text? = none
-        garden.choose_crosses(plot, asked) catch refusal { refused = "{refusal}" }
-        expect refused == expected
-        if expected is none { standing[plot - 1] = asked.sorted_by(cross => cross.mother) }
-      }
-      :close => garden.expect_harvest(standing[0] + standing[1] + standing[2], edit rng)
-      else => make_move(edit garden, move, edit rng) catch _ {}
-    }
-
-    for plot in 1..=3 {
-      standing[plot - 1].retain(cross => {
-        [cross.mother, cross.father].all(
-          number => plant_numbered(garden, number)?.is_flowering == true
-        )
-      })
-
-      expect garden.crosses_in(plot) == standing[plot - 1]
     }
   }
 }

@@ -1,5 +1,7 @@
-// Crossing chosen plants by hand.
+// Crossing chosen plants by hand: scenes first, and then a model.
 import server/scenarios { Reply, TestClient }
+import ./garden { Garden }
+import ./moves { Move, Plot, crosses_at, grow, make_move, packet_numbered, plant_numbered }
 import ./players {
   cross, find_plant, found_circle, hold_back, let_flower, offer, pass_week, pull, pull_all, race,
   sign_up, sow, with_server,
@@ -303,4 +305,101 @@ test "a cross ends with its season, and its packet is lent like any other harves
     expect reports.json_at("seasons.1.harvests.0") == harvest
     expect_parents(reports, "seasons.1.harvests.0.parents", plot, mother: 1, father: 2)
   })
+}
+
+// The model keeps its own list of the crosses that stand, and reads the genes by itself.
+
+fn could_come_from(seed: Seed, mother: Plant, father: Plant) -> Bool {
+  [0, 1, 2, 3, 4, 5, 6, 7].all(at => {
+    [mother.genome.from_mother[at], mother.genome.from_father[at]].has(seed.genome.from_mother[at])
+      and [father.genome.from_mother[at], father.genome.from_father[at]].has(
+        seed.genome.from_father[at]
+      )
+  })
+}
+
+// The code that a list of crosses should be refused with, if any.
+fn crossing_refusal(garden: Garden, plot: Plot, crosses: [HandCross]) -> Text? {
+  parents = crosses.flat_map(cross => [cross.mother, cross.father])
+  if parents.any(number => plant_numbered(garden, number)?.plot != plot) { return "no_such_plant" }
+  if parents.any(number => plant_numbered(garden, number)?.is_flowering != true) {
+    return "not_flowering"
+  }
+
+  opens = parents
+    .filter_map(number => plant_numbered(garden, number))
+    .map(plant => plant.bloom().first_day)
+  if opens.chunks(2).any(pair => (pair[0] - pair[1]).abs() >= 10) { return "no_overlap" }
+  none
+}
+
+// Ends the season, and checks its harvests against the crosses that should stand, in their order.
+fn expect_harvest(edit garden: Garden, crosses: [HandCross], edit rng: Rng) {
+  before = copy garden
+  harvests = garden.close_season(edit rng).harvests
+  ordinary = harvests.size - crosses.size
+
+  in_the_open = before.plants.filter(
+    plant => plant.is_flowering and crosses.all(cross => cross.mother != plant.number)
+  )
+  for made in harvests[..ordinary] {
+    expect made.parents is none and made.heirlooms is none
+    mothers = in_the_open.filter(plant => made.plot == plant.plot and made.variety == plant.variety)
+    expect packet_numbered(garden, made.packet).seeds.all(seed => {
+      mothers.any(mother => in_the_open.any(father => could_come_from(seed, mother, father)))
+    })
+  }
+
+  for at, cross in crosses {
+    (made, packet) =
+      (harvests[ordinary + at], packet_numbered(garden, harvests[ordinary + at].packet))
+    mother = plant_numbered(before, cross.mother) else panic("the mother is there")
+    father = plant_numbered(before, cross.father) else panic("the father is there")
+    expect made.parents == packet.parents
+    expect made.parents?.mother.plant == cross.mother and made.parents?.father.plant == cross.father
+    expect packet.keeper == mother.plot and packet.variety == mother.variety
+    expect packet.seeds.size == 6
+      and packet.seeds.all(seed => could_come_from(seed, mother, father))
+    expect made.heirlooms?.map(counted => (counted.name, Int(counted.carriers)))
+      == mother.variety.heirlooms().map(heirloom => {
+        (heirloom.kind, Int(packet.seeds.count(seed => seed.genome.carries(heirloom.kind))))
+      })
+  }
+}
+
+test "in any run of moves, crosses stand while both parents flower, and fill their packets" (
+  seed: u8,
+  drawn: List<Move>,
+) {
+  var rng = random.new(seed)
+  var garden = Garden(edit rng)
+  var standing: [List<HandCross>; 3] = [[], [], []]
+  for plot in [3, 1, 2] {
+    for _ in 0..2 { grow(edit garden, plot, rng.between(1, 4), 3) }
+  }
+
+  for move in drawn + [:close] {
+    match move {
+      :cross(plot, places) => {
+        asked = crosses_at(garden, plot, places)
+        expected = crossing_refusal(garden, plot, asked)
+        var refused: Text? = none
+        garden.choose_crosses(plot, asked) catch refusal { refused = "{refusal}" }
+        expect refused == expected
+        if expected is none { standing[plot - 1] = asked.sorted_by(cross => cross.mother) }
+      }
+      :close => expect_harvest(edit garden, standing[0] + standing[1] + standing[2], edit rng)
+      else => make_move(edit garden, move, edit rng) catch _ {}
+    }
+
+    for plot in 1..=3 {
+      standing[plot - 1].retain(cross => {
+        [cross.mother, cross.father].all(
+          number => plant_numbered(garden, number)?.is_flowering == true
+        )
+      })
+
+      expect garden.crosses_in(plot) == standing[plot - 1]
+    }
+  }
 }

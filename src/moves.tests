@@ -37,6 +37,13 @@ pub fn make_move(edit garden: Garden, move: Move, edit rng: Rng) {
   }
 }
 
+// Puts each run of moves in at a random place, for a test that needs more of what's seldom drawn.
+pub fn mixed_in(drawn: [Move], runs: [List<Move>], edit rng: Rng) -> List<Move> {
+  var mixed: List<List<Move>> = drawn.map(move => [move])
+  for run in runs { mixed.insert(rng.below(mixed.size + 1), run) }
+  mixed.flat_map(run => run)
+}
+
 fn seeds_stored(garden: Garden) -> Int { garden.packets.sum(packet => packet.seeds.size) }
 
 fn packet_at(garden: Garden, place: u8) -> Int {
