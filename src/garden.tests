@@ -1,6 +1,5 @@
 import ./genes { Gene }
-import ./moves { Move, Plot, grow, last_plants, make_move, packet_numbered, plant_numbered }
-import ./score
+import ./moves { Move, grow, make_move, packet_numbered }
 
 test "each plot harvests a packet of each variety that flowered in it" {
   var rng = random.new(1), garden = Garden(edit rng)
@@ -149,162 +148,12 @@ test "no run of moves overfills a plot or a net, reuses a number or misreports a
   }
 }
 
-fn Garden.report_season(edit self, edit rng: Rng) -> Report {
-  outcome = @close_season(edit rng)
-  Report { ended_at: Moment.from_ms(0), outcome, scores: score.score_garden(self) }
-}
+// Only this module can build a Garden, so these do it for other modules' tests.
 
-// Plays a season whose only harvests are six hand crosses.
-fn Garden.harvest_crosses(edit self, edit rng: Rng) -> Report {
-  for plot in 1..=3 {
-    grow(edit self, plot, rng.between(1, 4), 2)
-    [a, b] = last_plants(self, plot, 2) else panic("two plants came up")
-    @choose_crosses(plot, [(a, b), (b, a)].map(((mother, father)) => HandCross { mother, father }))
-  }
-
-  @report_season(edit rng)
-}
-
-// What the shelf should give a packet in `now`, from the packet as the season began.
-fn expected_counts(began: Packet, now: Packet) -> List<Carriers>? {
-  if began.parents is none { return none }
-  sown = began.seeds[..began.seeds.size - now.seeds.size]
-  began.variety.heirlooms().map(heirloom => {
-    carried = began.seeds.count(seed => seed.genome.carries(heirloom.kind))
-    shown = sown.count(seed => Gene.all.any(gene => seed.genome.shows(gene) == heirloom.kind))
-    Carriers { name: heirloom.kind, carriers: min(carried - shown, now.seeds.size) }
-  })
-}
-
-// Plain moves seldom sow so few seeds that a cross has them.
-type Pinch = Int where 1 <= it <= 3
-type Step = other(Move) | pinch(Plot, u8, Pinch)
-
-fn Garden.take_step(edit self, step: Step, edit rng: Rng) {
-  match step {
-    :other(move) => make_move(edit self, move, edit rng) catch _ {}
-    :pinch(plot, place, count) => make_move(
-      edit self,
-      :sow(plot, place, count),
-      edit rng,
-    ) catch _ {}
-  }
-}
-
-test "in any run of moves, the shelf has the season's first counts, less what has been seen" (
-  seed: u8,
-  steps: List<Step>,
-) {
-  var rng = random.new(seed), garden = Garden(edit rng)
-  _ = garden.harvest_crosses(edit rng)
-  var began = copy garden.packets
-  for step in steps {
-    garden.take_step(step, edit rng)
-    if step is :other(:close) { began = copy garden.packets }
-    for at, packet in garden.packets {
-      expect garden.heirlooms_of(packet) == expected_counts(began[at], packet)
-    }
-  }
-}
-
-// What the shelf should give a cross, going by its report and by this season's standing plants.
-fn reported_counts(garden: Garden, packet: Packet, reports: [Report]) -> List<Carriers>? {
-  harvests = reports.flat_map(report => report.outcome.harvests)
-  seen = garden.plants
-    .filter(plant => plant.packet == packet.number and plant.sown_in == garden.season)
-    .flat_map(plant => plant.traits())
-  harvests.first_where(made => made.packet == packet.number)?.heirlooms?.map(counted => {
-    unseen = counted.carriers - seen.count(shown => shown == counted.name)
-    Carriers { name: counted.name, carriers: min(unseen, packet.seeds.size) }
-  })
-}
-
-test "a garden that's saved without counts gets them back, or its reports' if a plant was pulled" (
-  seed: u8,
-  steps: List<Step>,
-) {
-  var rng = random.new(seed), garden = Garden(edit rng)
-  var reports: List<Report> = [garden.harvest_crosses(edit rng)]
-  var began = copy garden.packets, pulled = List<Variety>()
-  for step in steps {
-    if step is :other(:close) {
-      reports.insert(0, garden.report_season(edit rng))
-      began = copy garden.packets
-      pulled.clear()
-    } else {
-      standing = copy garden.plants
-      garden.take_step(step, edit rng)
-      for plant in standing {
-        if plant_numbered(garden, plant.number) is none { pulled.push(plant.variety) }
-      }
-    }
-
-    var saved = Garden { ..garden, counts_since_sowing: Map(), keeps_counts: false }
-    saved.recover_counts(reports.first_items(seeds.longest_life))
-    for at, packet in saved.packets {
-      expect saved.heirlooms_of(packet)
-        == if pulled.has(packet.variety) {
-          reported_counts(saved, packet, reports)
-        } else {
-          expected_counts(began[at], packet)
-        }
-    }
-  }
-}
-
-// Returns a garden that no member should be able to tell from this one. Every seed, and every plant
-// in `plot`, hides other genes behind the same traits, and each seed keeps for another time. A
-// hand cross's carriers are known, so its seeds only trade the genes that they hide.
-pub fn with_other_secrets(garden: Garden, plot: PlotNumber, edit rng: Rng) -> Garden {
-  var plants = copy garden.plants, packets = copy garden.packets
-  for edit plant in plants {
-    if plant.plot == plot { plant.genome = lookalike_of(plant.genome, edit rng) }
-  }
-
-  for edit packet in packets {
-    if not packet.is_open_to(plot) { continue }
-    traded = with_hidden_genes_traded(packet.seeds.map(seed => seed.genome), edit rng)
-    is_cross = packet.parents is not none
-    for at, edit seed in packet.seeds {
-      seed = Seed {
-        genome: if is_cross { traded[at] } else { lookalike_of(seed.genome, edit rng) },
-        last_season: garden.season + rng.below(5),
-      }
-    }
-  }
-
+pub fn with_contents(garden: Garden, plants: List<Plant>, packets: List<Packet>) -> Garden {
   Garden { ..garden, plants, packets }
 }
 
-// For each gene, the genomes that show the same trait have their pairs shuffled among them.
-fn with_hidden_genes_traded(genomes: [Genome], edit rng: Rng) -> List<Genome> {
-  var traded = copy genomes
-  for shown in Trait.all {
-    places = List.filled_by(genomes.size, i => i).filter(i => genomes[i].shows(shown.gene) == shown)
-    var sources = copy places
-    rng.shuffle(edit sources)
-    at = Int(shown.gene)
-    for i, place in places {
-      other = genomes[sources[i]]
-      traded[place].from_mother[at] = other.from_mother[at]
-      traded[place].from_father[at] = other.from_father[at]
-    }
-  }
-
-  traded
-}
-
-fn lookalike_of(genome: Genome, edit rng: Rng) -> Genome {
-  var other = genome
-  for at in 0..8 {
-    shown = min(genome.from_mother[at], genome.from_father[at])
-    hidden = u8(rng.between(shown, 3))
-    (other.from_mother[at], other.from_father[at]) = if rng.below(2) == 0 {
-      (shown, hidden)
-    } else {
-      (hidden, shown)
-    }
-  }
-
-  other
+pub fn as_saved_without_counts(garden: Garden) -> Garden {
+  Garden { ..garden, counts_since_sowing: Map(), keeps_counts: false }
 }

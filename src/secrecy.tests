@@ -1,7 +1,7 @@
 // The proofs stop at the views and the moves that they list. These tests find each route by
 // themselves, and compare its whole replies in two worlds that differ only in a secret.
 import error
-import random
+import random { Rng }
 import settings
 import server/http { Request, Response, SignedIn }
 import server/saved_state
@@ -9,15 +9,73 @@ import server/scenarios { anonymous }
 import server/two_worlds
 import server/verbs { Verbs }
 import ./calendar { Calendar }
-import ./garden { with_other_secrets }
+import ./garden { with_contents }
 import ./main
 import ./players {
   cross, find_plant, found_circle, hold_back, let_flower, offer, pass_week, pull, pull_all, sign_up,
   sow, with_server,
 }
+import ./seeds { Seed }
 import ./state { database }
 
 with scenarios
+
+// Returns a garden that no member should be able to tell from this one. Every seed, and every plant
+// in `plot`, hides other genes behind the same traits, and each seed keeps for another time. A
+// hand cross's carriers are known, so its seeds only trade the genes that they hide.
+fn with_other_secrets(garden: Garden, plot: PlotNumber, edit rng: Rng) -> Garden {
+  var plants = copy garden.plants, packets = copy garden.packets
+  for edit plant in plants {
+    if plant.plot == plot { plant.genome = lookalike_of(plant.genome, edit rng) }
+  }
+
+  for edit packet in packets {
+    if not packet.is_open_to(plot) { continue }
+    traded = with_hidden_genes_traded(packet.seeds.map(seed => seed.genome), edit rng)
+    is_cross = packet.parents is not none
+    for at, edit seed in packet.seeds {
+      seed = Seed {
+        genome: if is_cross { traded[at] } else { lookalike_of(seed.genome, edit rng) },
+        last_season: garden.season + rng.below(5),
+      }
+    }
+  }
+
+  with_contents(garden, plants, packets)
+}
+
+// For each gene, the genomes that show the same trait have their pairs shuffled among them.
+fn with_hidden_genes_traded(genomes: [Genome], edit rng: Rng) -> List<Genome> {
+  var traded = copy genomes
+  for shown in Trait.all {
+    places = List.filled_by(genomes.size, i => i).filter(i => genomes[i].shows(shown.gene) == shown)
+    var sources = copy places
+    rng.shuffle(edit sources)
+    at = Int(shown.gene)
+    for i, place in places {
+      other = genomes[sources[i]]
+      traded[place].from_mother[at] = other.from_mother[at]
+      traded[place].from_father[at] = other.from_father[at]
+    }
+  }
+
+  traded
+}
+
+fn lookalike_of(genome: Genome, edit rng: Rng) -> Genome {
+  var other = genome
+  for at in 0..8 {
+    shown = min(genome.from_mother[at], genome.from_father[at])
+    hidden = u8(rng.between(shown, 3))
+    (other.from_mother[at], other.from_father[at]) = if rng.below(2) == 0 {
+      (shown, hidden)
+    } else {
+      (hidden, shown)
+    }
+  }
+
+  other
+}
 
 // Gives the caller's plants, and the seed that's open to them, other secrets.
 fn swap_secrets(caller: SignedIn<Text>, request: Request, id: Str) -> Response {

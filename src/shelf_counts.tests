@@ -1,5 +1,10 @@
-// The carriers that the shelf gives a hand cross.
+// The carriers that the shelf gives a hand cross: scenes first, and then a model.
+import random { Rng }
 import server/scenarios { Reply, TestClient, kill, start }
+import ./garden { Outcome }
+import ./genes { Gene }
+import ./hand_crosses { HandCross }
+import ./moves { Move, Plot, grow, last_plants, make_move, mixed_in }
 import ./players {
   cross, find_plant, found_circle, harvest_roxa, heirlooms_at, hold_back, let_flower, log_in,
   pass_week, pull_all, race, showing, sign_up, sow, with_server,
@@ -152,4 +157,54 @@ test "sowings that race each other all leave the counts, which outlast a restart
     start([])
     expect counts_on_shelf(ann, circle) == less_shown(counts_in_report(ann, circle), plots)
   })
+}
+
+// The model: what the shelf should give a packet `now`, from the packet as the season began.
+pub fn expected_counts(began: Packet, now: Packet) -> List<Carriers>? {
+  if began.parents is none { return none }
+  sown = began.seeds[..began.seeds.size - now.seeds.size]
+  began.variety.heirlooms().map(heirloom => {
+    carried = began.seeds.count(seed => seed.genome.carries(heirloom.kind))
+    shown = sown.count(seed => Gene.all.any(gene => seed.genome.shows(gene) == heirloom.kind))
+    Carriers { name: heirloom.kind, carriers: min(carried - shown, now.seeds.size) }
+  })
+}
+
+// Plays a season whose only harvests are six hand crosses.
+pub fn harvest_crosses(edit garden: Garden, edit rng: Rng) -> Outcome {
+  for plot in 1..=3 {
+    grow(edit garden, plot, rng.between(1, 4), 2)
+    [a, b] = last_plants(garden, plot, 2) else panic("two plants came up")
+    garden.choose_crosses(plot, [(a, b), (b, a)].map(((mother, father)) => HandCross {
+      mother,
+      father,
+    }))
+  }
+
+  garden.close_season(edit rng)
+}
+
+// Drawn moves seldom sow so few seeds that a cross has them, so a pinch sows three at most.
+type FewSeeds = Int where 1 <= it <= 3
+pub data Pinch { plot: Plot, place: u8, count: FewSeeds }
+
+pub fn with_pinches(drawn: [Move], pinches: [Pinch], edit rng: Rng) -> List<Move> {
+  mixed_in(drawn, pinches.map(pinch => [Move.sow(pinch.plot, pinch.place, pinch.count)]), edit rng)
+}
+
+test "in any run of moves, the shelf has the season's first counts, less what has been seen" (
+  seed: u8,
+  drawn: List<Move>,
+  pinches: List<Pinch>,
+) {
+  var rng = random.new(seed), garden = Garden(edit rng)
+  _ = harvest_crosses(edit garden, edit rng)
+  var began = copy garden.packets
+  for move in with_pinches(drawn, pinches, edit rng) {
+    make_move(edit garden, move, edit rng) catch _ {}
+    if move is :close { began = copy garden.packets }
+    for at, packet in garden.packets {
+      expect garden.heirlooms_of(packet) == expected_counts(began[at], packet)
+    }
+  }
 }

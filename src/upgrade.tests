@@ -1,9 +1,18 @@
-// Starts the server on data that an earlier version saved.
+// Scenes that start the server on data that an earlier version saved, and then a model of the
+// counts that an old shelf gets.
+import random
 import server/scenarios { TestClient, day, kill, move_clock, start, wait, write_file }
+import ./circle { Report }
+import ./garden { Garden, Outcome, as_saved_without_counts }
 import ./main
+import ./moves { Move, make_move, plant_numbered }
 import ./players {
   cross, due_at, heirlooms_at, invite, let_flower, log_in, pass_week, pull_all, sign_up, sow,
 }
+import ./score { Carriers }
+import ./seeds { Packet }
+import ./shelf_counts { Pinch, expected_counts, harvest_crosses, with_pinches }
+import ./varieties { Variety }
 
 with scenarios
 
@@ -151,4 +160,57 @@ test "a circle that kept no season length ends its open season when it's due, an
     expect ann.get(circle).text_at("name") == "a\nb"
     expect sow(ann, circle, 1, 4).status() == 200
   })
+}
+
+// What the shelf should give a cross, going by its report and by this season's standing plants.
+fn reported_counts(garden: Garden, packet: Packet, reports: [Report]) -> List<Carriers>? {
+  harvests = reports.flat_map(report => report.outcome.harvests)
+  seen = garden.plants
+    .filter(plant => plant.packet == packet.number and plant.sown_in == garden.season)
+    .flat_map(plant => plant.traits())
+  harvests.first_where(made => made.packet == packet.number)?.heirlooms?.map(counted => {
+    unseen = counted.carriers - seen.count(shown => shown == counted.name)
+    Carriers { name: counted.name, carriers: min(unseen, packet.seeds.size) }
+  })
+}
+
+// `garden` is as the season's end left it.
+fn report_on(outcome: Outcome, garden: Garden) -> Report {
+  Report { ended_at: Moment.from_ms(0), outcome, scores: score.score_garden(garden) }
+}
+
+test "a garden that's saved without counts gets them back, or its reports' if a plant was pulled" (
+  seed: u8,
+  drawn: List<Move>,
+  pinches: List<Pinch>,
+) {
+  var rng = random.new(seed), garden = Garden(edit rng)
+  first = harvest_crosses(edit garden, edit rng)
+  var reports: List<Report> = [report_on(first, garden)]
+  var began = copy garden.packets, pulled = List<Variety>()
+  for move in with_pinches(drawn, pinches, edit rng) {
+    if move is :close {
+      outcome = garden.close_season(edit rng)
+      reports.insert(0, report_on(outcome, garden))
+      began = copy garden.packets
+      pulled.clear()
+    } else {
+      standing = copy garden.plants
+      make_move(edit garden, move, edit rng) catch _ {}
+      for plant in standing {
+        if plant_numbered(garden, plant.number) is none { pulled.push(plant.variety) }
+      }
+    }
+
+    var saved = as_saved_without_counts(garden)
+    saved.recover_counts(reports.first_items(seeds.longest_life))
+    for at, packet in saved.packets {
+      expect saved.heirlooms_of(packet)
+        == if pulled.has(packet.variety) {
+          reported_counts(saved, packet, reports)
+        } else {
+          expected_counts(began[at], packet)
+        }
+    }
+  }
 }
