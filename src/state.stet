@@ -1,4 +1,6 @@
 // The stored data, who may reach it, and the rules that every change follows.
+part state/rules
+
 import error
 import random { Rng }
 import sha256
@@ -227,158 +229,5 @@ pub fn State.remove_member(edit self, edit tx: Tx, _member_id: Str) {
     }
 
     @leave_circle(tx, id)
-  }
-}
-
-pub State is saved_state.Stored {
-  keeps_members = true
-
-  // This runs after every change. If a rule is broken, nothing is saved.
-  fn rules(before: State, after: State, edit tx: Tx) {
-    State { circles, reports } = after  // A new table won't compile until it's listed here.
-
-    by_member = circles.all_changes(before.circles, (_, was, now) => {
-      was?.plot_of(tx.user_id) is not none
-        or now?.plot_of(tx.user_id) is not none
-        or is_new_season(was, now)
-        or is_repair(was, now, tx)
-    })
-
-    kept_by_member = tx.keeps_rule("within a season, only its members change a circle", by_member)
-    proved require kept_by_member
-
-    own_seat_only = circles.all_changes(before.circles, (_, was, now) => {
-      other_members(was, tx.user_id) == other_members(now, tx.user_id)
-    })
-
-    kept_own_seat_only =
-      tx.keeps_rule("a member joins or leaves only by their own request", own_seat_only)
-    proved require kept_own_seat_only
-
-    // Otherwise a member could make a neighbor's plot their own, and then tend it.
-    free_plot_only = circles.all_changes(before.circles, (_, was, now) => {
-      taken = now?.plot_of(tx.user_id)
-      taken == was?.plot_of(tx.user_id)
-        or other_members(now, tx.user_id).all(member => taken != member.plot)
-    })
-
-    kept_free_plot_only = tx.keeps_rule("a member takes only a free plot", free_plot_only)
-    proved require kept_free_plot_only
-
-    own_plot_only = circles.all_changes(before.circles, (_, was, now) => match (was, now) {
-      (some(earlier), some(later)) =>
-        is_new_season(was, now) or spares_neighbors(earlier, later, tx.user_id)
-      else => true
-    })
-
-    kept_own_plot_only = tx.keeps_rule("a member tends only their own plot and seed", own_plot_only)
-    proved require kept_own_plot_only
-
-    on_time = circles.all_changes(before.circles, (id, was, now) => match (was, now) {
-      (some(earlier), some(later)) if is_new_season(was, now) => {
-        earlier.season_ends_at is some(due)
-          and due <= tx.now
-          and later.garden.season == earlier.garden.season + 1
-          and reports.has((id, earlier.garden.season))
-      }
-      else => true
-    })
-
-    tx.guard_rule("a season ends once it's due, with a report", on_time)
-
-    // Otherwise a move could bring the end forward, and the rule above would call that on time.
-    end_stands = circles.all_changes(before.circles, (_, was, now) => match (was, now) {
-      (some(earlier), some(later)) => is_new_season(was, now)
-        or later.season_ends_at == earlier.season_ends_at
-        or is_repair(was, now, tx)
-      else => true
-    })
-
-    kept_end_stands = tx.keeps_rule("only the repair moves a season's end", end_stands)
-    proved require kept_end_stands
-
-    pace_stands = circles.all_changes(before.circles, (_, was, now) => match (was, now) {
-      (some(earlier), some(later)) => later.calendar == earlier.calendar
-      else => true
-    })
-
-    kept_pace_stands = tx.keeps_rule("a circle keeps its season length", pace_stands)
-    proved require kept_pace_stands
-
-    has_time = circles.all_changes(before.circles, (_, was, now) => match now?.season_ends_at {
-      some(due) if was is none or is_new_season(was, now) => tx.now < due
-      else => true
-    })
-
-    tx.guard_rule("a new season isn't due yet", has_time)
-
-    // A report declares losses, so there mustn't be one that no season's end accounts for.
-    reports_are_earned = reports.all_changes(before.reports, ((id, season), was, _) => {
-      was is not none
-        or (before.circles.get(id)?.garden.season == season
-          and is_new_season(before.circles.get(id), circles.get(id)))
-    })
-
-    kept_reports_are_earned =
-      tx.keeps_rule("a report is written only as its season ends", reports_are_earned)
-    proved require kept_reports_are_earned
-
-    reports_stand =
-      reports.all_changes(before.reports, ((id, _), was, _) => was is none or not circles.has(id))
-    kept_reports_stand = tx.keeps_rule("a report never changes", reports_stand)
-    proved require kept_reports_stand
-
-    // This one is only proved, since looking for every seed's parents would be slow. It leaves out
-    // the tests that break a rule on purpose.
-    if not tx.skips_proof {
-      proved require every id: Text { is_fairly_played(before, after, id) }
-    }
-  }
-}
-
-spec fn is_fairly_played(before: State, after: State, id: Text) -> Bool {
-  match (before.circles.row(id), after.circles.row(id)) {
-    (none, some(now)) => fair_play.is_founded(now.garden)
-    (some(was), some(now)) => identical(was.garden, now.garden)
-      or fair_play.is_move(was.garden, now.garden)
-      or (after.reports.row((id, was.garden.season)) is some(report)
-        and fair_play.is_end_of_season(was.garden, now.garden, report.outcome))
-    (_, none) => true
-  }
-}
-
-fn is_new_season(was: Circle?, now: Circle?) -> Bool {
-  was is some(earlier) and now is some(later) and earlier.garden.season != later.garden.season
-}
-
-// A repair is made for no member, and changes nothing but the end of a season that was over one and
-// a half seasons away. It brings that within the same distance, and leaves half a season to play.
-fn is_repair(was: Circle?, now: Circle?, tx: Tx) -> Bool {
-  (some(earlier), some(later)) = (was, now) else return false
-  (some(far), some(near)) = (earlier.season_ends_at, later.season_ends_at) else return false
-  length = earlier.calendar.season_length
-  tx.user_id == ""
-    and length / 2 <= near - tx.now <= length * 3 / 2 < far - tx.now
-    and later == Circle { ..earlier, season_ends_at: near }
-}
-
-fn other_members(circle: Circle?, user_id: Str) -> List<Member> {
-  present = circle else return []
-  present.members.filter(member => member.id != user_id)
-}
-
-fn spares_neighbors(was: Circle, now: Circle, user_id: Str) -> Bool {
-  own = was.plot_of(user_id)
-  was.garden.plants.filter(plant => own != plant.plot)
-      == now.garden.plants.filter(plant => own != plant.plot)
-    and was.garden.nets.filter(plot => own != plot) == now.garden.nets.filter(plot => own != plot)
-    and was.garden.packets.filter(packet => packet.is_held_back and packet.keeper != own)
-      == now.garden.packets.filter(packet => packet.is_held_back and packet.keeper != own)
-}
-
-// This takes a move's claim about its plot to the store's rule about its member.
-proof fn confined_move_spares_neighbors(was: Circle, now: Circle, user_id: Str, own: PlotNumber) {
-  claim if was.plot_of(user_id) == own and fair_play.is_confined_to(own, was.garden, now.garden) {
-    spares_neighbors(was, now, user_id)
   }
 }
