@@ -2,6 +2,7 @@
 import server/account
 import server/http { Anyone, NoLimit, Request, Response, SignedIn }
 import server/members
+import server/saved_state { Tx }
 import server/verbs { Verbs }
 import ./health
 import ./state { database, State }
@@ -17,8 +18,12 @@ pub fn add_routes(edit router: http.Router<Text>) {
   })
 
   // This erases a deleted account's stored replies, and any seat that an earlier version left it.
-  members.on_removed(edit router, database, State.remove_member)
+  members.on_removed(edit router, database, free_seats)
 }
+
+// The library makes this change for the deleted member, so `tx.user_id` is the id that it passes.
+// This goes by `tx`, as the store's rules do, since their proofs can't know that the two are equal.
+fn free_seats(edit state: State, edit tx: Tx, _member_id: Str) { state.leave_all_circles(tx) }
 
 // server/members limits these two itself. Give any other route that lets anyone write a rate limit
 // (`stet doc http.Limit`).
