@@ -1,4 +1,6 @@
 // One circle's game: all that it grows and stores.
+part upgrade
+
 import random { Rng }
 import server/store
 import ./circle { Report }
@@ -6,7 +8,7 @@ import ./genes { Genome, Trait }
 import ./hand_crosses { HandCross, HandCrosses }
 import ./harvest { Harvest }
 import ./plants { Plant, PlantCount, PlotNumber, net_room, plot_count, plot_room }
-import ./score { Carriers }
+import ./score { Carriers, VarietyScore }
 import ./seeds { Packet, Seed }
 import ./varieties { Variety }
 import ./fair_play
@@ -29,8 +31,7 @@ pub type Garden {
   packets_made: Int = 0,
   // The shelf's counts for each hand cross that's been sown from this season, by packet number.
   pub readonly counts_since_sowing: Map<Int, List<Carriers>> = Map(),
-  // It's false in a garden that was saved before the shelf had counts, until `recover_counts` puts
-  // every cross in the map above.
+  // This is false only in a garden that was saved before the shelf had counts (src/upgrade.stet).
   pub readonly keeps_counts: Bool = false,
 }
   // Nothing carries a trait that has been declared lost, so it can never turn up again.
@@ -112,11 +113,6 @@ pub fn Garden.heirlooms_of(self, packet: Packet) -> List<Carriers>? {
 
   if packet.parents is none { return none }
   @counts_since_sowing.get(packet.number) else shelf_counts.count_seeds(packet)
-}
-
-pub fn Garden.recover_counts(edit self, reports: [Report]) {
-  @counts_since_sowing = shelf_counts.recover(self, reports)
-  @keeps_counts = true
 }
 
 fn Garden.place_of_packet(self, number: Int) -> Int {

@@ -148,12 +148,7 @@ test "no run of moves overfills a plot or a net, reuses a number or misreports a
   }
 }
 
-// Only this module can build a Garden, so these do it for other modules' tests.
-
+// Only this module can build a Garden, so this does it for another module's tests.
 pub fn with_contents(garden: Garden, plants: List<Plant>, packets: List<Packet>) -> Garden {
   Garden { ..garden, plants, packets }
-}
-
-pub fn as_saved_without_counts(garden: Garden) -> Garden {
-  Garden { ..garden, counts_since_sowing: Map(), keeps_counts: false }
 }

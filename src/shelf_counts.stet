@@ -1,7 +1,6 @@
 // How many carriers the shelf gives a hand cross's packet. The seeds are counted as a season
 // begins. A count that then followed each sowing would tell what the seedling hides, so within the
 // season it goes only by what the plants show.
-import ./circle { Report }
 import ./garden { Garden }
 import ./genes { Trait }
 import ./plants { Plant }
@@ -91,42 +90,4 @@ pub proof fn shown_were_carried(seeds: [Seed], seedlings: [Plant], wanted: Trait
   if seedlings.size > 0 {
     shown_were_carried(seeds, seedlings[..seedlings.size - 1], wanted)
   }
-}
-
-// The counts for a garden that was saved before the shelf had any, perhaps in mid-season. `reports`
-// are the latest ones, from the last.
-pub fn recover(garden: Garden, reports: [Report]) -> Map<Int, List<Carriers>> {
-  claim cover_shelf(result, garden.packets)
-
-  var counts = Map<Int, List<Carriers>>()
-  scores = score.score_garden(garden)
-  for packet in garden.packets {
-    if packet.parents is none { continue }
-    seedlings = garden.plants.filter(
-      plant => plant.packet == packet.number and plant.sown_in == garden.season
-    )
-
-    // A plant that's been pulled up left no trace but a smaller population. It may have been sown
-    // from this packet, and then counting the rest would tell what it hid.
-    at = Int(packet.variety)
-    began_with = if scores[at].population == reports[0].scores[at].population {
-      genomes = packet.seeds.map(seed => seed.genome) + seedlings.map(plant => plant.genome)
-      score.count_carriers(packet.variety, genomes)
-    } else {
-      harvests = reports[garden.season - 1 - packet.harvested_in].outcome.harvests
-      harvests.first_where(made => made.packet == packet.number)?.heirlooms
-        else panic("a cross's report has its counts")
-    }
-
-    left = after_sowing(began_with, seedlings, packet.seeds.size)
-    if left.any(
-      counted => counted.carriers < packet.seeds.count(seed => seed.genome.carries(counted.name))
-    ) {
-      panic("a packet has gained no carrier since its harvest")
-    }
-
-    counts[packet.number] = left
-  }
-
-  counts
 }

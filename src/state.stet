@@ -1,5 +1,5 @@
 // The stored data, and how a member reaches a circle in it. Its other jobs are in the parts below.
-part state/membership, state/repair, state/rules, state/seasons
+part state/membership, state/repair, state/rules, state/seasons, state/upgrade
 
 import error
 import random { Rng }
@@ -40,8 +40,9 @@ pub const database = saved_state.Database<State>.new()
 // A circle as one of its members has it, with that member's plot.
 pub data Seat { circle: Circle, plot: PlotNumber }
 
-// Someone else's circle gets 404, as if it didn't exist.
-fn State.seat_of(self, member_id: Str, id: Str) -> Seat {
+// The check of membership, which gives the circle as it's saved. Someone else's circle gets 404, as
+// if it didn't exist.
+fn State.admit(self, member_id: Str, id: Str) -> Seat {
   claim if succeeds {
     any member in result.circle.members { member.id == member_id and member.plot == result.plot }
   }
@@ -51,19 +52,11 @@ fn State.seat_of(self, member_id: Str, id: Str) -> Seat {
   Seat { circle, plot }
 }
 
-// A circle that was saved before the shelf had counts gets them here, and its next move saves them.
-fn State.seat_with_counts(self, member_id: Str, id: Str) -> Seat {
-  var seat = @seat_of(member_id, id)
-  if not seat.circle.garden.keeps_counts {
-    latest = @reports.all().under(id).reversed().limit(seeds.longest_life).values()
-    seat.circle.garden.recover_counts(latest)
-  }
-
-  seat
-}
-
+// The circle for a route to show to the caller.
 pub fn State.seat(self, caller: SignedIn<Text>, id: Str) -> Seat {
-  @seat_with_counts(caller.id, id)
+  var seat = @admit(caller.id, id)
+  @upgrade_old_shelf(id, edit seat.circle.garden)
+  seat
 }
 
 // Makes a move for the caller's own plot, and returns the circle as it is afterward.
@@ -73,7 +66,8 @@ pub fn State.tend(
   id: Str,
   move: fn(edit Garden, PlotNumber) fails Refusal,
 ) -> Seat {
-  var seat = @seat_with_counts(tx.user_id, id)
+  var seat = @admit(tx.user_id, id)
+  @upgrade_old_shelf(id, edit seat.circle.garden)
   spec was = seat.circle
   move(edit seat.circle.garden, seat.plot) catch refusal { fail refusals.to_error(refusal) }
   proof confined_move_spares_neighbors(was, seat.circle, tx.user_id, seat.plot)

@@ -1,18 +1,12 @@
 // Scenes that start the server on data that an earlier version saved, and then a model of the
 // counts that an old shelf gets.
-import random
 import server/scenarios { TestClient, day, kill, move_clock, start, wait, write_file }
-import ./circle { Report }
-import ./garden { Garden, Outcome, as_saved_without_counts }
 import ./main
 import ./moves { Move, make_move, plant_numbered }
 import ./players {
   cross, due_at, heirlooms_at, invite, let_flower, log_in, pass_week, pull_all, sign_up, sow,
 }
-import ./score { Carriers }
-import ./seeds { Packet }
 import ./shelf_counts { Pinch, expected_counts, harvest_crosses, with_pinches }
-import ./varieties { Variety }
 
 with scenarios
 
@@ -186,12 +180,13 @@ test "a garden that's saved without counts gets them back, or its reports' if a 
 ) {
   var rng = random.new(seed), garden = Garden(edit rng)
   first = harvest_crosses(edit garden, edit rng)
-  var reports: List<Report> = [report_on(first, garden)]
+  var reports = Map.of_pairs([(1, report_on(first, garden))])
   var began = copy garden.packets, pulled = List<Variety>()
   for move in with_pinches(drawn, pinches, edit rng) {
     if move is :close {
       outcome = garden.close_season(edit rng)
-      reports.insert(0, report_on(outcome, garden))
+      reports[garden.season - 1] = report_on(outcome, garden)
+      reports.retain((season, _) => garden.season - season <= seeds.longest_life)
       began = copy garden.packets
       pulled.clear()
     } else {
@@ -202,12 +197,12 @@ test "a garden that's saved without counts gets them back, or its reports' if a 
       }
     }
 
-    var saved = as_saved_without_counts(garden)
-    saved.recover_counts(reports.first_items(seeds.longest_life))
+    var saved = Garden { ..garden, counts_since_sowing: Map(), keeps_counts: false }
+    saved.recover_counts(reports)
     for at, packet in saved.packets {
       expect saved.heirlooms_of(packet)
         == if pulled.has(packet.variety) {
-          reported_counts(saved, packet, reports)
+          reported_counts(saved, packet, reports.values())
         } else {
           expected_counts(began[at], packet)
         }

@@ -64,7 +64,7 @@ pub fn State.join_circle(edit self, tx: Tx, id: Str, invitation: Str) -> Circle 
 }
 
 pub fn State.leave_circle(edit self, tx: Tx, id: Str) {
-  seat = @seat_of(tx.user_id, id)
+  seat = @admit(tx.user_id, id)
   var circle = seat.circle
   circle.garden.give_up(seat.plot)
   circle.members.retain(member => member.id != tx.user_id)

@@ -32,6 +32,6 @@ pub fn State.reports_of(
   cursor: Str,
   limit: Int,
 ) -> store.Page<(Int, Report)> {
-  _ = @seat(caller, id)
+  _ = @admit(caller.id, id)
   @reports.all().under(id).reversed().page(cursor, limit, ((_, season), report) => (season, report))
 }
