@@ -107,7 +107,7 @@ pub spec fn is_end_of_season(was: Garden, now: Garden, outcome: Outcome) -> Bool
         and made.parents == now.packets[kept + at].parents
     })
     and (every count in now.borrowed { count == 0 })
-    and now.counts_since_sowing.is_empty()
+    and now.noted_counts.is_empty()
     and leaves_standing(was, now)
     and declares_losses(was, now, outcome)
 }

@@ -29,8 +29,9 @@ pub type Garden {
   pub readonly borrowed: [Borrowed; plot_count] = [0; plot_count],  // By each plot, this season.
   plants_made: Int = 0,
   packets_made: Int = 0,
-  // The shelf's counts for each hand cross that's been sown from this season, by packet number.
-  pub readonly counts_since_sowing: Map<Int, List<Carriers>> = Map(),
+  // The counts that the shelf gives a hand cross in place of counting its seeds, by packet number,
+  // until the season ends. A sowing notes its packet's, and the upgrade of an old shelf notes all.
+  pub readonly noted_counts: Map<Int, List<Carriers>> = Map(),
   // This is false only in a garden that was saved before the shelf had counts (src/upgrade.stet).
   pub readonly keeps_counts: Bool = false,
 }
@@ -54,10 +55,10 @@ pub type Garden {
   claim hand_crosses.have_their_fathers(@plants)
   // The shelf's counts leave out no carrier.
   // allow(slow-guard): a cross has six seeds, and its variety has eleven heirlooms.
-  claim shelf_counts.cover_shelf(@counts_since_sowing, @packets)
+  claim shelf_counts.cover_shelf(@noted_counts, @packets)
   claim every method except [close_season] { fair_play.is_move(old self, self) }
 
-pub Garden is store.Row
+pub Garden is store.Row { noted_counts as "counts_since_sowing" }
 pub Garden is Equal
 
 pub type Refusal =
@@ -104,15 +105,15 @@ pub fn Garden.heirlooms_of(self, packet: Packet) -> List<Carriers>? {
   claim (result is none) == (packet.parents is none)
   claim if result is some(counts) and @packets.has(packet) { shelf_counts.cover(counts, packet) }
 
-  // They're exact until it's sown from, as every packet's are when a season begins.
-  claim if result is some(counts) and not @counts_since_sowing.has(packet.number) {
+  // They're exact while none are noted for it, as every packet's are when a season begins.
+  claim if result is some(counts) and not @noted_counts.has(packet.number) {
     every counted in counts {
       counted.carriers == shelf_counts.carriers_in(packet, counted.name)
     }
   }
 
   if packet.parents is none { return none }
-  @counts_since_sowing.get(packet.number) else shelf_counts.count_seeds(packet)
+  @noted_counts.get(packet.number) else shelf_counts.count_seeds(packet)
 }
 
 fn Garden.place_of_packet(self, number: Int) -> Int {
@@ -208,7 +209,7 @@ pub fn Garden.sow(edit self, plot: PlotNumber, packet_number: Int, count: PlantC
     }
 
     prove shelf_counts.cover(left, @packets[at])
-    @counts_since_sowing[packet.number] = left
+    @noted_counts[packet.number] = left
   }
 }
 
@@ -538,7 +539,7 @@ pub fn Garden.close_season(edit self, edit rng: Rng) -> Outcome {
     borrowed: [0; plot_count],
     plants_made: @plants_made,
     packets_made: @packets_made + new_packets.size,
-    counts_since_sowing: Map(),
+    noted_counts: Map(),
     keeps_counts: true,
   }
 

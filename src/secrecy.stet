@@ -26,11 +26,12 @@ spec fn are_lookalikes(a: [Plant], b: [Plant]) -> Bool {
   a.size == b.size and every at, plant in a { is_lookalike(plant, b[at]) }
 }
 
-// Each hand cross is as the last season's end counted it, or else has been sown from since.
+// Each hand cross has the same noted counts in both, or else is as the last season's end counted
+// it.
 spec fn were_counted_alike(a: Garden, b: Garden) -> Bool {
   a.packets.size == b.packets.size and every at, packet in a.packets {
-    a.counts_since_sowing.get(packet.number) == b.counts_since_sowing.get(packet.number)
-      and if packet.parents is not none and not a.counts_since_sowing.has(packet.number) {
+    a.noted_counts.get(packet.number) == b.noted_counts.get(packet.number)
+      and if packet.parents is not none and not a.noted_counts.has(packet.number) {
         every heirloom in packet.variety.heirlooms() {
           carriers_in(packet, heirloom.kind) == carriers_in(b.packets[at], heirloom.kind)
         }

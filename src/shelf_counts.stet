@@ -57,14 +57,14 @@ pub spec fn follows_sowing(was: Garden, now: Garden, number: Int) -> Bool {
 
   seedlings = now.plants[was.plants.size..]
   every at, packet in was.packets {
-    stored = now.counts_since_sowing.get(packet.number)
+    stored = now.noted_counts.get(packet.number)
     now.packets[at].has_label_of(packet)
       and if packet.number == number and packet.parents is not none {
         stored is some(left)
           and was.heirlooms_of(packet) is some(counts)
           and is_less_shown(counts, left, seedlings, packet.seeds.size - seedlings.size)
       } else {
-        stored == was.counts_since_sowing.get(packet.number)
+        stored == was.noted_counts.get(packet.number)
           and (packet.number == number or now.packets[at].seeds == packet.seeds)
       }
   }

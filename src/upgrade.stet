@@ -1,10 +1,10 @@
 // This serves only gardens that were saved before the shelf had counts, perhaps in mid-season.
 part of garden
 
-// Gives every hand cross its counts for the rest of the open season, even one that seems not to
+// Notes counts for every hand cross until the open season ends, even one that seems not to
 // have been sown from, since such a garden has no record of that. `reports` are by season.
 pub fn Garden.recover_counts(edit self, reports: Map<Int, Report>) {
-  @counts_since_sowing = recovered_counts(self, reports)
+  @noted_counts = recovered_counts(self, reports)
   @keeps_counts = true
 }
 

@@ -197,7 +197,7 @@ test "a garden that's saved without counts gets them back, or its reports' if a 
       }
     }
 
-    var saved = Garden { ..garden, counts_since_sowing: Map(), keeps_counts: false }
+    var saved = Garden { ..garden, noted_counts: Map(), keeps_counts: false }
     saved.recover_counts(reports)
     for at, packet in saved.packets {
       expect saved.heirlooms_of(packet)
