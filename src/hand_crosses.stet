@@ -75,14 +75,6 @@ pub spec fn is_family_of(packet: Packet, mother: Plant, father: Plant) -> Bool {
     and every seed in packet.seeds { seed.genome.is_child_of(mother.genome, father.genome) }
 }
 
-spec fn is_new(packet: Packet, season: Int) -> Bool {
-  packet.harvested_in == season
-    and not packet.is_held_back
-    and packet.sown == 0
-    and packet.lent == 0
-    and every seed in packet.seeds { season + 2 <= seed.last_season <= season + 5 }
-}
-
 // These packets are the season's hand crosses among these plants, with one for each bagged plant.
 pub spec fn is_harvest_of(packets: [Packet], plants: [Plant], season: Int) -> Bool {
   packets.size == plants.count(plant => plant.crossed_with is not none)
@@ -91,7 +83,7 @@ pub spec fn is_harvest_of(packets: [Packet], plants: [Plant], season: Int) -> Bo
         or any packet in packets { packet.parents?.mother.plant == mother.number }
     })
     and every packet in packets {
-      is_new(packet, season) and any mother in plants {
+      packet.is_new(season) and any mother in plants {
         any father in plants {
           are_crossed(mother, father) and is_family_of(packet, mother, father)
         }
@@ -136,7 +128,7 @@ fn as_parent(plant: Plant) -> Parent {
 }
 
 fn fill_packet(mother: Plant, father: Plant, season: Int, number: Int, edit rng: Rng) -> Packet {
-  claim result.number == number and is_new(result, season) and is_family_of(result, mother, father)
+  claim result.number == number and result.is_new(season) and is_family_of(result, mother, father)
 
   var seeds = List<Seed>()
   for _ in 0..seeds_in_a_bag {

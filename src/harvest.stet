@@ -13,14 +13,10 @@ fn is_picked_from(cross: Cross, plot: PlotNumber?, variety: Variety) -> Bool {
 
 pub spec fn is_filled_from(packet: Packet, crosses: [Cross], season: Int) -> Bool {
   picked = crosses.filter(cross => cross.mother.is_of(packet.keeper, packet.variety))
-  packet.harvested_in == season
-    and not packet.is_held_back
-    and packet.sown == 0
-    and packet.lent == 0
+  packet.is_new(season)
     and packet.parents is none
     and picked.size > 0
     and packet.seeds.map(seed => seed.genome) == picked.map(cross => cross.genome)
-    and every seed in packet.seeds { season + 2 <= seed.last_season <= season + 5 }
 }
 
 pub spec fn seeds_filed(packets: [Packet], plot: PlotNumber, variety: Variety) -> Int {
@@ -41,14 +37,9 @@ pub spec fn is_harvest_of(
   season: Int,
 ) -> Bool {
   (every packet in packets {
-    packet.harvested_in == season
-      and not packet.is_held_back
-      and packet.sown == 0
-      and packet.lent == 0
+    packet.is_new(season)
       and packet.parents is none
-      and every seed in packet.seeds {
-        season + 2 <= seed.last_season <= season + 5 and is_set_in(packet, seed, plants, nets)
-      }
+      and every seed in packet.seeds { is_set_in(packet, seed, plants, nets) }
   })
     and every plot: PlotNumber {
       every variety: Variety {
@@ -90,11 +81,6 @@ pub fn fill_packets(
   edit rng: Rng,
 ) -> List<Packet> {
   claim every at, packet in result { packet.number == first_number + at }
-  claim every packet in result {
-    every seed in packet.seeds {
-      season < seed.last_season and any cross in crosses { cross.genome == seed.genome }
-    }
-  }
 
   // A packet has the seed of its own plot and variety, each once, and every seed has a packet.
   claim every packet in result { is_filled_from(packet, crosses, season) }

@@ -90,6 +90,16 @@ pub spec fn Packet.has_label_of(self, other: Packet) -> Bool {
     and @parents == other.parents
 }
 
+// The packet is as this season's harvest left it. It's on offer, nobody has sown from it, and each
+// of its seeds keeps for two to five seasons.
+pub spec fn Packet.is_new(self, season: Int) -> Bool {
+  @harvested_in == season
+    and not @is_held_back
+    and @sown == 0
+    and @lent == 0
+    and every seed in @seeds { season + 2 <= seed.last_season <= season + 5 }
+}
+
 pub spec fn Packet.has_counts_of(self, other: Packet) -> Bool {
   @sown == other.sown and @lent == other.lent
 }
