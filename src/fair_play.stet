@@ -4,6 +4,7 @@ import ./garden { Garden, Outcome, is_carried }
 import ./genes { Trait }
 import ./hand_crosses
 import ./harvest
+import ./pollen
 import ./seeds
 import ./plants { Plant, PlotNumber }
 
@@ -138,6 +139,42 @@ pub proof fn no_move_loses_seed(was: Garden, now: Garden) {
     == max(now.plants.size - was.plants.size, 0)
 }
 
+// Every seed on the shelf is viable, and was there before or has two parents that could cross.
+pub proof fn no_seed_comes_from_nowhere(was: Garden, now: Garden, outcome: Outcome) {
+  require is_end_of_season(was, now, outcome)
+  claim every packet in now.packets {
+    every seed in packet.seeds {
+      now.season <= seed.last_season
+        and (seeds.is_stored(seed, was.packets)
+          or pollen.has_fair_parents(seed.genome, was.plants, was.nets))
+    }
+  }
+
+  spec kept = now.packets.size - outcome.harvests.size
+  spec by_hand = now.packets.size - was.plants.count(plant => plant.crossed_with is not none)
+  hand_crosses.families_have_fair_parents(now.packets[by_hand..], was.plants, was.nets, was.season)
+  prove every packet in now.packets[..kept] {
+    every seed in packet.seeds {
+      now.season <= seed.last_season and seeds.is_stored(seed, was.packets)
+    }
+  } by {
+    prove seeds.copies_of(seed, packet.number, now.packets[..kept]) > 0
+  }
+}
+
+pub proof fn no_viable_seed_is_thrown_away(was: Garden, now: Garden, outcome: Outcome) {
+  require is_end_of_season(was, now, outcome)
+  claim every packet in was.packets {
+    every seed in packet.seeds {
+      if now.season <= seed.last_season {
+        any kept in now.packets { kept.number == packet.number and kept.seeds.has(seed) }
+      }
+    }
+  } by {
+    prove seeds.copies_of(seed, packet.number, was.packets) > 0
+  }
+}
+
 pub proof fn no_trait_is_lost_while_it_could_be_saved(
   was: Garden,
   now: Garden,
@@ -159,13 +196,7 @@ pub proof fn no_trait_is_lost_while_it_could_be_saved(
     }
   }
 
-  prove every packet in was.packets {
-    every seed in packet.seeds {
-      if was.season < seed.last_season { seeds.is_stored(seed, now.packets) }
-    }
-  } by {
-    prove seeds.copies_of(seed, packet.number, was.packets) > 0
-  }
+  no_viable_seed_is_thrown_away(was, now, outcome)
 }
 
 // A gardener who picks a family by its label gets no trait from any other plant.

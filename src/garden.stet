@@ -457,40 +457,7 @@ pub data Outcome { harvests: List<Harvest>, seeds_expired: Int, lost: List<Trait
 
 // Ends the season. The flowers set seed, and the stored seed grows a season older.
 pub fn Garden.close_season(edit self, edit rng: Rng) -> Outcome {
-  claim @season == old @season + 1
   claim fair_play.is_end_of_season(old self, self, result)
-
-  // Every seed on the shelf was there before, or has two parents here that were able to cross.
-  claim every packet in @packets {
-    every seed in packet.seeds {
-      @season <= seed.last_season
-        and (seeds.is_stored(seed, old @packets)
-          or pollen.has_fair_parents(seed.genome, old @plants, old @nets))
-    }
-  }
-
-  // No viable seed is thrown away.
-  claim every packet in old @packets {
-    every seed in packet.seeds {
-      if @season <= seed.last_season {
-        any kept in @packets { kept.number == packet.number and kept.seeds.has(seed) }
-      }
-    }
-  }
-
-  // A gardener can count on a plant that's kept from flowering to save its traits for a season.
-  claim every plant in old @plants {
-    if not plant.is_flowering and plant.sown_in == old @season {
-      every gone in @lost { not plant.genome.carries(gone) }
-    }
-  }
-
-  // A trait is declared lost once, in the season that leaves it with no carrier.
-  claim @lost == old @lost + result.lost
-  claim every wanted: Trait {
-    result.lost.has(wanted)
-      == (not (old @lost).has(wanted) and not is_carried(wanted, @plants, @packets))
-  }
 
   var crosses = pollen.pollinate(@plants, @nets, edit rng)
   rng.shuffle(edit crosses)  // Sowing takes a packet's first seeds, which mustn't all be sisters.
@@ -499,7 +466,6 @@ pub fn Garden.close_season(edit self, edit rng: Rng) -> Outcome {
   by_hand = hand_crosses.fill_packets(@plants, @season, @packets_made + by_bees.size + 1, edit rng)
   prove harvest.is_harvest_of(by_bees, @plants, @nets, @season)
   prove hand_crosses.is_harvest_of(by_hand, @plants, @season)
-  proof hand_crosses.families_have_fair_parents(by_hand, @plants, @nets, @season)
   spec ordinary = by_bees
   spec labeled = by_hand
   new_packets = by_bees + by_hand

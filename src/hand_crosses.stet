@@ -91,7 +91,8 @@ pub spec fn is_harvest_of(packets: [Packet], plants: [Plant], season: Int) -> Bo
     }
 }
 
-// A hand cross follows the same rules of descent as any other.
+// A hand cross follows the same rules of descent as any other seed.
+// `fair_play.no_seed_comes_from_nowhere` needs this.
 pub proof fn families_have_fair_parents(
   packets: [Packet],
   plants: [Plant],

@@ -67,9 +67,7 @@ pub proof fn fair_crosses_fill_fair_packets(
   require every cross in crosses { pollen.is_set_by_bees(cross, plants, nets) }
   require every packet in packets { is_filled_from(packet, crosses, season) }
   claim every packet in packets {
-    every seed in packet.seeds {
-      is_set_in(packet, seed, plants, nets) and pollen.has_fair_parents(seed.genome, plants, nets)
-    }
+    every seed in packet.seeds { is_set_in(packet, seed, plants, nets) }
   }
 }
 

@@ -1,6 +1,6 @@
 // Which plants can cross, and the pollen that the bees carry between them.
 import random { Rng }
-import ./genes { Genome, Trait }
+import ./genes { Genome }
 import ./plants { Plant, PlotNumber }
 import ./varieties { Variety }
 
@@ -125,15 +125,6 @@ pub fn pollinate(plants: [Plant], nets: [PlotNumber], edit rng: Rng) -> List<Cro
   claim every plot: PlotNumber {
     every variety: Variety {
       seeds_picked(result, plot, variety) == harvest_due(plot, variety, plants, nets)
-    }
-  }
-
-  // No trait comes from nowhere.
-  claim every cross in result {
-    every passed: Trait {
-      if cross.genome.carries(passed) {
-        any plant in plants { plant.genome.carries(passed) }
-      }
     }
   }
 

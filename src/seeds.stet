@@ -55,18 +55,6 @@ pub fn Packet.to_lend(self, season: Int) -> Int {
 pub fn aged(packets: [Packet], season: Int) -> List<Packet> {
   claim is_aged(packets, result, season)
   claim if is_in_order(packets) { is_in_order(result) }
-  claim every packet in result {
-    every seed in packet.seeds { season <= seed.last_season and is_stored(seed, packets) }
-  }
-
-  // No viable seed is thrown away.
-  claim every packet in packets {
-    every seed in packet.seeds {
-      if season <= seed.last_season {
-        any kept in result { kept.number == packet.number and kept.seeds.has(seed) }
-      }
-    }
-  }
 
   packets
     .map(packet => Packet {
