@@ -3,8 +3,8 @@
 // A circle's pace, which is a week unless it was founded in a trial.
 pub data Calendar { season_length: Duration = 168h } where 1s <= season_length <= 168h
 
-// Returns the end of the season that follows the one that was `due` to end. It keeps to the same
-// time of the week. Seasons that a server slept through aren't played, since nobody could have sown
+// Returns the end of the season that follows the one that was `due` to end. That's a whole number
+// of seasons later. Those that a server slept through aren't played, since nobody could have sown
 // in them, and the next gets at least half of its length.
 pub fn Calendar.next_end(self, due: Moment, now: Moment) -> Moment {
   lateness = now - due + @season_length / 2

@@ -459,10 +459,10 @@ pub data Outcome { harvests: List<Harvest>, seeds_expired: Int, lost: List<Trait
 pub fn Garden.close_season(edit self, edit rng: Rng) -> Outcome {
   claim fair_play.is_end_of_season(old self, self, result)
 
-  var crosses = pollen.pollinate(@plants, @nets, edit rng)
-  rng.shuffle(edit crosses)  // Sowing takes a packet's first seeds, which mustn't all be sisters.
-  by_bees = harvest.fill_packets(crosses, @season, @packets_made + 1, edit rng)
-  proof harvest.fair_crosses_fill_fair_packets(by_bees, crosses, @plants, @nets, @season)
+  var new_seeds = pollen.pollinate(@plants, @nets, edit rng)
+  rng.shuffle(edit new_seeds)  // Sowing takes a packet's first seeds, which mustn't all be sisters.
+  by_bees = harvest.fill_packets(new_seeds, @season, @packets_made + 1, edit rng)
+  proof harvest.fair_seeds_fill_fair_packets(by_bees, new_seeds, @plants, @nets, @season)
   by_hand = hand_crosses.fill_packets(@plants, @season, @packets_made + by_bees.size + 1, edit rng)
   prove harvest.is_harvest_of(by_bees, @plants, @nets, @season)
   prove hand_crosses.is_harvest_of(by_hand, @plants, @season)
@@ -491,7 +491,7 @@ pub fn Garden.close_season(edit self, edit rng: Rng) -> Outcome {
   plants = @plants.filter(plant => not plant.is_flowering and plant.sown_in == @season)
 
   outcome = Outcome {
-    harvests: new_packets.map(packet => harvest.describe(packet, crosses)),
+    harvests: new_packets.map(packet => harvest.describe(packet, new_seeds)),
     seeds_expired: seed_count(@packets) - seed_count(old_packets),
     lost: missing_traits(plants, packets).filter(missing => not @lost.has(missing)),
   }

@@ -3,7 +3,7 @@ import json { Json }
 import random { Rng }
 import ./genes { gene_count }
 import ./plants { Plant, PlotNumber }
-import ./pollen { Cross }
+import ./pollen { NewSeed }
 import ./seeds { Packet, Parent, Parents, Seed }
 
 const max_crosses = 3
@@ -109,7 +109,7 @@ pub proof fn families_have_fair_parents(
       every father in plants {
         if are_crossed(mother, father) and is_family_of(packet, mother, father) {
           every seed in packet.seeds {
-            pollen.is_fair(Cross { mother, father, genome: seed.genome }, plants, nets)
+            pollen.is_fair(NewSeed { mother, father, genome: seed.genome }, plants, nets)
           }
         }
       }

@@ -2,21 +2,21 @@
 import json { Json }
 import random { Rng }
 import ./plants { Plant, PlotNumber, plot_count }
-import ./pollen { Cross, seeds_picked }
+import ./pollen { NewSeed, seeds_picked }
 import ./score { Carriers }
 import ./seeds { Packet, Parents, Seed }
 import ./varieties { Variety }
 
-fn is_picked_from(cross: Cross, plot: PlotNumber?, variety: Variety) -> Bool {
-  plot == cross.mother.plot and cross.mother.variety == variety
+fn is_picked_from(new_seed: NewSeed, plot: PlotNumber?, variety: Variety) -> Bool {
+  plot == new_seed.mother.plot and new_seed.mother.variety == variety
 }
 
-pub spec fn is_filled_from(packet: Packet, crosses: [Cross], season: Int) -> Bool {
-  picked = crosses.filter(cross => cross.mother.is_of(packet.keeper, packet.variety))
+pub spec fn is_filled_from(packet: Packet, new_seeds: [NewSeed], season: Int) -> Bool {
+  picked = new_seeds.filter(new_seed => new_seed.mother.is_of(packet.keeper, packet.variety))
   packet.is_new(season)
     and packet.parents is none
     and picked.size > 0
-    and packet.seeds.map(seed => seed.genome) == picked.map(cross => cross.genome)
+    and packet.seeds.map(seed => seed.genome) == picked.map(new_seed => new_seed.genome)
 }
 
 pub spec fn seeds_filed(packets: [Packet], plot: PlotNumber, variety: Variety) -> Int {
@@ -49,23 +49,23 @@ pub spec fn is_harvest_of(
 }
 
 spec fn is_set_in(packet: Packet, seed: Seed, plants: [Plant], nets: [PlotNumber]) -> Bool {
-  any cross: Cross {
-    cross.genome == seed.genome
-      and cross.mother.is_of(packet.keeper, packet.variety)
-      and pollen.is_set_by_bees(cross, plants, nets)
+  any new_seed: NewSeed {
+    new_seed.genome == seed.genome
+      and new_seed.mother.is_of(packet.keeper, packet.variety)
+      and pollen.is_set_by_bees(new_seed, plants, nets)
   }
 }
 
 // This finds each seed's parents for the claims on the end of a season.
-pub proof fn fair_crosses_fill_fair_packets(
+pub proof fn fair_seeds_fill_fair_packets(
   packets: [Packet],
-  crosses: [Cross],
+  new_seeds: [NewSeed],
   plants: [Plant],
   nets: [PlotNumber],
   season: Int,
 ) {
-  require every cross in crosses { pollen.is_set_by_bees(cross, plants, nets) }
-  require every packet in packets { is_filled_from(packet, crosses, season) }
+  require every new_seed in new_seeds { pollen.is_set_by_bees(new_seed, plants, nets) }
+  require every packet in packets { is_filled_from(packet, new_seeds, season) }
   claim every packet in packets {
     every seed in packet.seeds { is_set_in(packet, seed, plants, nets) }
   }
@@ -73,7 +73,7 @@ pub proof fn fair_crosses_fill_fair_packets(
 
 // Each plot gets one packet for each variety that set seed in it.
 pub fn fill_packets(
-  crosses: [Cross],
+  new_seeds: [NewSeed],
   season: Int,
   first_number: Int,
   edit rng: Rng,
@@ -81,36 +81,40 @@ pub fn fill_packets(
   claim every at, packet in result { packet.number == first_number + at }
 
   // A packet has the seed of its own plot and variety, each once, and every seed has a packet.
-  claim every packet in result { is_filled_from(packet, crosses, season) }
+  claim every packet in result { is_filled_from(packet, new_seeds, season) }
   claim every plot: PlotNumber {
     every variety: Variety {
-      seeds_filed(result, plot, variety) == seeds_picked(crosses, plot, variety)
+      seeds_filed(result, plot, variety) == seeds_picked(new_seeds, plot, variety)
     }
   }
 
   var packets = List<Packet>()
   for plot in 1..plot_count + 1 {
-    invariant every packet in packets { is_filled_from(packet, crosses, season) }
+    invariant every packet in packets { is_filled_from(packet, new_seeds, season) }
 
     for done, variety in Variety.all {
       invariant every other: PlotNumber {
         every label: Variety {
           is_filed = other < plot or (other == plot and Int(label) < done)
           seeds_filed(packets, other, label)
-            == if is_filed { seeds_picked(crosses, other, label) } else { 0 }
+            == if is_filed { seeds_picked(new_seeds, other, label) } else { 0 }
         }
       }
 
       var seeds = List<Seed>()
-      for at, cross in crosses {
+      for at, new_seed in new_seeds {
         invariant seeds.map(seed => seed.genome)
-          == crosses[..at].filter(seen => seen.mother.is_of(plot, variety)).map(seen => seen.genome)
+          == new_seeds[..at]
+            .filter(seen => seen.mother.is_of(plot, variety))
+            .map(seen => seen.genome)
         invariant every seed in seeds { season + 2 <= seed.last_season <= season + 5 }
 
-        if is_picked_from(cross, plot, variety) { seeds.push(Seed(cross.genome, season, edit rng)) }
+        if is_picked_from(new_seed, plot, variety) {
+          seeds.push(Seed(new_seed.genome, season, edit rng))
+        }
       }
 
-      prove seeds.size == seeds_picked(crosses, plot, variety)
+      prove seeds.size == seeds_picked(new_seeds, plot, variety)
       if seeds.is_empty() { continue }
       number = first_number + packets.size
       packets.push(Packet { number, variety, harvested_in: season, keeper: plot, seeds })
@@ -120,7 +124,7 @@ pub fn fill_packets(
   packets
 }
 
-// What the circle is told of a new packet. It doesn't learn which seeds are the crossed ones, or
+// What the circle is told of a new packet. It doesn't learn which seeds stray pollen fathered, or
 // which are the carriers.
 pub data Harvest {
   packet: Int,
@@ -137,19 +141,19 @@ pub data Harvest {
 
 pub Harvest is Json { writes_null = true }
 
-// `crosses` is the seed that the bees set.
-pub fn describe(packet: Packet, crosses: [Cross]) -> Harvest {
+// `new_seeds` are the ones that the bees set.
+pub fn describe(packet: Packet, new_seeds: [NewSeed]) -> Harvest {
   if packet.parents is some(parents) { return describe_hand_cross(packet, parents) }
 
-  picked = crosses.filter(cross => is_picked_from(cross, packet.keeper, packet.variety))
+  picked = new_seeds.filter(seed => is_picked_from(seed, packet.keeper, packet.variety))
   Harvest {
     packet: packet.number,
     plot: packet.keeper,
     variety: packet.variety,
     seeds: packet.seeds.size,
-    mothers: Set.of(picked.map(cross => cross.mother.number)).size,
-    fathered_by_other_plots: picked.count(cross => cross.father.plot != cross.mother.plot),
-    fathered_by_other_varieties: picked.count(cross => cross.father.variety != packet.variety),
+    mothers: Set.of(picked.map(seed => seed.mother.number)).size,
+    fathered_by_other_plots: picked.count(seed => seed.father.plot != seed.mother.plot),
+    fathered_by_other_varieties: picked.count(seed => seed.father.variety != packet.variety),
   }
 }
 

@@ -32,6 +32,11 @@ pub inline fn save_move(
   }
 }
 
+// The store also refuses writes once less than 16 MiB of memory is left, which is 4096 pages of
+// 4 KiB. Under a limit of 64 MiB or less, that comes no later than the 75% below. Stet's manuals
+// don't give this figure, but it's where the built server starts to refuse under such a limit.
+const spare_pages = 4096
+
 // Once memory is 70% full, the store refuses new idempotency keys from an account that has a
 // thousand. It gives the same error as when it refuses everyone, at 75%, so only the memory tells
 // them apart. The last percent is for what the refused move itself took.
@@ -39,6 +44,5 @@ fn is_accounts_own_limit(request: Request, e: error.Error) -> Bool {
   e.cause is :no_memory
     and request.header("idempotency-key") is not none
     and not serving.lasts_past(74, pages: 0)
-    // Under a small limit, it refuses everyone sooner.
-    and not serving.lasts_past(100, pages: 4096)
+    and not serving.lasts_past(100, pages: spare_pages)
 }

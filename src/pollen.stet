@@ -4,7 +4,8 @@ import ./genes { Genome }
 import ./plants { Plant, PlotNumber }
 import ./varieties { Variety }
 
-// A net keeps the bees out, and what flowers under it has to be pollinated by hand.
+// How many seeds the bees set on each plant. Under a net they still carry pollen within the plot,
+// but not into it or out of it.
 const seeds_in_the_open = 4
 const seeds_under_a_net = 3
 
@@ -77,30 +78,32 @@ fn pick(weights: [Int], edit rng: Rng) -> Int? {
   panic("the ticket is less than the weights' total")
 }
 
-// One new seed, with its parents.
-pub data Cross { mother: Plant, father: Plant, genome: Genome }
+// A seed that has just been set, with its parents. It isn't in a packet yet.
+pub data NewSeed { mother: Plant, father: Plant, genome: Genome }
 
-pub spec fn is_fair(cross: Cross, plants: [Plant], nets: [PlotNumber]) -> Bool {
-  plants.has(cross.mother)
-    and plants.has(cross.father)
-    and cross.mother.number != cross.father.number
-    and may_cross(cross.mother, cross.father, nets)
-    and cross.genome.is_child_of(cross.mother.genome, cross.father.genome)
+pub spec fn is_fair(new_seed: NewSeed, plants: [Plant], nets: [PlotNumber]) -> Bool {
+  plants.has(new_seed.mother)
+    and plants.has(new_seed.father)
+    and new_seed.mother.number != new_seed.father.number
+    and may_cross(new_seed.mother, new_seed.father, nets)
+    and new_seed.genome.is_child_of(new_seed.mother.genome, new_seed.father.genome)
 }
 
 // The bees can't get into a bag.
-pub spec fn is_set_by_bees(cross: Cross, plants: [Plant], nets: [PlotNumber]) -> Bool {
-  is_fair(cross, plants, nets)
-    and cross.mother.crossed_with is none
-    and cross.father.crossed_with is none
+pub spec fn is_set_by_bees(new_seed: NewSeed, plants: [Plant], nets: [PlotNumber]) -> Bool {
+  is_fair(new_seed, plants, nets)
+    and new_seed.mother.crossed_with is none
+    and new_seed.father.crossed_with is none
 }
 
 pub spec fn has_fair_parents(genome: Genome, plants: [Plant], nets: [PlotNumber]) -> Bool {
-  any cross: Cross { cross.genome == genome and is_fair(cross, plants, nets) }
+  any new_seed: NewSeed {
+    new_seed.genome == genome and is_fair(new_seed, plants, nets)
+  }
 }
 
-pub spec fn seeds_picked(crosses: [Cross], plot: PlotNumber, variety: Variety) -> Int {
-  crosses.count(cross => cross.mother.is_of(plot, variety))
+pub spec fn seeds_picked(new_seeds: [NewSeed], plot: PlotNumber, variety: Variety) -> Int {
+  new_seeds.count(new_seed => new_seed.mother.is_of(plot, variety))
 }
 
 pub spec fn harvest_due(
@@ -118,8 +121,8 @@ pub spec fn harvest_due(
 
 // Returns the seed that the bees set. Each seed has a father of its own, and a plant that no pollen
 // reaches sets none.
-pub fn pollinate(plants: [Plant], nets: [PlotNumber], edit rng: Rng) -> List<Cross> {
-  claim every cross in result { is_set_by_bees(cross, plants, nets) }
+pub fn pollinate(plants: [Plant], nets: [PlotNumber], edit rng: Rng) -> List<NewSeed> {
+  claim every new_seed in result { is_set_by_bees(new_seed, plants, nets) }
 
   // Every plant that has a partner sets its share of seed.
   claim every plot: PlotNumber {
@@ -128,11 +131,11 @@ pub fn pollinate(plants: [Plant], nets: [PlotNumber], edit rng: Rng) -> List<Cro
     }
   }
 
-  var crosses = List<Cross>()
+  var new_seeds = List<NewSeed>()
   for at, mother in plants {
     invariant every plot: PlotNumber {
       every variety: Variety {
-        seeds_picked(crosses, plot, variety)
+        seeds_picked(new_seeds, plot, variety)
           == plants[..at].sum(done => if done.is_of(plot, variety) {
             seeds_due(done, plants, nets)
           } else {
@@ -143,12 +146,12 @@ pub fn pollinate(plants: [Plant], nets: [PlotNumber], edit rng: Rng) -> List<Cro
 
     pollen = plants.map(father => pollen_between(mother, father, nets))
     seed_count = if nets.has(mother.plot) { seeds_under_a_net } else { seeds_in_the_open }
-    spec before = crosses
+    spec before = new_seeds
     for made in 0..seed_count {
       invariant made <= seeds_due(mother, plants, nets)
       invariant every plot: PlotNumber {
         every variety: Variety {
-          seeds_picked(crosses, plot, variety)
+          seeds_picked(new_seeds, plot, variety)
             == seeds_picked(before, plot, variety)
               + if mother.is_of(plot, variety) { made } else { 0 }
         }
@@ -156,9 +159,9 @@ pub fn pollinate(plants: [Plant], nets: [PlotNumber], edit rng: Rng) -> List<Cro
 
       father = plants[pick(pollen, edit rng) else break]
       genome = genes.cross(mother.genome, father.genome, edit rng)
-      crosses.push(Cross { mother, father, genome })
+      new_seeds.push(NewSeed { mother, father, genome })
     }
   }
 
-  crosses
+  new_seeds
 }

@@ -37,7 +37,8 @@ test "the bees leave a bagged plant alone, and visit one that's only a father" {
   var plants = plants_at([(1, 0), (1, 0), (2, 0)]), rng = random.new(1)
   plants[0].crossed_with = 1
   expect seeds_set(plants[..2]) == 0
-  expect pollinate(plants, [], edit rng).map(cross => (cross.mother.number, cross.father.number))
+  expect pollinate(plants, [], edit rng)
+      .map(new_seed => (new_seed.mother.number, new_seed.father.number))
     == List.filled(4, (1, 2)) + List.filled(4, (2, 1))
 }
 
@@ -46,8 +47,8 @@ test "fathers are drawn by nearness, and by the days of flowering that they shar
   plants = plants_at([(1, 0), (1, 0), (1, 1), (2, 0), (3, 0)])
   var rng = random.new(1), sired = [0; 5]
   for _ in 0..3_000 {
-    for cross in pollinate(plants, [], edit rng) {
-      if cross.mother.number == 0 { sired[cross.father.number] += 1 }
+    for new_seed in pollinate(plants, [], edit rng) {
+      if new_seed.mother.number == 0 { sired[new_seed.father.number] += 1 }
     }
   }
 
@@ -63,7 +64,7 @@ test "a pick never lands on a weight of zero, and can land on any other" {
   expect picks.has(1) and picks.has(3) and picks.all(at => at == 1 or at == 3)
 }
 
-test "a hidden late bloom gene doesn't let an early plant cross with a late one" {
+test "a hidden late bloom gene doesn't let an early plant new_seed with a late one" {
   var pair = plants_at([(1, 0), (1, 3)])
   if each(true, false) {
     pair[0].genome.from_mother = [3; gene_count]
