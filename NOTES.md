@@ -26,6 +26,8 @@ There are none.
 ## Other rules
 ### Members
 - A member can be in 10 circles at most.
+- A circle whose game has ended can still be joined.
+- Logging out ends only the session that asks.
 - A member who leaves gives up their plot, and the circle gets a new invitation. The plot keeps its
   plants, choices, hand crosses and packets for its next member, but no packet stays held back. When
   the last member leaves, the circle is deleted with all that it had.
@@ -50,19 +52,21 @@ There are none.
   They're in UTC, so a weekly circle's end moves by an hour with Portugal's summer time.
 - A move belongs to the season that's open when it's saved. A season stays open until the server has
   played it, which can be a moment after it's due.
-- An outage doesn't extend a season. If the open one came due, it ends at the restart, and the missed
-  ones aren't played. The next ends at the first usual time that's at least half a season away.
+- An outage doesn't extend a season. If the open one came due, it ends at the restart, and the
+  missed ones aren't played. The next ends at the first usual time that's at least half a season
+  away.
 
 ### The server
 - An empty `SEASON` or `RESCHEDULE` counts as not set.
-- The repair is made before the server answers anyone. If it can't be saved, the server doesn't start.
-- For `/healthz`, a move is any change to a circle, including founding, joining, leaving and deleting
-  an account. Signing up, in or out isn't one. A move whose saving is in doubt counts as refused, and
-  a restart forgets the ones that were refused before it.
+- The repair is made before the server answers anyone. If it can't be saved, the server doesn't
+  start.
+- For `/healthz`, a move is any change to a circle, including founding, joining, leaving and
+  deleting an account. Signing up, in or out isn't one. A move whose saving is in doubt counts as
+  refused, and a restart forgets the ones that were refused before it.
 
 ### Circles that an earlier version saved
-- If there were no limits on borrowing, nothing counts as borrowed yet in the season that's open, and
-  a fresh packet's half is of the seeds that it holds at the upgrade.
-- If the shelf had no counts, it has the usual ones from the upgrade on. But where a plant was pulled
-  up earlier in the season that's open, the hand crosses of its variety start from their reports'
-  counts of all six seeds, until that season ends.
+- If there were no limits on borrowing, nothing counts as borrowed yet in the season that's open,
+  and a fresh packet's half is of the seeds that it holds at the upgrade.
+- If the shelf had no counts, it has the usual ones from the upgrade on. But where a plant was
+  pulled up earlier in the season that's open, the hand crosses of its variety start from their
+  reports' counts of all six seeds, until that season ends.
