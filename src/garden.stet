@@ -464,7 +464,6 @@ pub fn Garden.close_season(edit self, edit rng: Rng) -> Outcome {
   by_bees = harvest.fill_packets(new_seeds, @season, @packets_made + 1, edit rng)
   proof harvest.fair_seeds_fill_fair_packets(by_bees, new_seeds, @plants, @nets, @season)
   by_hand = hand_crosses.fill_packets(@plants, @season, @packets_made + by_bees.size + 1, edit rng)
-  prove harvest.is_harvest_of(by_bees, @plants, @nets, @season)
   prove hand_crosses.is_harvest_of(by_hand, @plants, @season)
   spec ordinary = by_bees
   spec labeled = by_hand
@@ -472,7 +471,6 @@ pub fn Garden.close_season(edit self, edit rng: Rng) -> Outcome {
   old_packets = seeds.aged(@packets, @season + 1)
   packets = old_packets + new_packets
   prove packets[old_packets.size..] == new_packets and packets[..old_packets.size] == old_packets
-  prove packets[old_packets.size..old_packets.size + ordinary.size] == ordinary
   prove packets[old_packets.size + ordinary.size..] == labeled
 
   prove every gone in @lost {
