@@ -90,6 +90,7 @@ test "a neighbor who is first to a new harvest leaves its keeper seed to sow" {
     (ann, bo) = (sign_up("ann"), sign_up("bo"))
     circle = found_circle(ann, neighbors: [bo])
     harvest_roxa(ann, circle, plants: 8, net: true)
+    expect seeds_and_to_lend(ann, circle, 5) == (24, 12)
     _ = sow(bo, circle, 5, 24)
     expect sow(ann, circle, 5, 12).status() == 200
   })
@@ -137,6 +138,7 @@ test "after its first season, all of a harvest can be borrowed" {
     (ann, bo) = (sign_up("ann"), sign_up("bo"))
     circle = found_circle(ann, neighbors: [bo])
     harvest_roxa(ann, circle, plants: 8, net: true)
+    expect seeds_and_to_lend(bo, circle, 5) == (24, 12)
     pass_week()
     expect seeds_and_to_lend(bo, circle, 5) == (24, 24)
     expect sow(bo, circle, 5, 24).status() == 200
@@ -189,6 +191,7 @@ test "of two who ask for the half at once, one gets it, and a repeat is free" (d
     (ann, bo, cy) = (sign_up("ann"), sign_up("bo"), sign_up("cy"))
     circle = found_circle(ann, neighbors: [bo, cy])
     harvest_roxa(ann, circle, plants: 8, net: true)
+    expect seeds_and_to_lend(ann, circle, 5) == (24, 12)
     keyed = [bo, cy].map(member => member.with_header("idempotency-key", "k"))
     replies = race(delays, i => sow(keyed[i], circle, 5, 12))
     (winner, loser) = if replies[0].status() == 200 { (0, 1) } else { (1, 0) }

@@ -131,8 +131,6 @@ pub fn harvest_roxa(
   _ = let_flower(keeper, circle, List.filled_by(plants, i => i + 1), net)
   if not crosses.is_empty() { _ = cross(keeper, circle, crosses) }
   pass_week()
-  expect keeper.get("{circle}/packets").int_at("packets.4.seeds")
-    == (plants - crosses.size) * if net { 3 } else { 4 }
 }
 
 // Makes one request for each delay, all within about 5 ms, and lets the simulator order the tasks.
